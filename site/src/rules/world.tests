@@ -1,0 +1,55 @@
+// One beam from (0, 0) to (10, 0), on a station that hardly turns unless it's asked to.
+pub fn world_with(tanks: List<Tank>, ticks_per_turn: Int = 1_000_000_000) -> World {
+  beam: List<Vector> = [Vector(0.0, 0.0), Vector(10.0, 0.0)]
+  World { station: Frozen.of(Station([beam], ticks_per_turn)), tanks }
+}
+
+// A tank of three bladders that's tied to the end of that beam.
+pub fn tank_at(position: Vector, velocity: Vector = Vector {}, tether_length: F64 = 99.0) -> Tank {
+  var tank = Tank(3, 5, tether_length)
+  tank.body.position = position
+  tank.body.set_velocity(velocity)
+  tank
+}
+
+fn run(edit world: World, seconds: Int) {
+  for _ in 0..seconds * ticks.per_second { world.advance() }
+}
+
+test "a tank on a slack tether drifts in a straight line" {
+  var world = world_with([tank_at(Vector(10.0, 8.0), velocity: Vector(0.5, 1.0))])
+  run(edit world, 4)
+  expect world.tanks[0].body.position.distance_to(Vector(12.0, 12.0)) < 1e-9
+}
+
+test "the turning station tows a tank round and tumbles it, within its tether's reach" {
+  var world = world_with([tank_at(Vector(10.0, 8.0), tether_length: 6.0)], ticks_per_turn: 3600)
+  for _ in 0..30 {
+    run(edit world, 1)
+    expect world.tanks[0].handle(1).position.distance_to(world.rung_position(5)) < 6.6
+  }
+
+  expect world.tanks[0].body.position.x < 0.0
+  expect world.tanks[0].body.angle.abs() > 0.5
+}
+
+test "a tank bounces off a beam" {
+  var world = world_with([tank_at(Vector(5.0, 6.0), velocity: Vector(0.0, -2.0))])
+  run(edit world, 4)
+  expect world.tanks[0].body.position.y > 3.2 and world.tanks[0].body.velocity().y > 0.0
+}
+
+test "tanks that collide keep their total momentum" {
+  moving = tank_at(Vector(0.0, 20.0), velocity: Vector(0.0, 1.0))
+  var world = world_with([moving, tank_at(Vector(3.0, 27.0))])
+  run(edit world, 6)
+  (first, second) = (world.tanks[0].body.momentum, world.tanks[1].body.momentum)
+  expect (first.x + second.x, first.y + second.y) == (0, 390_000)
+  expect second.y > first.y
+}
+
+test "a tank gives shade and a truss doesn't" {
+  world = world_with([tank_at(Vector(10.0, 8.0))])
+  expect world.is_shaded(Vector(30.0, 9.8))
+  expect not world.is_shaded(each(Vector(30.0, 10.0), Vector(0.0, 8.0), Vector(30.0, 0.0)))
+}
