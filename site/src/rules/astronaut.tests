@@ -1,0 +1,84 @@
+import ./fixtures { tank_at, world_with }
+
+data Scene { world: World, her: Astronaut }
+
+// The first tank lies level, 12 m below the beam, with its handle 1 on top. The second is below it.
+fn scene_from(hold: Hold) -> Scene {
+  place = world_with([tank_at(Vector(6.0, 12.0)), tank_at(Vector(6.0, 30.0))])
+  Scene { her: Astronaut(place, hold), world: place }
+}
+
+fn Scene.order(edit self, order: Order) -> Refusal? { @her.obey(@world, order) }
+
+fn Scene.run(edit self, count: Int) {
+  for _ in 0..count {
+    @world.advance()
+    @her.advance(edit @world)
+  }
+}
+
+test "she crawls 8 m in a little over two seconds" {
+  var scene = scene_from(:rung(0))
+  expect scene.order(:crawl(:rung(4))) is none
+  scene.run(130)
+  expect not scene.her.rests_on(:rung(4))
+  scene.run(15)
+  expect scene.her.rests_on(:rung(4))
+}
+
+test "a kick sends her one way, and a tank of three times her mass the other way a third as fast" {
+  var scene = scene_from(:handle(0, 1))
+  expect scene.order(:kick(Vector(0.0, -3.0))) is none
+  scene.run(1)
+  expect scene.her.grip is none
+  expect scene.her.body.momentum == Push { y: -390_000 }
+  expect scene.world.tanks[0].body.momentum == Push { y: 390_000 }
+  expect scene.world.tanks[0].body.velocity() == Vector(0.0, 1.0)
+  scene.run(240)
+  expect scene.her.rests_on(:rung(3))
+}
+
+test "a kick from any handle, in any direction, gets her clear and makes no momentum" (
+  x: i8,
+  y: i8,
+) {
+  var scene = scene_from(:handle(0, each(0..12)))
+  wanted = Vector(F64(x), F64(y)) / 10.0
+  expect scene.order(:kick(wanted)) is none
+  while scene.her.grip is not none and scene.world.tick < 300 { scene.run(1) }
+  scene.run(30)
+  expect scene.her.grip is none
+  expect scene.her.body.velocity().distance_to(within_her_strength(wanted)) < 0.001
+  (hers, tanks) = (scene.her.body.momentum, scene.world.tanks[0].body.momentum)
+  expect (hers.x + tanks.x, hers.y + tanks.y) == (0, 0)
+}
+
+test "landing on a tank shoves it along" {
+  var scene = scene_from(:handle(0, 7))
+  expect scene.order(:kick(Vector(0.0, 4.0))) is none
+  scene.run(240)
+  expect scene.her.held_tank() == 1
+  expect scene.world.tanks[1].body.velocity().distance_to(Vector(0.0, 1.0)) < 0.001
+}
+
+test "she can only kick a tank, and can do nothing while she's adrift" {
+  var climbing = scene_from(each(Hold.rung(0), Hold.knot(0, 2)))
+  expect climbing.order(:kick(Vector(3.0, 0.0))) == :not_on_tank
+
+  var flying = scene_from(:handle(0, 1))
+  expect flying.order(:kick(Vector(0.0, -3.0))) is none
+  flying.run(1)
+  expect flying.order(each(Order.crawl(:rung(0)), Order.kick(Vector(3.0, 0.0)))) == :adrift
+}
+
+test "an order to crawl calls off a kick that she's still lining up" {
+  var scene = scene_from(:handle(0, 1))
+  expect scene.order(:kick(Vector(0.0, 3.0))) is none
+  scene.run(10)
+  expect scene.order(:crawl(:handle(0, 7))) is none
+  scene.run(400)
+  expect scene.her.rests_on(:handle(0, 7))
+}
+
+expect within_her_strength(Vector(50.0, 0.0)) == Vector(6.0, 0.0)
+expect within_her_strength(Vector {}) == Vector(1.5, 0.0)
