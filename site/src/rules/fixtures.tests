@@ -1,7 +1,9 @@
 // Small worlds for the rules' tests.
+import ./forecast { Burst, Forecast }
 import ./station { Station }
 import ./tank { Tank }
 import ./vector { Vector }
+import ./walk { Mission, Repair }
 import ./world { World }
 
 // One beam from (0, 0) to (10, 0), on a station that hardly turns unless it's asked to.
@@ -16,4 +18,23 @@ pub fn tank_at(position: Vector, velocity: Vector = Vector {}, tether_length: F6
   tank.body.position = position
   tank.body.set_velocity(velocity)
   tank
+}
+
+// The airlock is at (0, 0), and there's a repair of one second at (4, 0). One tank hangs below the
+// beam, and the other is sunward of it at height `shelter_y`, so 0 shades the whole beam. The
+// bursts are on ticks 100 to 129 and 600 to 1199.
+pub fn practice(shelter_y: F64 = 20.0) -> Mission {
+  hanging = tank_at(Vector(10.0, 10.5), tether_length: 8.0)
+  Mission {
+    start: world_with([hanging, tank_at(Vector(-12.0, shelter_y))]),
+    forecast: Forecast {
+      bursts: [
+        Burst { start: 100, end: 130, class: :medium },
+        Burst { start: 600, end: 1200, class: :extreme },
+      ],
+    },
+    airlock: 0,
+    repairs: [Repair { name: "Valve", rung: 2, ticks: 60 }],
+    par: 300,
+  }
 }

@@ -1,0 +1,104 @@
+// One spacewalk, a tick at a time: her dose, her repairs and how it ends.
+import ./astronaut { Astronaut, Order, Refusal }
+import ./forecast { Forecast, Outlook }
+import ./shade { Point, meets_water }
+import ./world { World }
+
+// In microsieverts.
+pub const dose_limit = 100_000
+
+// Nothing can be caught this many meters from the hub, so beyond it she's lost.
+pub const edge = 40.0
+
+pub data Repair { name: Text, rung: Int, ticks: Int }
+
+// `par` is the most ticks that a quick walk takes.
+pub data Mission { start: World, forecast: Forecast, airlock: Int, repairs: List<Repair>, par: Int }
+
+// Her air lasts for one turn of the station.
+pub fn Mission.air(self) -> Int { @start.station.ticks_per_turn }
+
+pub type Ending = home | overdosed | lost | out_of_air
+
+pub type Walk {
+  pub readonly mission: Frozen<Mission>,
+  pub readonly world: World,
+  pub readonly her: Astronaut,
+  pub readonly dose: Int = 0,
+  // The ticks of work that each of the mission's repairs still needs.
+  pub readonly work_left: List<Int>,
+}
+
+pub fn Walk.new(mission: Mission) -> Walk {
+  Walk {
+    mission: Frozen.of(mission),
+    world: mission.start,
+    her: Astronaut(mission.start, :rung(mission.airlock)),
+    work_left: mission.repairs.map(repair => repair.ticks),
+  }
+}
+
+pub fn Walk.tick(self) -> Int { @world.tick }
+pub fn Walk.outlook(self) -> Outlook { @mission.forecast.outlook(@tick()) }
+pub fn Walk.is_repaired(self) -> Bool { @work_left.all(left => left == 0) }
+
+// What the sun gives her on this tick.
+pub fn Walk.exposure(self) -> Int {
+  burst = @mission.forecast.burst_at(@tick()) else return 0
+  if @world.is_shaded(@her.body.position) { 0 } else { burst.class.dose_per_tick }
+}
+
+// She works at a repair by staying still on its rung.
+pub fn Walk.repair_in_hand(self) -> Int? {
+  for index, repair in @mission.repairs {
+    if @her.rests_on(:rung(repair.rung)) and @work_left[index] > 0 { return index }
+  }
+
+  none
+}
+
+pub fn Walk.ending(self) -> Ending? {
+  claim if @dose >= dose_limit { result == :overdosed }
+  claim if result == :home {
+    @her.grip == :rung(@mission.airlock) and every left in @work_left { left == 0 }
+  }
+
+  if @dose >= dose_limit { return :overdosed }
+  if @is_repaired() and @her.rests_on(:rung(@mission.airlock)) { return :home }
+  if @her.grip is none and @her.body.position.length() > edge { return :lost }
+  if @tick() >= @mission.air() { :out_of_air } else { none }
+}
+
+pub fn Walk.obey(edit self, order: Order) -> Refusal? {
+  claim identical(self, Walk { ..old self, her: @her })
+
+  @her.obey(@world, order)
+}
+
+spec fn Walk.is_behind_water(self) -> Bool {
+  meets_water(Point.of(@her.body.position), @world.water())
+}
+
+pub fn Walk.advance(edit self) {
+  claim @tick() == old @tick() + 1 and identical(@mission, old @mission)
+
+  // Her dose rises at the burst's rate if the line from her to the sun is open, and else stays.
+  claim @dose - old @dose == match @mission.forecast.burst_at(@tick()) {
+    some(burst) if not @is_behind_water() => burst.class.dose_per_tick
+    else => 0
+  }
+
+  // She's never harmed while the countdown is still running, or after the all clear.
+  claim if old @outlook() is :coming(burst) and @tick() < burst.start { @dose == old @dose }
+  claim if old @outlook() is :clear { @dose == old @dose }
+
+  // Nor is she spared when the countdown runs out.
+  claim if old @outlook() is :coming(burst) and @tick() == burst.start {
+    @is_behind_water() or @dose > old @dose
+  }
+
+  @world.advance()
+  @her.advance(edit @world)
+  @dose += @exposure()
+  if @repair_in_hand() is some(index) { @work_left[index] -= 1 }
+}

@@ -1,0 +1,62 @@
+import ./fixtures { practice, world_with }
+import ./vector { Vector }
+
+fn Walk.run_to(edit self, tick: Int) {
+  while @tick() < tick and @ending() is none { @advance() }
+}
+
+fn Walk.carry_out(edit self, order: Order) {
+  expect @obey(order) is none
+  while not @her.is_still() { @advance() }
+}
+
+test "in the open, her dose rises on exactly the ticks of a burst" {
+  var walk = Walk(practice())
+  for (tick, dose) in [(99, 0), (100, 150), (129, 4500), (599, 4500), (600, 4750)] {
+    walk.run_to(tick)
+    expect walk.dose == dose
+  }
+}
+
+test "she's safe right to the edge of a shadow, and not past it" {
+  (shelter_y, dose) = each((0.0, 0), (1.89, 0), (1.91, 4500), (-1.91, 4500))
+  var walk = Walk(practice(shelter_y))
+  walk.run_to(200)
+  expect walk.dose == dose
+}
+
+test "the walk ends on the tick that she reaches the limit" {
+  var walk = Walk(practice())
+  walk.run_to(2000)
+  expect (walk.ending(), walk.tick(), walk.dose) == (some(:overdosed), 981, 100_000)
+}
+
+test "a repair keeps its progress, and the airlock opens only when it's done" {
+  var walk = Walk(practice(0.0))
+  walk.carry_out(:crawl(:rung(4)))
+  expect walk.work_left == [60]
+  walk.carry_out(:crawl(:rung(2)))
+  walk.run_to(walk.tick() + 19)
+  walk.carry_out(:crawl(:rung(0)))
+  expect walk.work_left == [40] and walk.ending() is none
+
+  walk.carry_out(:crawl(:rung(2)))
+  walk.run_to(walk.tick() + 100)
+  expect walk.work_left == [0] and walk.ending() is none
+  walk.carry_out(:crawl(:rung(0)))
+  expect walk.ending() == :home
+}
+
+test "a kick at nothing loses her" {
+  var walk = Walk(practice())
+  walk.carry_out(:crawl(:handle(0, 1)))
+  walk.carry_out(:kick(Vector(6.0, 0.0)))
+  walk.run_to(2000)
+  expect walk.ending() == :lost
+}
+
+test "her air lasts for one turn of the station" {
+  var walk = Walk(Mission { ..practice(), start: world_with([], ticks_per_turn: 500) })
+  walk.run_to(2000)
+  expect walk.ending() == :out_of_air and walk.tick() == 500
+}
