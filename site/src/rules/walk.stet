@@ -2,6 +2,7 @@
 import ./astronaut { Astronaut, Order, Refusal }
 import ./forecast { Forecast, Outlook }
 import ./shade { Point, meets_water }
+import ./vector { Vector }
 import ./world { World }
 
 // In microsieverts.
@@ -41,6 +42,9 @@ pub fn Walk.new(mission: Mission) -> Walk {
 pub fn Walk.tick(self) -> Int { @world.tick }
 pub fn Walk.outlook(self) -> Outlook { @mission.forecast.outlook(@tick()) }
 pub fn Walk.is_repaired(self) -> Bool { @work_left.all(left => left == 0) }
+
+// Where she is, on board.
+pub fn Walk.her_place(self) -> Vector { @world.on_board(@her.body.position) }
 
 // What the sun gives her on this tick.
 pub fn Walk.exposure(self) -> Int {
