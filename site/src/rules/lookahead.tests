@@ -1,0 +1,50 @@
+import ./astronaut { Order }
+import ./fixtures { practice }
+
+fn ordered(take walk: Walk, order: Order) -> Walk {
+  expect walk.obey(order) is none
+  walk
+}
+
+fn at_tick(take walk: Walk, tick: Int) -> Walk {
+  while walk.tick() < tick { walk.advance() }
+  walk
+}
+
+fn on_the_tank() -> Walk {
+  at_tick(ordered(Walk(practice()), :crawl(:handle(0, 1))), 400)
+}
+
+test "there's no flight until a kick is ordered" { expect flight(on_the_tank()) is none }
+
+test "a flight ends on the rung that she'll catch" {
+  planned = flight(ordered(on_the_tank(), :kick(Vector(0.0, -3.0)))) else panic("no flight")
+  expect planned.landing == :catches(:rung(5))
+  expect planned.path[planned.path.size - 1].distance_to(Vector(10.0, 1.6)) < 0.06
+}
+
+test "a flight at nothing is known to lose her" {
+  expect flight(ordered(on_the_tank(), :kick(Vector(6.0, 0.0))))?.landing == :never_lands(:lost)
+}
+
+test "a burst's shelter and dose are known before it comes" {
+  open = shelter(Walk(practice())) else panic("no burst")
+  expect open.dose == 4500 and open.world.tick == 100 and not open.safe_holds.has(:rung(0))
+
+  // The far end of a tank is behind its own water, and the near end isn't.
+  expect open.safe_holds.has(:handle(0, 4)) and not open.safe_holds.has(:handle(0, 10))
+
+  shaded = shelter(Walk(practice(0.0))) else panic("no burst")
+  expect shaded.dose == 0 and shaded.safe_holds.has(:rung(0))
+}
+
+test "during a burst only the rest of it counts, and after the last there's nothing to find" {
+  expect shelter(at_tick(Walk(practice()), 119))?.dose == 1500
+  expect shelter(at_tick(Walk(practice(0.0)), 1200)) is none
+}
+
+test "a burst can't reach her if she'll be inside by then" {
+  repaired = at_tick(ordered(Walk(practice()), :crawl(:rung(2))), 200)
+  expect shelter(repaired)?.dose == 150_000
+  expect shelter(ordered(repaired, :crawl(:rung(0))))?.dose == 0
+}
