@@ -1,0 +1,38 @@
+// The ring round the station is a clock. The sun goes once round it while her air lasts, and each
+// burst is marked where the sun will be when it comes.
+import math { pi }
+import ../rules/vector { Vector }
+import ../rules/walk { Walk, edge }
+import ./pen { Pen, danger }
+
+const hub = Vector {}
+
+pub fn draw(pen: Pen, walk: Walk) {
+  (now, end) = (sun_angle(walk, walk.tick()), sun_angle(walk, walk.mission.air()))
+  pen.ring(hub, edge, "rgb(170 190 240 / 0.15)", 0.12)
+  pen.ring(hub, edge, "rgb(170 190 240 / 0.5)", 0.2, from: now, to: end)
+  for tick in 0..walk.mission.air() by 300 {
+    angle = sun_angle(walk, tick)
+    pen.line(
+      [Vector.polar(edge, angle), Vector.polar(edge + 0.7, angle)],
+      "rgb(170 190 240 / 0.4)",
+      0.12,
+    )
+  }
+
+  for burst in walk.mission.forecast.bursts {
+    (from, to) = (sun_angle(walk, burst.start), sun_angle(walk, burst.end))
+    color = if walk.tick() < burst.end { danger } else { "#8a7f99" }
+    pen.ring(hub, edge, color, F64(burst.class.dose_per_tick) / 200.0, from: from, to: to)
+    pen.label(burst.class.letter, Vector.polar(edge + 2.4, (from + to) / 2.0), color)
+  }
+
+  draw_sun(pen, Vector.polar(edge, now), walk.outlook() is :raging(_))
+}
+
+fn sun_angle(walk: Walk, tick: Int) -> F64 { pi - walk.world.station.angle_at(tick) }
+
+fn draw_sun(pen: Pen, center: Vector, is_flaring: Bool) {
+  pen.glow(center, if is_flaring { 26.0 } else { 12.0 }, "255 196 110", 0.9)
+  pen.disc(center, if is_flaring { 2.3 } else { 1.7 }, "#fff6dc")
+}
