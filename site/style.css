@@ -1,5 +1,55 @@
 @import "stet/look";
 
-@palette { color: #5ff0c8; gray: cool }
+@palette { color: #56b8f0; gray: cool }
 
-canvas { display: block; width: 100%; height: 100dvh }
+/* src/drawing/pen.stet gives these colors the same meanings on the canvas. */
+:root {
+  --safe: #5ff0c8;
+  --harm: #ff6b5a;
+  --work: #ffc94d;
+  --water: #56b8f0;
+  --console: #090d1b;
+  --raised: #121a30;
+  --rule: #232d4a;
+}
+
+body { background: var(--console) }
+
+/* The frame */
+
+.game {
+  display: grid;
+  grid-template:
+    "title stage" auto
+    "panel stage" minmax(0, 1fr)
+    "tools advice" auto / 21rem minmax(0, 1fr);
+  height: 100dvh;
+  font-variant-numeric: tabular-nums;
+}
+
+.game > header { grid-area: title; padding: 1.25rem 1.25rem 1rem }
+h1 { font-size: 0.85rem; font-weight: 500; letter-spacing: 0.3em; text-transform: uppercase }
+h1 span { display: block; color: var(--water); font-size: 1.75rem; font-weight: 800; letter-spacing: 0.06em }
+
+canvas { grid-area: stage; width: 100%; height: 100%; contain: size; touch-action: none; user-select: none }
+
+aside { grid-area: panel; display: grid; align-content: start; gap: 1.1rem; padding: 0 1.25rem 1rem; overflow-y: auto }
+aside h2 { font-size: 1.05rem }
+aside h3 { font-size: 0.72rem; font-weight: 600; letter-spacing: 0.14em; text-transform: uppercase }
+.toasts { --toasts-inset: 1rem 1rem auto auto }
+
+/* Instruments */
+
+.forecast { display: grid; gap: 0.3rem; padding: 0.9rem 1rem; border: 1px solid var(--rule); border-radius: 0.75rem; background: var(--raised); font-size: 0.82rem }
+.forecast h3 { color: var(--harm) }
+.forecast.raging { border-color: var(--harm); background: #3d1418; box-shadow: 0 0 1.25rem #ff6b5a44 }
+.countdown { font-size: 2.6rem; font-weight: 700; line-height: 1.1 }
+
+.gauges { display: grid; gap: 0.7rem; margin: 0; padding: 0; list-style: none }
+.gauge { display: grid; grid-template-columns: 1fr auto; gap: 0.2rem 0.5rem; margin: 0 }
+.gauge.dose { --fill: var(--harm) }
+.gauge.air { --fill: var(--water) }
+.gauge.repair { --fill: var(--work); color: var(--work) }
+.gauge.done { --fill: var(--safe); color: var(--safe) }
+.bar { grid-column: 1 / -1; height: 0.35rem; overflow: hidden; border-radius: 1rem; background: var(--rule) }
+.bar div { height: 100%; background: var(--fill) }

@@ -1,19 +1,22 @@
-import browser
-import ./drawing/pen { Pen }
-import ./drawing/scene
-import ./rules/missions { Shift }
-import ./rules/walk { Walk }
-
-fn paint(canvas: HTMLCanvasElement) {
-  start = Walk(Shift.first_push.mission())
-  loop {
-    if Pen.fitted_to(canvas) is some(fitted) { scene.draw(fitted, start) }
-    _ = await Window.next_frame()
-  }
-}
+import widgets/toasts
+import ./game
+import ./instruments { ForecastCard, Gauges }
+import ./stage { Stage }
 
 view Page() {
   <main class="game dark">
-    <canvas role="img" aria-label="The station" on.mount={await paint(element)}></canvas>
+    <header>
+      <h1>"Behind the " <span>"Water Tanks"</span></h1>
+    </header>
+    <Stage/>
+    <aside>
+      <hgroup>
+        <h2>"{Int(game.shift) + 1}. {game.shift.title}"</h2>
+        <p class="briefing">{game.shift.briefing}</p>
+      </hgroup>
+      <ForecastCard/>
+      <Gauges/>
+    </aside>
+    <toasts.ToastList/>
   </main>
 }

@@ -1,9 +1,45 @@
-import test_tabs { css, open_tab, wait }
+import test_tabs { css, wait }
+import ./player { click_on, color_of, open_game, text_of }
+import ./rules/vector { Vector }
 
-test "a tank's shadow falls away from the sun" with test_tabs {
-  tab = open_tab("/")
-  tab.resize(900, 900)
-  wait(100ms)
-  expect tab.color_at(css("canvas"), 790.0, 460.0).b == 14
-  expect tab.color_at(css("canvas"), 120.0, 460.0).b > 50
+with test_tabs
+
+test "a tank's shadow falls away from the sun" {
+  tab = open_game()
+  expect color_of(tab, Vector(34.0, 1.0)).b == 14
+  expect color_of(tab, Vector(-33.0, 1.0)).b > 50
+}
+
+test "the clock waits for her first move" {
+  tab = open_game()
+  wait(2s)
+  expect text_of(tab, ".forecast h3") == "Burst 1 of 4 begins in"
+  expect text_of(tab, ".countdown") == "20.0 s"
+  expect text_of(tab, ".gauge") == "Dose 0.0 mSv of 100 | Air 2:00 | Antenna 5.0 s of work"
+  click_on(tab, Vector(0.0, 8.0))
+  wait(3s)
+  expect text_of(tab, ".countdown") == "17.0 s" and text_of(tab, ".air") == "Air 1:57"
+}
+
+test "a click across a gap is explained, and doesn't start the clock" {
+  tab = open_game()
+  click_on(tab, Vector(28.0, 0.0))
+  wait(1s)
+  expect tab.is_visible("No handholds lead there. Kick across from a tank.")
+  expect text_of(tab, ".countdown") == "20.0 s"
+}
+
+test "the burst comes when the countdown ends, and costs what was forecast" {
+  tab = open_game()
+  expect tab.is_visible("Class C at 0:20 · 4 s · 6 mSv/s")
+  click_on(tab, Vector(-8.0, 0.0))
+  wait(19_750ms)
+  expect text_of(tab, ".countdown") == "0.3 s" and text_of(tab, ".dose") == "Dose 0.0 mSv of 100"
+  expect color_of(tab, Vector(10.0, -43.0)).r < 80
+  wait(500ms)
+  expect text_of(tab, ".forecast h3") == "Burst 1 of 4 ends in"
+  expect color_of(tab, Vector(10.0, -43.0)).r > 150
+  wait(5s)
+  expect text_of(tab, ".forecast h3") == "Burst 2 of 4 begins in"
+  expect text_of(tab, ".dose") == "Dose 24.0 mSv of 100"
 }

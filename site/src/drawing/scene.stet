@@ -6,6 +6,7 @@ import ./dial
 import ./figure
 import ./hardware
 import ./pen { Pen, night }
+import ./sites
 import ./sky
 
 pub fn in_suns_frame(pen: Pen, world: World, draw: fn()) {
@@ -14,6 +15,7 @@ pub fn in_suns_frame(pen: Pen, world: World, draw: fn()) {
 
 pub fn draw(pen: Pen, walk: Walk) {
   draw_surroundings(pen, walk)
+  sites.draw(pen, walk)
   in_suns_frame(pen, walk.world, () => figure.draw(pen, walk))
 }
 

@@ -1,6 +1,7 @@
 // One spacewalk, a tick at a time: her dose, her repairs and how it ends.
 import ./astronaut { Astronaut, Order, Refusal }
 import ./forecast { Forecast, Outlook }
+import ./holds { Hold }
 import ./shade { Point, meets_water }
 import ./vector { Vector }
 import ./world { World }
@@ -45,6 +46,30 @@ pub fn Walk.is_repaired(self) -> Bool { @work_left.all(left => left == 0) }
 
 // Where she is, on board.
 pub fn Walk.her_place(self) -> Vector { @world.on_board(@her.body.position) }
+
+// Where she still has to go: to the unfinished repairs, or else home.
+pub fn Walk.goals(self) -> List<Hold> {
+  if @is_repaired() { return [:rung(@mission.airlock)] }
+  var found = List<Hold>()
+  for index, repair in @mission.repairs {
+    if @work_left[index] > 0 { found.push(:rung(repair.rung)) }
+  }
+
+  found
+}
+
+// The hold that someone means by pointing at a place on board. A goal is easier to hit.
+pub fn Walk.hold_near(self, place: Vector) -> Hold? {
+  goals = @goals()
+  var nearest: Hold? = none, least_distance = 4.0
+  for hold in holds.all(@world) {
+    allowance = if goals.has(hold) { 1.2 } else { 0.0 }
+    distance = @world.on_board(hold.position(@world)).distance_to(place) - allowance
+    if distance < least_distance { (nearest, least_distance) = (hold, distance) }
+  }
+
+  nearest
+}
 
 // What the sun gives her on this tick.
 pub fn Walk.exposure(self) -> Int {

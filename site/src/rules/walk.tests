@@ -60,3 +60,10 @@ test "her air lasts for one turn of the station" {
   walk.run_to(2000)
   expect walk.ending() == :out_of_air and walk.tick() == 500
 }
+
+test "pointing picks the nearest hold, but favors a repair" {
+  walk = Walk(practice())
+  expect walk.hold_near(Vector(5.4, 0.0)) == :rung(2)
+  expect walk.hold_near(Vector(6.0, 0.0)) == :rung(3)
+  expect walk.hold_near(Vector(6.0, -9.0)) is none
+}

@@ -1,0 +1,63 @@
+// The forecast, and the readings from her suit.
+import ./game
+import ./rules/forecast { Burst }
+import ./rules/ticks
+import ./rules/walk { dose_limit }
+import ./wording
+
+pub view ForecastCard() {
+  live outlook = game.walk.outlook()
+
+  <section class="forecast" class.raging={@outlook is :raging(_)} aria-label="Forecast">
+    match @outlook {
+      :coming(burst) => <Countdown burst={burst} verb="begins" until={burst.start}/>
+      :raging(burst) => <Countdown burst={burst} verb="ends" until={burst.end}/>
+      :clear => {
+        <h3>"No more bursts"</h3>
+        <p class="countdown">"All clear"</p>
+      }
+    }
+  </section>
+}
+
+view Countdown(burst: Burst, verb: Str, until: Int) {
+  live bursts = game.walk.mission.forecast.bursts
+  live number = @bursts.count(other => other.start <= burst.start)
+
+  <h3>"Burst {@number} of {@bursts.size} {verb} in"</h3>
+  <p class="countdown" role="timer">"{ticks.as_countdown(until - game.walk.tick())} s"</p>
+  <p class="muted">{wording.burst(burst)}</p>
+}
+
+pub view Gauges() {
+  live air = game.walk.mission.air()
+  live air_left = @air - game.walk.tick()
+
+  <ul class="gauges">
+    <Gauge kind="dose" name="Dose" part={game.walk.dose} whole={dose_limit}>
+      {wording.dose(game.walk.dose)} <span class="muted">" of {dose_limit / 1000}"</span>
+    </Gauge>
+    <Gauge kind="air" name="Air" part={@air_left} whole={@air}>
+      {ticks.as_clock(@air_left.round_up(ticks.per_second))}
+    </Gauge>
+    for i, repair in game.walk.mission.repairs key i {
+      left = game.walk.work_left[i]
+      <Gauge
+        kind={if left == 0 { "done" } else { "repair" }}
+        name={repair.name}
+        part={repair.ticks - left}
+        whole={repair.ticks}
+      >
+        if left == 0 { "Fixed" } else { "{ticks.as_countdown(left)} s of work" }
+      </Gauge>
+    }
+  </ul>
+}
+
+view Gauge(kind: Literal, name: Str, part: Int, whole: Int, children: view()) {
+  <li class="gauge {kind}">
+    <div>{name}</div>
+    <div class="reading">children()</div>
+    <div class="bar"><div style.width="{min(100, part * 100 / whole)}%"></div></div>
+  </li>
+}

@@ -1,0 +1,35 @@
+// What a player does and sees, for the page's tests.
+import test_tabs { BrowserTab, TestColor, css, open_tab, wait }
+import ./rules/vector { Vector }
+
+// Few frames make for quick tests, and the game runs the same ticks at any rate.
+pub fn open_game() -> BrowserTab {
+  tab = open_tab("/")
+  tab.set_frame_rate(4)
+  wait(500ms)
+  tab
+}
+
+// The canvas shows 90 m across its shorter side, with the hub in the middle.
+pub fn pixel_of(tab: BrowserTab, place: Vector) -> Vector {
+  box = tab.bounding_box(css("canvas"))
+  Vector(box.width, box.height) / 2.0 + place * (min(box.width, box.height) / 90.0)
+}
+
+pub fn point_to(tab: BrowserTab, place: Vector) {
+  pixel = pixel_of(tab, place)
+  tab.point_at(css("canvas"), pixel.x, pixel.y)
+}
+
+pub fn click_on(tab: BrowserTab, place: Vector) {
+  point_to(tab, place)
+  tab.pointer_down()
+  tab.pointer_up()
+}
+
+pub fn color_of(tab: BrowserTab, place: Vector) -> TestColor {
+  pixel = pixel_of(tab, place)
+  tab.color_at(css("canvas"), pixel.x, pixel.y)
+}
+
+pub fn text_of(tab: BrowserTab, selector: Str) -> Text { tab.texts(css(selector)).join(" | ") }

@@ -1,0 +1,25 @@
+// How the page puts the game's facts into words.
+import ./rules/astronaut { Refusal }
+import ./rules/forecast { Burst }
+import ./rules/ticks
+
+// Millisieverts, rounded up so that no dose reads as none.
+pub fn dose(microsieverts: Int) -> Text {
+  tenths = microsieverts.ceil_div(100)
+  "{tenths / 10}.{tenths % 10} mSv"
+}
+
+pub fn burst(it: Burst) -> Text {
+  seconds = (it.end - it.start) / ticks.per_second
+  rate = it.class.dose_per_tick * ticks.per_second / 1000
+  "Class {it.class.letter} at {ticks.as_clock(it.start)} · {seconds} s · {rate} mSv/s"
+}
+
+pub table refusal(reason: Refusal) -> Str {
+  :adrift      => "She has no thrusters. Wait until she catches hold."
+  :no_route    => "No handholds lead there. Kick across from a tank."
+  :not_on_tank => "A truss is too frail to kick. Crawl onto a tank first."
+}
+
+expect dose(0) == "0.0 mSv" and dose(50) == "0.1 mSv" and dose(24_000) == "24.0 mSv"
+expect burst(Burst { start: 4320, end: 4620, class: :medium }) == "Class M at 1:12 · 5 s · 9 mSv/s"
