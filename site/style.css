@@ -24,6 +24,7 @@ body { background: var(--console) }
     "panel stage" minmax(0, 1fr)
     "tools advice" auto / 21rem minmax(0, 1fr);
   height: 100dvh;
+  background: var(--console);
   font-variant-numeric: tabular-nums;
 }
 
@@ -31,7 +32,7 @@ body { background: var(--console) }
 h1 { font-size: 0.85rem; font-weight: 500; letter-spacing: 0.3em; text-transform: uppercase }
 h1 span { display: block; color: var(--water); font-size: 1.75rem; font-weight: 800; letter-spacing: 0.06em }
 
-canvas { grid-area: stage; width: 100%; height: 100%; contain: size; touch-action: none; user-select: none }
+canvas { grid-area: stage; width: 100%; height: 100%; contain: size; cursor: crosshair; touch-action: none; user-select: none }
 
 aside { grid-area: panel; display: grid; align-content: start; gap: 1.1rem; padding: 0 1.25rem 1rem; overflow-y: auto }
 aside h2 { font-size: 1.05rem }
@@ -43,6 +44,9 @@ aside h3 { font-size: 0.72rem; font-weight: 600; letter-spacing: 0.14em; text-tr
 .forecast { display: grid; gap: 0.3rem; padding: 0.9rem 1rem; border: 1px solid var(--rule); border-radius: 0.75rem; background: var(--raised); font-size: 0.82rem }
 .forecast h3 { color: var(--harm) }
 .forecast.raging { border-color: var(--harm); background: #3d1418; box-shadow: 0 0 1.25rem #ff6b5a44 }
+.forecast > * { margin: 0 }
+.verdict { color: var(--safe); font-weight: 600 }
+.verdict.harmful { color: #ff9c8f }
 .countdown { font-size: 2.6rem; font-weight: 700; line-height: 1.1 }
 
 .gauges { display: grid; gap: 0.7rem; margin: 0; padding: 0; list-style: none }

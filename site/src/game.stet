@@ -1,9 +1,11 @@
 // The walk that's being played, and the clock that drives it.
 import widgets/toasts
-import ./rules/astronaut { Order }
+import ./rules/astronaut { Order, Refusal, gentlest_kick, within_her_strength }
 import ./rules/logbook { Logbook }
+import ./rules/lookahead
 import ./rules/missions { Shift }
 import ./rules/ticks
+import ./rules/vector { Vector }
 import ./wording
 
 pub var shift = Shift.first_push
@@ -13,12 +15,32 @@ pub var book = Logbook(Shift.first_push.mission())
 pub var is_paused = true
 pub var is_hurried = false
 
+// The kick that's being aimed. Time stands still while there is one.
+pub var aim: Vector? = none
+
+// The walk as it stood when its future last changed. Looking ahead from here gives the same answer
+// as looking from the present tick, without the work of doing so on every frame.
+var settled = @book.walk
+
 pub live walk = @book.walk
 pub live ending = @walk.ending()
+
+// An aim that's too short is a way to change your mind.
+pub live aimed_kick: Vector? = if @aim is some(aim) and aim.length() >= gentlest_kick {
+  within_her_strength(aim)
+} else {
+  none
+}
+
+live intended = if @aimed_kick is some(kick) { @walk.ordered(:kick(kick)) } else { @settled }
+pub live flight = lookahead.flight(@intended)
+pub live shelter = lookahead.shelter(@intended)
 
 pub fn start(chosen: Shift) {
   @shift = chosen
   @book = Logbook(chosen.mission())
+  @settled = @book.walk
+  @aim = none
   @is_paused = true
   @is_hurried = false
 }
@@ -26,18 +48,34 @@ pub fn start(chosen: Shift) {
 pub fn give(order: Order) {
   if @ending is not none { return }
   if @book.obey(order) is some(refusal) {
-    toasts.show(wording.refusal(refusal), duration: 3s)
+    explain(refusal)
     return
   }
 
+  @settled = @book.walk
   @is_paused = false
+}
+
+fn explain(refusal: Refusal) { toasts.show(wording.refusal(refusal), duration: 3s) }
+
+pub fn take_aim(velocity: Vector) {
+  if @ending is none and @walk.her.why_no_kick() is none { @aim = velocity }
+}
+
+pub fn lower_aim() { @aim = none }
+
+// Kicks as she's aiming, or says why she can't.
+pub fn kick() {
+  if @aimed_kick is some(velocity) { give(:kick(velocity)) }
+  if @ending is none and @walk.her.why_no_kick() is some(refusal) { explain(refusal) }
+  @aim = none
 }
 
 pub fn toggle_pause() { @is_paused = not @is_paused }
 pub fn toggle_hurry() { @is_hurried = not @is_hurried }
 
 task keep_time {
-  run while not @is_paused and @ending is none
+  run while not @is_paused and @aim is none and @ending is none
 
   var last_frame = await Window.next_frame(), ticks_due = 0.0
   loop {
@@ -48,8 +86,13 @@ task keep_time {
     last_frame = now
     ticks_due += seconds * F64(ticks.per_second) * (if @is_hurried { 3.0 } else { 1.0 })
     while ticks_due >= 0.5 {
-      @book.advance()
+      advance()
       ticks_due -= 1.0
     }
   }
+}
+
+fn advance() {
+  @book.advance()
+  if @book.walk.outlook() != @settled.outlook() { @settled = @book.walk }
 }

@@ -17,7 +17,29 @@ pub view ForecastCard() {
         <p class="countdown">"All clear"</p>
       }
     }
+    <Verdict/>
   </section>
+}
+
+// What the burst will cost her if she's given no more orders, counting any kick that's being aimed.
+view Verdict() {
+  shelter = game.shelter else return
+
+  if game.walk.outlook() is :raging(_) and game.aimed_kick is none {
+    is_exposed = game.walk.exposure() > 0
+    <p class="verdict" class.harmful={is_exposed}>
+      if is_exposed { "She's exposed!" } else { "She's in shade." }
+    </p>
+  } else {
+    course = if game.aimed_kick is none { "As things stand" } else { "With this kick" }
+    <p class="verdict" class.harmful={shelter.dose > 0}>
+      if shelter.dose > 0 {
+        "{course}, she takes {wording.dose(shelter.dose)}."
+      } else {
+        "{course}, she's safe."
+      }
+    </p>
+  }
 }
 
 view Countdown(burst: Burst, verb: Str, until: Int) {

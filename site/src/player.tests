@@ -33,3 +33,18 @@ pub fn color_of(tab: BrowserTab, place: Vector) -> TestColor {
 }
 
 pub fn text_of(tab: BrowserTab, selector: Str) -> Text { tab.texts(css(selector)).join(" | ") }
+
+// Presses on empty space and drags by this many meters, without letting go.
+pub fn drag_by(tab: BrowserTab, meters: Vector) {
+  point_to(tab, Vector(-10.0, 20.0))
+  tab.pointer_down()
+  point_to(tab, Vector(-10.0, 20.0) + meters)
+}
+
+// The first mission after 8 seconds, with her on the tank that's right of the hub.
+pub fn open_on_a_tank() -> BrowserTab {
+  tab = open_game()
+  click_on(tab, Vector(17.0, 0.0))
+  wait(8s)
+  tab
+}

@@ -1,5 +1,6 @@
 // The canvas.
 import browser
+import ./drawing/guides
 import ./drawing/pen { Pen }
 import ./drawing/scene
 import ./game
@@ -7,9 +8,28 @@ import ./pointer
 
 fn paint(canvas: HTMLCanvasElement) {
   loop {
-    if Pen.fitted_to(canvas) is some(fitted) { scene.draw(fitted, game.walk) }
+    if Pen.fitted_to(canvas) is some(fitted) { draw_play(fitted) }
     _ = await Window.next_frame()
   }
+}
+
+fn draw_play(pen: Pen) {
+  walk = game.walk
+  scene.draw_surroundings(pen, walk)
+  if game.shelter is some(shelter) {
+    if walk.tick() < shelter.burst.start { guides.draw_coming_tanks(pen, shelter.world) }
+    guides.draw_safe_holds(pen, shelter, walk.world)
+  }
+
+  if game.flight is some(flight) { guides.draw_flight(pen, flight, walk.tick()) }
+  if game.aimed_kick is some(kick) {
+    guides.draw_pushes(pen, walk, kick)
+  } else {
+    guides.draw_route(pen, walk)
+  }
+
+  if pointer.hover is some(place) { guides.draw_cursor(pen, walk, place) }
+  scene.draw_astronaut(pen, walk)
 }
 
 pub view Stage() {
@@ -17,6 +37,10 @@ pub view Stage() {
     role="img"
     aria-label="The station, its water tanks and their shadows"
     on.mount={await paint(element)}
+    on.pointerdown={pointer.press(event)}
+    on.pointermove={pointer.move(event)}
     on.pointerup={pointer.release(event)}
+    on.pointercancel={pointer.cancel()}
+    on.pointerleave={pointer.leave()}
   ></canvas>
 }

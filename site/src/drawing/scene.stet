@@ -13,13 +13,11 @@ pub fn in_suns_frame(pen: Pen, world: World, draw: fn()) {
   pen.placed(Vector {}, -world.angle(), draw)
 }
 
-pub fn draw(pen: Pen, walk: Walk) {
-  draw_surroundings(pen, walk)
-  sites.draw(pen, walk)
+pub fn draw_astronaut(pen: Pen, walk: Walk) {
   in_suns_frame(pen, walk.world, () => figure.draw(pen, walk))
 }
 
-fn draw_surroundings(pen: Pen, walk: Walk) {
+pub fn draw_surroundings(pen: Pen, walk: Walk) {
   (world, water) = (walk.world, walk.world.water())
   is_flaring = walk.outlook() is :raging(_)
   in_suns_frame(pen, world, () => {
@@ -39,4 +37,5 @@ fn draw_surroundings(pen: Pen, walk: Walk) {
   })
 
   dial.draw(pen, walk)
+  sites.draw(pen, walk)
 }

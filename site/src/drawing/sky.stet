@@ -1,6 +1,6 @@
 // Sunlight, shadows and stars. All of it is drawn in the sun's frame.
 import browser
-import math { tau }
+import math { pi, tau }
 import random
 import ../rules/shade { Disc }
 import ../rules/vector { Vector }
@@ -50,6 +50,7 @@ pub fn draw_shadows(pen: Pen, water: [Disc], color: Str) {
     center = Vector(F64(disc.center.x), F64(disc.center.y)) / 1000.0
     radius = F64(disc.radius) / 1000.0
     pen.context.rect(center.x, center.y - radius, 2.0 * pen.horizon, 2.0 * radius)
+    pen.context.arc(center.x, center.y, radius, -pi / 2.0, 1.5 * pi)
   }
 
   pen.fill(color)

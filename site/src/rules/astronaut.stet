@@ -43,6 +43,10 @@ pub fn Astronaut.is_still(self) -> Bool {
 
 pub fn Astronaut.rests_on(self, hold: Hold) -> Bool { @grip == hold and @is_still() }
 
+pub fn Astronaut.why_no_kick(self) -> Refusal? {
+  if @grip is none { :adrift } else if @held_tank() is none { :not_on_tank } else { none }
+}
+
 // A new order replaces the one before it, unless it's refused.
 pub fn Astronaut.obey(edit self, world: World, order: Order) -> Refusal? {
   claim identical(@body, old @body)
@@ -55,7 +59,7 @@ pub fn Astronaut.obey(edit self, world: World, order: Order) -> Refusal? {
       @planned_kick = none
     }
     :kick(velocity) => {
-      if @held_tank() is none { return :not_on_tank }
+      if @why_no_kick() is some(refusal) { return refusal }
       @route = []
       @planned_kick = within_her_strength(velocity)
     }

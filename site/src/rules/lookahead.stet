@@ -9,17 +9,21 @@ import ./world { World }
 
 pub type Landing = catches(Hold) | never_lands(Ending)
 
-// The path is on board, with a point for each tick.
-pub data Flight { path: List<Vector>, landing: Landing }
+// The path is on board, with a point for each tick from `start` on.
+pub data Flight { start: Int, path: List<Vector>, landing: Landing }
 
 // The flight that she's on or is about to make, if there is one.
 pub fn flight(take walk: Walk) -> Flight? {
   if walk.her.grip is not none and walk.her.planned_kick is none { return none }
+  start = walk.tick()
   var path: List<Vector> = [walk.her_place()]
   loop {
-    if walk.ending() is some(ending) { return Flight { path, landing: :never_lands(ending) } }
+    if walk.ending() is some(ending) {
+      return Flight { start, path, landing: :never_lands(ending) }
+    }
+
     if walk.her.planned_kick is none and walk.her.grip is some(hold) {
-      return Flight { path, landing: :catches(hold) }
+      return Flight { start, path, landing: :catches(hold) }
     }
 
     walk.advance()

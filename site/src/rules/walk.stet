@@ -104,6 +104,12 @@ pub fn Walk.obey(edit self, order: Order) -> Refusal? {
   @her.obey(@world, order)
 }
 
+// The walk as it would be after an order.
+pub fn Walk.ordered(take self, order: Order) -> Walk {
+  _ = @obey(order)
+  self
+}
+
 spec fn Walk.is_behind_water(self) -> Bool {
   meets_water(Point.of(@her.body.position), @world.water())
 }

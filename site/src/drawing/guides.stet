@@ -1,0 +1,73 @@
+// What her visor adds to the view: her route, her flight and the shelter to come.
+import ../rules/holds { Hold }
+import ../rules/lookahead { Flight, Shelter }
+import ../rules/vector { Vector }
+import ../rules/walk { Walk }
+import ../rules/world { World }
+import ./hardware
+import ./pen { Pen, chalk, danger, safe }
+import ./scene { in_suns_frame }
+import ./sky
+
+fn place_of(hold: Hold, world: World) -> Vector { world.on_board(hold.position(world)) }
+
+// Outlines of the tanks where the coming burst will find them, and the shadows that they'll cast.
+pub fn draw_coming_tanks(pen: Pen, then: World) {
+  in_suns_frame(pen, then, () => {
+    sky.draw_shadows(pen, then.water(), "rgb(95 240 200 / 0.07)")
+    pen.dashed(
+      () => for tank in then.tanks {
+        hardware.trace_cage(pen, tank)
+        pen.stroke("rgb(95 240 200 / 0.7)", 0.14)
+      }
+    )
+  })
+}
+
+pub fn draw_safe_holds(pen: Pen, shelter: Shelter, now: World) {
+  for hold in shelter.safe_holds {
+    pen.disc(place_of(hold, now), 0.8, "rgb(95 240 200 / 0.25)")
+    pen.disc(place_of(hold, now), 0.45, safe)
+  }
+}
+
+pub fn draw_route(pen: Pen, walk: Walk) {
+  places = walk.her.route.map(hold => place_of(hold, walk.world))
+  goal = places.last() else return
+  pen.line(places, "rgb(238 243 255 / 0.4)", 0.5)
+  pen.ring(goal, 1.0, chalk, 0.2)
+}
+
+// Rings the hold that a click would send her to, in red if she can't crawl there.
+pub fn draw_cursor(pen: Pen, walk: Walk, place: Vector) {
+  hold = walk.hold_near(place) else return
+  can_reach = walk.her.grip is some(grip) and grip.route_to(walk.world, hold) is not none
+  pen.ring(place_of(hold, walk.world), 1.2, if can_reach { chalk } else { danger }, 0.15)
+}
+
+pub fn draw_flight(pen: Pen, flight: Flight, tick: Int) {
+  ahead = flight.path[min(tick - flight.start, flight.path.size)..]
+  end = ahead.last() else return
+  color = if flight.landing is :catches(_) { chalk } else { danger }
+
+  // The dashes are laid from the far end, so that they stay put as she flies.
+  pen.dashed(() => pen.line(ahead.reversed(), color, 0.25))
+  pen.ring(end, 1.1, color, 0.25)
+  pen.disc(end, 0.45, color)
+}
+
+// The two pushes of a kick, as arrows of the same length.
+pub fn draw_pushes(pen: Pen, walk: Walk, kick: Vector) {
+  tank = walk.world.tanks[walk.her.held_tank() else return]
+  center = walk.world.on_board(tank.body.position)
+  draw_arrow(pen, center, kick * 1.5, chalk)
+  draw_arrow(pen, center, kick * -1.5, "#8fd8ff")
+}
+
+fn draw_arrow(pen: Pen, from: Vector, span: Vector, color: Str) {
+  tip = Vector(span.length() + 1.0, 0.0)
+  pen.placed(from, span.angle(), () => {
+    pen.line([Vector(1.0, 0.0), tip], color, 0.4)
+    pen.line([tip + Vector(-1.0, -0.9), tip, tip + Vector(-1.0, 0.9)], color, 0.4)
+  })
+}
