@@ -39,6 +39,11 @@ aside h2 { font-size: 1.05rem }
 aside h3 { font-size: 0.72rem; font-weight: 600; letter-spacing: 0.14em; text-transform: uppercase }
 .toasts { --toasts-inset: 1rem 1rem auto auto }
 
+.tools { grid-area: tools; display: grid; grid-template-columns: repeat(4, 1fr); gap: 0.25rem; padding: 0.5rem; border-top: 1px solid var(--rule) }
+.tools button { flex-direction: column; gap: 0.2rem; height: auto; padding: 0.45rem 0; font-size: 0.72rem; white-space: nowrap }
+.tools svg { width: 1.1rem; height: 1.1rem }
+.tools [aria-pressed="true"] { background: var(--rule); color: var(--water) }
+
 /* Instruments */
 
 .forecast { display: grid; gap: 0.3rem; padding: 0.9rem 1rem; border: 1px solid var(--rule); border-radius: 0.75rem; background: var(--raised); font-size: 0.82rem }

@@ -1,10 +1,14 @@
 import widgets/toasts
+import widgets/toasts
+import widgets/tooltips
+import ./commands { Toolbar }
 import ./game
 import ./instruments { ForecastCard, Gauges }
+import ./keyboard
 import ./stage { Stage }
 
 view Page() {
-  <main class="game dark">
+  <main class="game dark" on.keydown={keyboard.press(event)} on.keyup={keyboard.release(event)}>
     <header>
       <h1>"Behind the " <span>"Water Tanks"</span></h1>
     </header>
@@ -17,6 +21,8 @@ view Page() {
       <ForecastCard/>
       <Gauges/>
     </aside>
+    <Toolbar/>
+    <tooltips.Tooltips/>
     <toasts.ToastList/>
   </main>
 }

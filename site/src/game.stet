@@ -1,12 +1,15 @@
 // The walk that's being played, and the clock that drives it.
 import widgets/toasts
-import ./rules/astronaut { Order, Refusal, gentlest_kick, within_her_strength }
+import ./rules/astronaut { Order, Refusal, within_her_strength }
 import ./rules/logbook { Logbook }
 import ./rules/lookahead
 import ./rules/missions { Shift }
 import ./rules/ticks
 import ./rules/vector { Vector }
 import ./wording
+
+// An aim that's shorter than this makes no kick, which gives a way to change your mind.
+const shortest_aim = 1.0
 
 pub var shift = Shift.first_push
 pub var book = Logbook(Shift.first_push.mission())
@@ -18,15 +21,21 @@ pub var is_hurried = false
 // The kick that's being aimed. Time stands still while there is one.
 pub var aim: Vector? = none
 
+// The way that the arrow keys point.
+var heading = Vector {}
+
+// The logbook as it was before each kick was ordered.
+var before_kicks: List<Logbook> = []
+
 // The walk as it stood when its future last changed. Looking ahead from here gives the same answer
 // as looking from the present tick, without the work of doing so on every frame.
 var settled = @book.walk
 
 pub live walk = @book.walk
 pub live ending = @walk.ending()
+pub live can_rewind = not @before_kicks.is_empty()
 
-// An aim that's too short is a way to change your mind.
-pub live aimed_kick: Vector? = if @aim is some(aim) and aim.length() >= gentlest_kick {
+pub live aimed_kick: Vector? = if @aim is some(aim) and aim.length() >= shortest_aim {
   within_her_strength(aim)
 } else {
   none
@@ -38,7 +47,16 @@ pub live shelter = lookahead.shelter(@intended)
 
 pub fn start(chosen: Shift) {
   @shift = chosen
-  @book = Logbook(chosen.mission())
+  @before_kicks = []
+  resume_from(Logbook(chosen.mission()))
+}
+
+pub fn rewind() {
+  if @before_kicks.pop() is some(earlier) { resume_from(earlier) }
+}
+
+fn resume_from(take saved: Logbook) {
+  @book = saved
   @settled = @book.walk
   @aim = none
   @is_paused = true
@@ -66,11 +84,43 @@ pub fn lower_aim() { @aim = none }
 
 // Kicks as she's aiming, or says why she can't.
 pub fn kick() {
-  if @aimed_kick is some(velocity) { give(:kick(velocity)) }
+  if @aimed_kick is some(velocity) {
+    @before_kicks.push(@book)
+    give(:kick(velocity))
+  }
+
   if @ending is none and @walk.her.why_no_kick() is some(refusal) { explain(refusal) }
   @aim = none
 }
 
+// From the keyboard, an aim starts out gentle and straight away from the tank.
+pub fn aim_or_kick() {
+  if @aim is none and @walk.her.held_tank() is some(tank) {
+    center = @walk.world.on_board(@walk.world.tanks[tank].body.position)
+    take_aim((@walk.her_place() - center).unit() * 3.0)
+  } else {
+    kick()
+  }
+}
+
+pub fn adjust_aim(turn: F64, speed: F64) {
+  was = within_her_strength(@aim else return)
+  @aim = within_her_strength(Vector.polar(was.length() + speed, was.angle() + turn))
+}
+
+pub fn steer(direction: Vector) {
+  @heading = direction
+  if @aim is none and (@walk.her.is_still() or not @walk.her.route.is_empty()) { follow_heading() }
+}
+
+fn follow_heading() {
+  grip = @walk.her.grip else return
+  if grip.neighbor_toward(@walk.world, @heading.turned(@walk.world.angle())) is some(next) {
+    give(:crawl(next))
+  }
+}
+
+pub fn pause() { @is_paused = true }
 pub fn toggle_pause() { @is_paused = not @is_paused }
 pub fn toggle_hurry() { @is_hurried = not @is_hurried }
 
@@ -93,6 +143,7 @@ task keep_time {
 }
 
 fn advance() {
+  if @heading != Vector {} and @walk.her.is_still() { follow_heading() }
   @book.advance()
   if @book.walk.outlook() != @settled.outlook() { @settled = @book.walk }
 }

@@ -2,9 +2,10 @@
 import test_tabs { BrowserTab, TestColor, css, open_tab, wait }
 import ./rules/vector { Vector }
 
-// Few frames make for quick tests, and the game runs the same ticks at any rate.
+// A small window and few frames make for quick tests. The game runs the same ticks at any rate.
 pub fn open_game() -> BrowserTab {
   tab = open_tab("/")
+  tab.resize(900, 630)
   tab.set_frame_rate(4)
   wait(500ms)
   tab

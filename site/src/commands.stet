@@ -1,0 +1,62 @@
+// What the toolbar's buttons and the keyboard's shortcuts do.
+import icons { Icon }
+import widgets/shortcuts
+import ./game
+import ./pointer
+
+pub table Command | label: Str                     | keys: Str {
+  kick            | "Aim a kick, and then make it" | "k"
+  cancel          | "Stop aiming"                  | "escape"
+  pause           | "Pause"                        | "p"
+  hurry           | "Fast forward"                 | "f"
+  rewind          | "Take back the last kick"      | "z"
+  restart         | "Start over"                   | "r"
+}
+
+pub fn all() -> List<shortcuts.Command<Command>> {
+  Command.all.map(id => shortcuts.Command { id, label: id.label, keys: id.keys })
+}
+
+pub fn run(command: Command) {
+  match command {
+    :kick => game.aim_or_kick()
+    :cancel => game.lower_aim()
+    :pause => game.toggle_pause()
+    :hurry => game.toggle_hurry()
+    :rewind => game.rewind()
+    :restart => game.start(game.shift)
+  }
+
+  // If that ended an aim, then the drag that began it mustn't go on to kick.
+  if game.aim is none { pointer.cancel() }
+}
+
+pub view Toolbar() {
+  live is_over = game.ending is not none
+
+  <footer class="tools">
+    <Tool command={:pause} aria-pressed={game.is_paused} disabled={@is_over}>
+      <Icon name={icons.pause}/>"Pause"
+    </Tool>
+    <Tool command={:hurry} aria-pressed={game.is_hurried} disabled={@is_over}>
+      <Icon name={icons.fast_forward}/>"Faster"
+    </Tool>
+    <Tool command={:rewind} disabled={not game.can_rewind}>
+      <Icon name={icons.undo_2}/>"Undo kick"
+    </Tool>
+    <Tool command={:restart}><Icon name={icons.rotate_ccw}/>"Restart"</Tool>
+  </footer>
+}
+
+view Tool(command: Command, children: view(), ...button) {
+  <button
+    class="ghost"
+    data-tip={command.label}
+    data-tip-keys={command.keys.upper_ascii()}
+    data-tip-side="top"
+    on.click={run(command)}
+    ...
+  >
+    children()
+  </button>
+}

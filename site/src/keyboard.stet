@@ -1,0 +1,61 @@
+// The arrow keys crawl, or adjust a kick that's being aimed. The other keys are commands.
+import math { tau }
+import widgets/shortcuts
+import ./commands
+import ./game
+import ./pointer
+import ./rules/vector { Vector }
+
+const turn_per_press = tau / 72.0
+const speed_per_press = 0.25
+
+var listener = shortcuts.Listener()
+var held_arrows: List<Vector> = []
+
+table direction_of(key: Str) -> Vector? {
+  "ArrowLeft"  => Vector { x: -1.0 }
+  "ArrowRight" => Vector { x: 1.0 }
+  "ArrowUp"    => Vector { y: -1.0 }
+  "ArrowDown"  => Vector { y: 1.0 }
+  else         => none
+}
+
+pub fn press(event: KeyEvent) {
+  if @listener.press(event, commands.all()) is some(command) {
+    if not event.repeat { commands.run(command) }
+    return
+  }
+
+  arrow = direction_of(event.key) else return
+  if event.alt or event.ctrl or event.meta or game.ending is not none { return }
+  event.prevent_default()
+  if game.aim is not none {
+    game.adjust_aim(arrow.x * turn_per_press, -arrow.y * speed_per_press)
+  } else if not @held_arrows.has(arrow) {
+    @held_arrows.push(arrow)
+    steer()
+  }
+}
+
+pub fn release(event: KeyEvent) {
+  arrow = direction_of(event.key) else return
+  @held_arrows.retain(other => other != arrow)
+  steer()
+}
+
+fn steer() {
+  var heading = Vector {}
+  for arrow in @held_arrows { heading += arrow }
+  game.steer(heading)
+}
+
+// A key or a button that's let go in another window is never reported.
+task let_go_on_blur {
+  loop {
+    await Window.wait_for(["blur"])
+    @held_arrows = []
+    steer()
+    pointer.cancel()
+    game.pause()
+  }
+}
