@@ -1,5 +1,4 @@
 import widgets/toasts
-import widgets/toasts
 import widgets/tooltips
 import ./commands { Toolbar }
 import ./game

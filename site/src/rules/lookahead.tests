@@ -1,5 +1,6 @@
 import ./astronaut { Order }
 import ./fixtures { practice }
+import ./missions { Shift }
 
 fn ordered(take walk: Walk, order: Order) -> Walk {
   expect walk.obey(order) is none
@@ -47,4 +48,24 @@ test "a burst can't reach her if she'll be inside by then" {
   repaired = at_tick(ordered(Walk(practice()), :crawl(:rung(2))), 200)
   expect shelter(repaired)?.dose == 150_000
   expect shelter(ordered(repaired, :crawl(:rung(0))))?.dose == 0
+}
+
+test "after any kick on a real station, the burst goes just as was foreseen" (
+  shift: Shift,
+  x: i8,
+  y: i8,
+) {
+  on_tank = at_tick(ordered(Walk(shift.mission()), :crawl(:handle(0, 1))), 420)
+  var played = ordered(on_tank, :kick(Vector(F64(x), F64(y)) / 20.0))
+  foreseen = shelter(played) else panic("no burst")
+  played = at_tick(played, foreseen.burst.start)
+  expect played.world.tanks == foreseen.world.tanks
+
+  var always_shaded = holds.all(played.world)
+  while played.tick() < foreseen.burst.end {
+    always_shaded.retain(hold => played.world.is_shaded(hold.position(played.world)))
+    played.advance()
+  }
+
+  expect played.dose == foreseen.dose and always_shaded == foreseen.safe_holds
 }

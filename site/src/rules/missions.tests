@@ -1,6 +1,8 @@
+import ./clean_runs { clean_run }
 import ./holds { Hold }
 import ./station { beam_half_width }
 import ./tank { cage_radius }
+import ./walk { Walk }
 
 fn every_mission() -> List<Mission> { Shift.all.map(shift => shift.mission()) }
 
@@ -40,4 +42,22 @@ test "every burst falls within her air" {
   for mission in every_mission() {
     expect mission.forecast.bursts.all(it => 0 < it.start and it.end <= mission.air())
   }
+}
+
+test "every mission can be finished within par and with no dose" {
+  shift = each(Shift.all)
+  var played = Walk(shift.mission())
+  for (tick, order) in clean_run(shift) {
+    while played.tick() < tick and played.ending() is none { played.advance() }
+    expect played.ending() is none and played.obey(order) is none
+  }
+
+  while played.ending() is none { played.advance() }
+  expect played.ending() == :home and played.dose == 0 and played.tick() <= played.mission.par
+}
+
+test "no mission can be survived by waiting at the airlock" {
+  var played = Walk(each(Shift.all).mission())
+  while played.ending() is none { played.advance() }
+  expect played.ending() == :overdosed
 }
