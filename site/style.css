@@ -39,7 +39,7 @@ aside h2 { font-size: 1.05rem }
 aside h3 { font-size: 0.72rem; font-weight: 600; letter-spacing: 0.14em; text-transform: uppercase }
 .toasts { --toasts-inset: 1rem 1rem auto auto }
 
-.tools { grid-area: tools; display: grid; grid-template-columns: repeat(4, 1fr); gap: 0.25rem; padding: 0.5rem; border-top: 1px solid var(--rule) }
+.tools { grid-area: tools; display: grid; grid-template-columns: repeat(5, 1fr); gap: 0.25rem; padding: 0.5rem; border-top: 1px solid var(--rule) }
 .tools button { flex-direction: column; gap: 0.2rem; height: auto; padding: 0.45rem 0; font-size: 0.72rem; white-space: nowrap }
 .tools svg { width: 1.1rem; height: 1.1rem }
 .tools [aria-pressed="true"] { background: var(--rule); color: var(--water) }
@@ -62,3 +62,14 @@ aside h3 { font-size: 0.72rem; font-weight: 600; letter-spacing: 0.14em; text-tr
 .gauge.done { --fill: var(--safe); color: var(--safe) }
 .bar { grid-column: 1 / -1; height: 0.35rem; overflow: hidden; border-radius: 1rem; background: var(--rule) }
 .bar div { height: 100%; background: var(--fill) }
+
+/* The mission log */
+
+.log { display: grid; gap: 0.9rem }
+.outcome { font-size: 1.6rem; font-weight: 700; line-height: 1.2 }
+.log .forecast:not(.raging) h3 { color: var(--safe) }
+.entries { display: grid; gap: 0.25rem; margin: 0; padding: 0; font-size: 0.82rem; list-style: none }
+.entries li { display: flex; gap: 0.7rem; margin: 0 }
+.entries time { color: var(--muted-foreground) }
+.entries .exposed { color: #fff3b0; font-weight: 600; text-shadow: 0 0 0.6rem #ff8a3d }
+.entries .later { opacity: 0.35 }

@@ -4,6 +4,7 @@ import ./commands { Toolbar }
 import ./game
 import ./instruments { ForecastCard, Gauges }
 import ./keyboard
+import ./mission_log { MissionLog }
 import ./stage { Stage }
 
 view Page() {
@@ -17,8 +18,12 @@ view Page() {
         <h2>"{Int(game.shift) + 1}. {game.shift.title}"</h2>
         <p class="briefing">{game.shift.briefing}</p>
       </hgroup>
-      <ForecastCard/>
-      <Gauges/>
+      if game.shows_log {
+        <MissionLog/>
+      } else {
+        <ForecastCard/>
+        <Gauges/>
+      }
     </aside>
     <Toolbar/>
     <tooltips.Tooltips/>

@@ -11,6 +11,7 @@ pub table Command | label: Str                     | keys: Str {
   hurry           | "Fast forward"                 | "f"
   rewind          | "Take back the last kick"      | "z"
   restart         | "Start over"                   | "r"
+  log             | "Mission log"                  | "l"
 }
 
 pub fn all() -> List<shortcuts.Command<Command>> {
@@ -24,6 +25,7 @@ pub fn run(command: Command) {
     :pause => game.toggle_pause()
     :hurry => game.toggle_hurry()
     :rewind => game.rewind()
+    :log => game.toggle_log()
     :restart => game.start(game.shift)
   }
 
@@ -45,6 +47,9 @@ pub view Toolbar() {
       <Icon name={icons.undo_2}/>"Undo kick"
     </Tool>
     <Tool command={:restart}><Icon name={icons.rotate_ccw}/>"Restart"</Tool>
+    <Tool command={:log} aria-pressed={game.shows_log} disabled={@is_over}>
+      <Icon name={icons.route}/>"Log"
+    </Tool>
   </footer>
 }
 

@@ -21,6 +21,11 @@ pub var is_hurried = false
 // The kick that's being aimed. Time stands still while there is one.
 pub var aim: Vector? = none
 
+var is_log_open = false
+
+// Which of the logbook's snapshots the log is showing. It's none for the present.
+pub var replay_position: Int? = none
+
 // The way that the arrow keys point.
 var heading = Vector {}
 
@@ -33,6 +38,14 @@ var settled = @book.walk
 
 pub live walk = @book.walk
 pub live ending = @walk.ending()
+pub live shows_log = @is_log_open or @ending is not none
+
+pub live replayed = if @replay_position is some(position) and position < @book.snapshots.size {
+  @book.snapshots[position]
+} else {
+  @walk
+}
+
 pub live can_rewind = not @before_kicks.is_empty()
 
 pub live aimed_kick: Vector? = if @aim is some(aim) and aim.length() >= shortest_aim {
@@ -61,10 +74,12 @@ fn resume_from(take saved: Logbook) {
   @aim = none
   @is_paused = true
   @is_hurried = false
+  @is_log_open = false
+  @replay_position = none
 }
 
 pub fn give(order: Order) {
-  if @ending is not none { return }
+  if @shows_log { return }
   if @book.obey(order) is some(refusal) {
     explain(refusal)
     return
@@ -77,7 +92,7 @@ pub fn give(order: Order) {
 fn explain(refusal: Refusal) { toasts.show(wording.refusal(refusal), duration: 3s) }
 
 pub fn take_aim(velocity: Vector) {
-  if @ending is none and @walk.her.why_no_kick() is none { @aim = velocity }
+  if not @shows_log and @walk.her.why_no_kick() is none { @aim = velocity }
 }
 
 pub fn lower_aim() { @aim = none }
@@ -89,7 +104,7 @@ pub fn kick() {
     give(:kick(velocity))
   }
 
-  if @ending is none and @walk.her.why_no_kick() is some(refusal) { explain(refusal) }
+  if not @shows_log and @walk.her.why_no_kick() is some(refusal) { explain(refusal) }
   @aim = none
 }
 
@@ -120,12 +135,20 @@ fn follow_heading() {
   }
 }
 
+pub fn toggle_log() {
+  @is_log_open = not @is_log_open
+  @replay_position = none
+  @aim = none
+}
+
+pub fn replay(position: Int) { @replay_position = position }
+
 pub fn pause() { @is_paused = true }
 pub fn toggle_pause() { @is_paused = not @is_paused }
 pub fn toggle_hurry() { @is_hurried = not @is_hurried }
 
 task keep_time {
-  run while not @is_paused and @aim is none and @ending is none
+  run while not @is_paused and @aim is none and not @shows_log
 
   var last_frame = await Window.next_frame(), ticks_due = 0.0
   loop {

@@ -27,7 +27,7 @@ pub fn press(event: KeyEvent) {
   }
 
   arrow = direction_of(event.key) else return
-  if event.alt or event.ctrl or event.meta or game.ending is not none { return }
+  if event.alt or event.ctrl or event.meta or game.shows_log { return }
   event.prevent_default()
   if game.aim is not none {
     game.adjust_aim(arrow.x * turn_per_press, -arrow.y * speed_per_press)

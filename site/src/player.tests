@@ -49,3 +49,8 @@ pub fn open_on_a_tank() -> BrowserTab {
   wait(8s)
   tab
 }
+
+pub fn kick_by(tab: BrowserTab, meters: Vector) {
+  drag_by(tab, meters)
+  tab.pointer_up()
+}

@@ -3,19 +3,31 @@ import browser
 import ./drawing/guides
 import ./drawing/pen { Pen }
 import ./drawing/scene
+import ./drawing/trail
 import ./game
 import ./pointer
 
 fn paint(canvas: HTMLCanvasElement) {
   loop {
-    if Pen.fitted_to(canvas) is some(fitted) { draw_play(fitted) }
+    if Pen.fitted_to(canvas) is some(fitted) {
+      if game.shows_log { draw_log(fitted) } else { draw_play(fitted) }
+    }
+
     _ = await Window.next_frame()
   }
+}
+
+fn draw_log(pen: Pen) {
+  walk = game.replayed
+  scene.draw_surroundings(pen, walk)
+  trail.draw_chart(pen, game.book.marks[..walk.tick() + 1], game.book.entries)
+  scene.draw_astronaut(pen, walk)
 }
 
 fn draw_play(pen: Pen) {
   walk = game.walk
   scene.draw_surroundings(pen, walk)
+  trail.draw_wake(pen, game.book.marks)
   if game.shelter is some(shelter) {
     if walk.tick() < shelter.burst.start { guides.draw_coming_tanks(pen, shelter.world) }
     guides.draw_safe_holds(pen, shelter, walk.world)

@@ -2,6 +2,7 @@
 import ./rules/astronaut { Refusal }
 import ./rules/forecast { Burst }
 import ./rules/ticks
+import ./rules/walk { Ending }
 
 // Millisieverts, rounded up so that no dose reads as none.
 pub fn dose(microsieverts: Int) -> Text {
@@ -19,6 +20,13 @@ pub table refusal(reason: Refusal) -> Str {
   :adrift      => "She has no thrusters. Wait until she catches hold."
   :no_route    => "No handholds lead there. Kick across from a tank."
   :not_on_tank => "A truss is too frail to kick. Crawl onto a tank first."
+}
+
+pub table outcome(ending: Ending) -> Str {
+  :home       => "Safely inside"
+  :overdosed  => "Too much sun"
+  :lost       => "Drifted away"
+  :out_of_air => "Out of air"
 }
 
 expect dose(0) == "0.0 mSv" and dose(50) == "0.1 mSv" and dose(24_000) == "24.0 mSv"

@@ -4,6 +4,8 @@ import ./forecast { Burst }
 import ./vector { Vector }
 import ./walk { Ending, Mission, Walk }
 
+const ticks_per_snapshot = 15
+
 // Where she was on board, and the dose that she took there in one tick.
 pub data Mark { position: Vector, dose: Int }
 
@@ -20,6 +22,8 @@ pub type Logbook {
   pub readonly walk: Walk,
   pub readonly marks: List<Mark>,
   pub readonly entries: List<Entry> = [],
+  // The walk as it was at regular times, for the replay.
+  pub readonly snapshots: List<Walk> = [],
 }
   // The path accounts for all of her dose.
   claim @marks.sum(mark => mark.dose) == @walk.dose
@@ -45,6 +49,7 @@ pub fn Logbook.advance(edit self) {
   @walk.advance()
   @marks.push(Mark { position: @walk.her_place(), dose: @walk.dose - was.dose })
   @entries += events_between(was, @walk).map(event => Entry { tick: @walk.tick(), event })
+  if was.tick() % ticks_per_snapshot == 0 { @snapshots.push(was) }
 }
 
 fn events_between(was: Walk, now: Walk) -> List<Event> {
@@ -72,4 +77,8 @@ fn events_between(was: Walk, now: Walk) -> List<Event> {
 // What she has taken from a burst so far.
 pub fn Logbook.dose_from(self, burst: Burst) -> Int {
   @marks[min(burst.start, @marks.size)..min(burst.end, @marks.size)].sum(mark => mark.dose)
+}
+
+pub fn Logbook.kicks_by(self, tick: Int) -> Int {
+  @entries.count(entry => entry.tick <= tick and entry.event is :kicked(_, _, _))
 }

@@ -1,0 +1,65 @@
+// The mission log's panel. Its chart is on the canvas.
+import ./game
+import ./rules/logbook { Entry, Logbook }
+import ./rules/ticks
+import ./wording
+
+pub view MissionLog() {
+  <section class="log" aria-label="Mission log">
+    <div class="forecast" class.raging={game.ending is some(ending) and ending != :home}>
+      <h3>"Mission log"</h3>
+      <p class="outcome">
+        {game.ending.map(ending => wording.outcome(ending)) else "Still outside"}
+      </p>
+      <p class="totals">
+        "{ticks.as_clock(game.walk.tick())} outside · {wording.dose(game.walk.dose)} · "
+        {game.book.kicks_by(game.walk.tick()).with_noun("kick")}
+      </p>
+    </div>
+    <Replay/>
+    if game.book.entries.is_empty() { <p class="muted">"Nothing has happened yet."</p> }
+    <ol class="entries">
+      for i, entry in game.book.entries key i {
+        <li
+          class.later={entry.tick > game.replayed.tick()}
+          class.exposed={is_exposure(game.book, entry)}
+        >
+          <time>{ticks.as_clock(entry.tick)}</time>
+          <div>{describe(game.book, entry)}</div>
+        </li>
+      }
+    </ol>
+  </section>
+}
+
+view Replay() {
+  live last = game.book.snapshots.size
+  live position: Int = game.replay_position else @last
+
+  <label class="replay">
+    <span>"Replay " <span class="muted">{ticks.as_clock(game.replayed.tick())}</span></span>
+    <input
+      type="range"
+      aria-label="Replay"
+      min="0"
+      max={@last}
+      value={@position}
+      on.input={game.replay(value)}
+    />
+    <small>"Her path is bright wherever she was exposed."</small>
+  </label>
+}
+
+fn is_exposure(book: Logbook, entry: Entry) -> Bool {
+  entry.event is :burst_began(burst) and book.dose_from(burst) > 0
+}
+
+fn describe(book: Logbook, entry: Entry) -> Text {
+  match entry.event {
+    :kicked(_, speed, recoil) => "Kick {book.kicks_by(entry.tick)}: {speed.to_fixed(1)} m/s, tank {recoil.to_fixed(1)} m/s back"
+    :caught(tank) => if tank is none { "Caught a truss" } else { "Caught a tank" }
+    :burst_began(burst) => "Class {burst.class.letter} burst: {wording.dose(book.dose_from(burst))}"
+    :repaired(index) => "{book.walk.mission.repairs[index].name} fixed"
+    :ended(ending) => wording.outcome(ending)
+  }
+}

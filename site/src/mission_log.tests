@@ -1,0 +1,57 @@
+import test_tabs { TestColor, css, wait }
+import ./player { click_on, color_of, kick_by, open_game, open_on_a_tank, text_of }
+import ./rules/vector { Vector }
+
+with test_tabs
+
+const bright = TestColor { r: 255, g: 243, b: 176, a: 255 }
+const dim = TestColor { r: 93, g: 132, b: 216, a: 255 }
+
+test "the chart is bright just where she was exposed, and the replay takes it back" {
+  set_time_limit(2m)
+  tab = open_game()
+  tab.resize(1400, 1000)
+  tab.press("f")
+
+  // She visits the left arm in the calm, and then sits out the first burst on the bottom arm.
+  click_on(tab, Vector(-8.0, 0.0))
+  wait(1s)
+  click_on(tab, Vector(0.0, 8.0))
+  wait(7500ms)
+  click_on(tab, Vector(0.0, -8.0))
+  wait(2s)
+  tab.click("Log")
+  wait(1s)
+  expect text_of(tab, ".totals") == "0:31 outside · 24.0 mSv · 0 kicks"
+  expect text_of(tab, ".entries li") == "0:20 Class C burst: 24.0 mSv"
+  expect color_of(tab, Vector(0.0, 8.0)) == bright
+  for place in [Vector(-5.0, 0.0), Vector(0.0, -3.0)] { expect color_of(tab, place) == dim }
+
+  tab.type("Replay", "12")
+  wait(500ms)
+  expect text_of(tab, ".replay .muted") == "0:03" and tab.count(css(".entries .later")) == 1
+  expect color_of(tab, Vector(0.0, 8.0)).r < 130 and color_of(tab, Vector(-2.0, 0.0)) == dim
+}
+
+test "the log holds the clock and takes no orders, until it's closed" {
+  tab = open_game()
+  tab.click("Log")
+  click_on(tab, Vector(0.0, 8.0))
+  wait(1s)
+  expect tab.is_visible("Nothing has happened yet.")
+  tab.click("Log")
+  wait(1s)
+  expect text_of(tab, ".countdown") == "20.0 s"
+}
+
+test "a kick that loses her opens the log, and can be taken back" {
+  set_time_limit(2m)
+  tab = open_on_a_tank()
+  kick_by(tab, Vector(-10.0, -20.0))
+  tab.press("f")
+  wait(4s)
+  expect text_of(tab, ".outcome") == "Drifted away"
+  expect text_of(tab, ".entries div") == "Kick 1: 6.0 m/s, tank 2.0 m/s back | Drifted away"
+  tab.click("Undo kick")
+  expect text_of(tab, ".countdown") == "12.0 s"
+}
