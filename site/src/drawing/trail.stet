@@ -20,7 +20,7 @@ pub fn draw_chart(pen: Pen, marks: [Mark], entries: [Entry]) {
   draw_kick_numbers(pen, marks, entries)
   burns = places(marks, mark => mark.dose > 0)
   for place in burns { pen.disc(place, 0.95, "#ff8a3d") }
-  for place in burns { pen.glow(place, 4.0, "255 170 70", 0.3) }
+  for place in burns { pen.glow(place, 4.0, "255 170 70", 0.16) }
   for place in burns { pen.disc(place, 0.6, exposed_path) }
 }
 

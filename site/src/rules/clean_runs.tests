@@ -7,8 +7,8 @@ import ./vector { Vector }
 pub fn clean_run(shift: Shift) -> List<(Int, Order)> {
   match shift {
     :first_push => [
-      (0, :crawl(:handle(0, 1))), (240, :kick(Vector(5.5, 1.5))), (900, :crawl(:handle(2, 1))),
-      (1320, :kick(Vector(-4.0, -4.0))), (1620, :kick(Vector(-3.5, 1.0))), (1740, :crawl(:rung(4))),
+      (0, :crawl(:handle(0, 1))), (240, :kick(Vector(3.5, 1.0))), (960, :crawl(:handle(2, 1))),
+      (1260, :kick(Vector(-3.0, -5.0))), (1530, :kick(Vector(-6.0, 0.0))), (1710, :crawl(:rung(4))),
     ]
     :broken_wheel => [
       (120, :crawl(:handle(0, 1))), (360, :kick(Vector(6.0, 0.0))), (690, :kick(Vector(0.0, 6.0))),

@@ -28,13 +28,13 @@ fn first_push() -> Blueprint {
     trusses: [
       [at(8.0, 0.0), hub, at(8.0, 180.0)],
       [at(8.0, 90.0), hub, at(8.0, 270.0)],
-      arc(28.0, 125.0, 235.0),
+      arc(28.0, 125.0, 245.0),
       arc(28.0, -55.0, 35.0),
     ],
     tanks: [
       Mooring { anchor: at(8.0, 180.0), place: at(14.5, 180.0), tether: 5.0 },
       Mooring { anchor: at(8.0, 90.0), place: at(16.0, 80.0), bladders: 4 },
-      Mooring { anchor: at(28.0, 235.0), place: at(25.0, 252.0), tether: 6.0 },
+      Mooring { anchor: at(28.0, 228.0), place: at(22.5, 230.0), tether: 4.0 },
       Mooring { anchor: at(28.0, -10.0), place: at(21.0, -10.0), tether: 6.0 },
     ],
     jobs: [Job { name: "Antenna", place: at(28.0, 200.0), seconds: 5 }],

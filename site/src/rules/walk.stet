@@ -9,7 +9,7 @@ import ./world { World }
 // In microsieverts.
 pub const dose_limit = 100_000
 
-// Nothing can be caught this many meters from the hub, so beyond it she's lost.
+// She's lost once she's this many meters from the hub and drifting outward.
 pub const edge = 40.0
 
 pub data Repair { name: Text, rung: Int, ticks: Int }
@@ -94,7 +94,8 @@ pub fn Walk.ending(self) -> Ending? {
 
   if @dose >= dose_limit { return :overdosed }
   if @is_repaired() and @her.rests_on(:rung(@mission.airlock)) { return :home }
-  if @her.grip is none and @her.body.position.length() > edge { return :lost }
+  is_leaving = @her.grip is none and @her.body.position.dot(@her.body.velocity()) > 0.0
+  if is_leaving and @her.body.position.length() > edge { return :lost }
   if @tick() >= @mission.air() { :out_of_air } else { none }
 }
 

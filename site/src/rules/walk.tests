@@ -1,4 +1,4 @@
-import ./fixtures { practice, world_with }
+import ./fixtures { practice, tank_at, world_with }
 import ./vector { Vector }
 
 fn Walk.run_to(edit self, tick: Int) {
@@ -66,4 +66,13 @@ test "pointing picks the nearest hold, but favors a repair" {
   expect walk.hold_near(Vector(5.4, 0.0)) == :rung(2)
   expect walk.hold_near(Vector(6.0, 0.0)) == :rung(3)
   expect walk.hold_near(Vector(6.0, -9.0)) is none
+}
+
+test "she can kick back from a tank that has swung beyond the edge" {
+  far_out = world_with([tank_at(Vector(50.0, 0.0))])
+  var walk = Walk(Mission { ..practice(), start: far_out, forecast: Forecast { bursts: [] } })
+  walk.carry_out(:crawl(:handle(0, 10)))
+  walk.carry_out(:kick(Vector(-6.0, 0.0)))
+  walk.run_to(walk.tick() + 600)
+  expect walk.her.rests_on(:rung(5))
 }
