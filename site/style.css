@@ -32,7 +32,9 @@ body { background: var(--console) }
 h1 { font-size: 0.85rem; font-weight: 500; letter-spacing: 0.3em; text-transform: uppercase }
 h1 span { display: block; color: var(--water); font-size: 1.75rem; font-weight: 800; letter-spacing: 0.06em }
 
-canvas { grid-area: stage; width: 100%; height: 100%; contain: size; cursor: crosshair; touch-action: none; user-select: none }
+.game > header nav { display: flex; gap: 0.4rem; margin-top: 0.6rem }
+
+.game > canvas { grid-area: stage; width: 100%; height: 100%; contain: size; cursor: crosshair; touch-action: none; user-select: none }
 
 aside { grid-area: panel; display: grid; align-content: start; gap: 1.1rem; padding: 0 1.25rem 1rem; overflow-y: auto }
 aside h2 { font-size: 1.05rem }
@@ -73,3 +75,22 @@ aside h3 { font-size: 0.72rem; font-weight: 600; letter-spacing: 0.14em; text-tr
 .entries time { color: var(--muted-foreground) }
 .entries .exposed { color: #fff3b0; font-weight: 600; text-shadow: 0 0 0.6rem #ff8a3d }
 .entries .later { opacity: 0.35 }
+
+/* Missions and medals */
+
+.medals { display: flex; flex-wrap: wrap; gap: 0.2rem 0.8rem; margin: 0; padding: 0; color: var(--muted-foreground); font-size: 0.8rem; list-style: none }
+.medals li { display: flex; align-items: center; gap: 0.25rem; margin: 0 }
+.medals .earned { color: var(--work) }
+.medals .earned svg { fill: currentcolor }
+
+dialog { width: 38rem; max-width: calc(100vw - 1.5rem); border: 1px solid var(--rule); background: var(--console) }
+
+.missions { display: grid; gap: 0.5rem; margin: 0.75rem 0 0; padding: 0; list-style: none }
+.missions > li { position: relative; display: flex; align-items: center; gap: 1rem; margin: 0; padding: 0.5rem; border: 1px solid var(--rule); border-radius: 0.75rem; background: var(--raised) }
+.missions > li:is(:hover, :focus-within) { border-color: var(--water) }
+.missions canvas { flex: none; width: 6rem; height: 6rem; border-radius: 0.5rem }
+.missions p { margin: 0.1rem 0 0.4rem }
+.missions button { font-size: 1.05rem; font-weight: 700 }
+
+/* The whole card is the button's target. */
+.missions button::after { position: absolute; inset: 0; content: "" }

@@ -1,21 +1,31 @@
+import icons { Icon }
 import widgets/toasts
 import widgets/tooltips
 import ./commands { Toolbar }
+import ./dialogs { OpenDialog }
 import ./game
 import ./instruments { ForecastCard, Gauges }
 import ./keyboard
 import ./mission_log { MissionLog }
+import ./picker { Medals }
+import ./progress
 import ./stage { Stage }
+import ./wording
 
 view Page() {
   <main class="game dark" on.keydown={keyboard.press(event)} on.keyup={keyboard.release(event)}>
     <header>
       <h1>"Behind the " <span>"Water Tanks"</span></h1>
+      <nav>
+        <button class="small" on.click={dialogs.open(:missions)}>
+          <Icon name={icons.orbit}/><span>"Missions"</span>
+        </button>
+      </nav>
     </header>
     <Stage/>
     <aside>
       <hgroup>
-        <h2>"{Int(game.shift) + 1}. {game.shift.title}"</h2>
+        <h2>{wording.title(game.shift)}</h2>
         <p class="briefing">{game.shift.briefing}</p>
       </hgroup>
       if game.shows_log {
@@ -23,9 +33,11 @@ view Page() {
       } else {
         <ForecastCard/>
         <Gauges/>
+        <Medals score={progress.best(game.shift)} par={game.walk.mission.par}/>
       }
     </aside>
     <Toolbar/>
+    <OpenDialog/>
     <tooltips.Tooltips/>
     <toasts.ToastList/>
   </main>

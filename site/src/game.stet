@@ -1,8 +1,10 @@
 // The walk that's being played, and the clock that drives it.
 import widgets/toasts
+import ./progress
 import ./rules/astronaut { Order, Refusal, within_her_strength }
 import ./rules/logbook { Logbook }
 import ./rules/lookahead
+import ./rules/medals { Score }
 import ./rules/missions { Shift }
 import ./rules/ticks
 import ./rules/vector { Vector }
@@ -11,8 +13,8 @@ import ./wording
 // An aim that's shorter than this makes no kick, which gives a way to change your mind.
 const shortest_aim = 1.0
 
-pub var shift = Shift.first_push
-pub var book = Logbook(Shift.first_push.mission())
+pub var shift = progress.first_unfinished()
+pub var book = Logbook(@shift.mission())
 
 // A walk starts paused, and any order sets it going.
 pub var is_paused = true
@@ -158,7 +160,7 @@ task keep_time {
     seconds = min(now - last_frame, 250.0) / 1000.0
     last_frame = now
     ticks_due += seconds * F64(ticks.per_second) * (if @is_hurried { 3.0 } else { 1.0 })
-    while ticks_due >= 0.5 {
+    while ticks_due >= 0.5 and @ending is none {
       advance()
       ticks_due -= 1.0
     }
@@ -169,4 +171,5 @@ fn advance() {
   if @heading != Vector {} and @walk.her.is_still() { follow_heading() }
   @book.advance()
   if @book.walk.outlook() != @settled.outlook() { @settled = @book.walk }
+  if Score.of(@walk) is some(score) { progress.record(@shift, score) }
 }

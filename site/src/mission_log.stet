@@ -1,6 +1,9 @@
 // The mission log's panel. Its chart is on the canvas.
 import ./game
+import ./picker { Medals }
 import ./rules/logbook { Entry, Logbook }
+import ./rules/medals { Score }
+import ./rules/missions { Shift }
 import ./rules/ticks
 import ./wording
 
@@ -16,6 +19,7 @@ pub view MissionLog() {
         {game.book.kicks_by(game.walk.tick()).with_noun("kick")}
       </p>
     </div>
+    if game.ending is not none { <WhatNext/> }
     <Replay/>
     if game.book.entries.is_empty() { <p class="muted">"Nothing has happened yet."</p> }
     <ol class="entries">
@@ -30,6 +34,18 @@ pub view MissionLog() {
       }
     </ol>
   </section>
+}
+
+view WhatNext() {
+  live score = Score.of(game.walk)
+
+  if @score is not none { <Medals score={@score} par={game.walk.mission.par}/> }
+  <div class="row">
+    if @score is not none and Shift.all.get(Int(game.shift) + 1) is some(next) {
+      <button class="primary" autofocus on.click={game.start(next)}>"Next mission"</button>
+    }
+    <button class.primary={@score is none} on.click={game.start(game.shift)}>"Try again"</button>
+  </div>
 }
 
 view Replay() {

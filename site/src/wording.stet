@@ -1,6 +1,8 @@
 // How the page puts the game's facts into words.
 import ./rules/astronaut { Refusal }
 import ./rules/forecast { Burst }
+import ./rules/medals { Medal }
+import ./rules/missions { Shift }
 import ./rules/ticks
 import ./rules/walk { Ending }
 
@@ -14,6 +16,16 @@ pub fn burst(it: Burst) -> Text {
   seconds = (it.end - it.start) / ticks.per_second
   rate = it.class.dose_per_tick * ticks.per_second / 1000
   "Class {it.class.letter} at {ticks.as_clock(it.start)} · {seconds} s · {rate} mSv/s"
+}
+
+pub fn title(shift: Shift) -> Text { "{Int(shift) + 1}. {shift.title}" }
+
+pub fn medal(it: Medal, par: Int) -> Text {
+  match it {
+    :home => "Get home"
+    :unscathed => "No dose"
+    :quick => "Under {ticks.as_clock(par)}"
+  }
 }
 
 pub table refusal(reason: Refusal) -> Str {

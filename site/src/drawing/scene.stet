@@ -18,11 +18,16 @@ pub fn draw_astronaut(pen: Pen, walk: Walk) {
 }
 
 pub fn draw_surroundings(pen: Pen, walk: Walk) {
-  (world, water) = (walk.world, walk.world.water())
-  is_flaring = walk.outlook() is :raging(_)
+  draw_world(pen, walk.world, walk.outlook() is :raging(_))
+  dial.draw(pen, walk)
+  sites.draw(pen, walk)
+}
+
+pub fn draw_world(pen: Pen, world: World, is_flaring: Bool) {
+  water = world.water()
   in_suns_frame(pen, world, () => {
     sky.draw_sunlight(pen, is_flaring)
-    if is_flaring { sky.draw_storm(pen, walk.tick()) }
+    if is_flaring { sky.draw_storm(pen, world.tick) }
     sky.draw_shadows(pen, water, night)
     sky.draw_stars(pen)
   })
@@ -35,7 +40,4 @@ pub fn draw_surroundings(pen: Pen, walk: Walk) {
     sky.draw_shadows(pen, water, "rgb(4 6 14 / 0.4)")
     for tank in world.tanks { hardware.draw_tank(pen, tank) }
   })
-
-  dial.draw(pen, walk)
-  sites.draw(pen, walk)
 }

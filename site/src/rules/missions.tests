@@ -53,7 +53,7 @@ test "every mission can be finished within par and with no dose" {
   }
 
   while played.ending() is none { played.advance() }
-  expect played.ending() == :home and played.dose == 0 and played.tick() <= played.mission.par
+  expect played.ending() == :home and played.dose == 0 and played.tick() < played.mission.par
 }
 
 test "no mission can be survived by waiting at the airlock" {

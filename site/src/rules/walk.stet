@@ -14,7 +14,7 @@ pub const edge = 40.0
 
 pub data Repair { name: Text, rung: Int, ticks: Int }
 
-// `par` is the most ticks that a quick walk takes.
+// A quick walk takes fewer ticks than `par`.
 pub data Mission { start: World, forecast: Forecast, airlock: Int, repairs: List<Repair>, par: Int }
 
 // Her air lasts for one turn of the station.

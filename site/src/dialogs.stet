@@ -1,0 +1,37 @@
+// What opens over the game. The walk is paused meanwhile.
+import icons { Icon }
+import widgets/dialog
+import ./game
+import ./picker { MissionList }
+
+pub table Topic | title: Str {
+  missions      | "Missions"
+}
+
+var topic: Topic? = none
+
+pub fn open(chosen: Topic) {
+  game.pause()
+  @topic = chosen
+}
+
+pub view OpenDialog() {
+  shown = @topic else return
+
+  <dialog.Dialog aria-label={shown.title} on.close={@topic = none}>
+    <div class="row">
+      <h2>{shown.title}</h2>
+      <button class="ghost icon end" aria-label="Close" on.click={@topic = none}>
+        <Icon name={icons.x}/>
+      </button>
+    </div>
+    match shown {
+      :missions => <MissionList
+        on.pick={
+          game.start(value)
+          @topic = none
+        }
+      />
+    }
+  </dialog.Dialog>
+}

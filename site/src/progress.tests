@@ -1,0 +1,66 @@
+import test_tabs { BrowserTab, css, wait }
+import ./player { click_on, kick_by, open_game, open_on_a_tank, text_of }
+import ./rules/vector { Vector }
+
+with test_tabs
+
+// She crosses to the antenna, leaves it too late to beat the first burst, and kicks home.
+fn finish_first_mission(tab: BrowserTab) {
+  tab.press("f")
+  kick_by(tab, Vector(9.0, 6.0))
+  wait(1s)
+  click_on(tab, Vector(26.3, 9.6))
+  wait(3250ms)
+  expect text_of(tab, ".gauge.done") == "Antenna Fixed"
+  click_on(tab, Vector(12.0, 17.0))
+  wait(3s)
+  kick_by(tab, Vector(-14.0, -12.0))
+  wait(1500ms)
+  click_on(tab, Vector {})
+  wait(1500ms)
+}
+
+test "a finished mission earns its medals, which outlast a reload" {
+  set_time_limit(2m)
+  tab = open_on_a_tank()
+  finish_first_mission(tab)
+  expect text_of(tab, ".outcome") == "Safely inside"
+  expect text_of(tab, ".earned span") == "Get home | Under 0:40"
+  tab.click("Next mission")
+  expect text_of(tab, "aside h2") == "2. The Broken Wheel" and tab.count(css(".earned")) == 0
+  expect tab.is_disabled("Undo kick")
+
+  tab.reload()
+  expect text_of(tab, "aside h2") == "2. The Broken Wheel"
+  tab.click("Missions")
+  expect text_of(tab, ".missions .earned span") == "Get home | Under 0:40"
+}
+
+test "a new best time doesn't erase the best dose that another tab saved" {
+  set_time_limit(2m)
+  tab = open_on_a_tank()
+  tab.store(:local, "progress", `{"scores":{"first_push":{"ticks":6000,"dose":0}}}`)
+  finish_first_mission(tab)
+  tab.click("Missions")
+  expect tab.texts(css(".missions p"))[0] == "Best time 0:36 · least dose 0.0 mSv"
+}
+
+test "damaged progress is ignored" {
+  tab = open_game()
+  tab.store(:local, "progress", `{"scores":{"first_push":{"ticks":-5}}}`)
+  tab.reload()
+  expect text_of(tab, "aside h2") == "1. First Push"
+}
+
+test "the list of missions pauses the walk, and starts the one that's picked" {
+  tab = open_game()
+  click_on(tab, Vector(0.0, 8.0))
+  wait(1s)
+  tab.click("Missions")
+  wait(1s)
+  tab.click("Close")
+  expect text_of(tab, ".countdown") == "19.0 s"
+  tab.click("Missions")
+  tab.click("3. The Long Weld")
+  expect text_of(tab, ".gauge") == "Dose 0.0 mSv of 100 | Air 2:40 | Main strut 24.0 s of work"
+}
