@@ -56,6 +56,11 @@ aside h3 { font-size: 0.72rem; font-weight: 600; letter-spacing: 0.14em; text-tr
 .verdict.harmful { color: #ff9c8f }
 .countdown { font-size: 2.6rem; font-weight: 700; line-height: 1.1 }
 
+.radio { grid-area: advice; display: flex; align-items: center; justify-content: center; gap: 0.75rem; height: 4.5rem; padding: 0 1rem; border-top: 1px solid var(--rule); font-size: 1.05rem; line-height: 1.25 }
+.radio svg { flex: none; color: var(--water); font-size: 1.3rem }
+.radio p { margin: 0 }
+.radio small { display: block; font-size: 0.8rem }
+
 .gauges { display: grid; gap: 0.7rem; margin: 0; padding: 0; list-style: none }
 .gauge { display: grid; grid-template-columns: 1fr auto; gap: 0.2rem 0.5rem; margin: 0 }
 .gauge.dose { --fill: var(--harm) }

@@ -4,7 +4,7 @@ import widgets/tooltips
 import ./commands { Toolbar }
 import ./dialogs { OpenDialog }
 import ./game
-import ./instruments { ForecastCard, Gauges }
+import ./instruments { ForecastCard, Gauges, Radio }
 import ./keyboard
 import ./mission_log { MissionLog }
 import ./picker { Medals }
@@ -20,9 +20,13 @@ view Page() {
         <button class="small" on.click={dialogs.open(:missions)}>
           <Icon name={icons.orbit}/><span>"Missions"</span>
         </button>
+        <button class="small" on.click={dialogs.open(:help)}>
+          <Icon name={icons.book_open}/><span>"How to play"</span>
+        </button>
       </nav>
     </header>
     <Stage/>
+    <Radio/>
     <aside>
       <hgroup>
         <h2>{wording.title(game.shift)}</h2>

@@ -16,6 +16,7 @@ test "the clock waits for her first move" {
   expect text_of(tab, ".forecast h3") == "Burst 1 of 4 begins in"
   expect text_of(tab, ".countdown") == "20.0 s"
   expect text_of(tab, ".gauge") == "Dose 0.0 mSv of 100 | Air 2:00 | Antenna 5.0 s of work"
+  expect tab.has_text(css(".radio"), "Click a blue tank")
   click_on(tab, Vector(0.0, 8.0))
   wait(3s)
   expect text_of(tab, ".countdown") == "17.0 s" and text_of(tab, ".air") == "Air 1:57"
@@ -42,4 +43,12 @@ test "the burst comes when the countdown ends, and costs what was forecast" {
   wait(5s)
   expect text_of(tab, ".forecast h3") == "Burst 2 of 4 begins in"
   expect text_of(tab, ".dose") == "Dose 24.0 mSv of 100"
+}
+
+test "the help opens, and Escape closes it" {
+  tab = open_game()
+  tab.click("How to play")
+  expect tab.is_visible("Stop aiming")
+  tab.press("escape")
+  expect not tab.is_visible("Stop aiming")
 }

@@ -2,10 +2,12 @@
 import icons { Icon }
 import widgets/dialog
 import ./game
+import ./help { Help }
 import ./picker { MissionList }
 
 pub table Topic | title: Str {
   missions      | "Missions"
+  help          | "How to play"
 }
 
 var topic: Topic? = none
@@ -26,6 +28,7 @@ pub view OpenDialog() {
       </button>
     </div>
     match shown {
+      :help => <Help/>
       :missions => <MissionList
         on.pick={
           game.start(value)

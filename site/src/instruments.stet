@@ -1,4 +1,6 @@
-// The forecast, and the readings from her suit.
+// The forecast, the readings from her suit, and her radio.
+import icons { Icon }
+import ./advice
 import ./game
 import ./rules/forecast { Burst }
 import ./rules/ticks
@@ -82,4 +84,22 @@ view Gauge(kind: Literal, name: Str, part: Int, whole: Int, children: view()) {
     <div class="reading">children()</div>
     <div class="bar"><div style.width="{min(100, part * 100 / whole)}%"></div></div>
   </li>
+}
+
+pub view Radio() {
+  <div class="radio">
+    <Icon name={icons.radio}/>
+    <p role="status">
+      if game.shows_log {
+        {advice.afterward(game.ending)}
+      } else if game.aim is not none {
+        {advice.while_aiming(if game.aimed_kick is none { none } else { game.flight })}
+      } else {
+        {advice.during(game.walk, game.shelter)}
+        if game.is_paused {
+          <small>"The clock is stopped until she moves, or you press Pause."</small>
+        }
+      }
+    </p>
+  </div>
 }

@@ -1,4 +1,4 @@
-import test_tabs { css, wait }
+import test_tabs { BrowserTab, css, wait }
 import ./player { click_on, drag_by, open_game, open_on_a_tank, point_to, text_of }
 
 with test_tabs
@@ -18,6 +18,22 @@ test "the keys alone crawl out to a tank, aim and kick" {
   tab.press("k")
   wait(1s)
   expect text_of(tab, ".countdown") == "14.0 s" and tab.is_enabled("Undo kick")
+}
+
+test "the arrow keys make an aimed kick gentler, and turn it" {
+  tab = open_on_a_tank()
+  drag_by(tab, Vector(-10.0, -20.0))
+  expect text_of(tab, ".radio") == "She'd miss everything, and drift away!"
+  for _ in 0..8 { tab.press("right") }
+  hard = flight_seconds(tab)
+  tab.press("down")
+  expect flight_seconds(tab) > hard
+}
+
+fn flight_seconds(tab: BrowserTab) -> F64 {
+  said = text_of(tab, ".radio")
+  rest = said.strip_prefix("She'll catch a truss in ") else panic("she won't catch a truss")
+  rest.cut(' ').0.to_float() else panic("the radio gave no time")
 }
 
 test "Escape calls off a drag for good" {

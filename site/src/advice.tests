@@ -1,0 +1,24 @@
+import ./rules/fixtures { practice }
+import ./rules/vector { Vector }
+
+fn after(take walk: Walk, count: Int) -> Walk {
+  for _ in 0..count { walk.advance() }
+  walk
+}
+
+fn heard(walk: Walk) -> Text { during(walk, lookahead.shelter(walk)) }
+
+test "she's told to take cover only if a burst would reach her" {
+  expect heard(Walk(practice())).starts_with("Take cover!")
+  expect heard(after(Walk(practice()), 100)).starts_with("She's in the open!")
+  expect heard(after(Walk(practice(0.0)), each(0, 100))).starts_with("She'll be safe")
+}
+
+test "an aim says where it will end" {
+  on_tank = after(Walk(practice()).ordered(:crawl(:handle(0, 1))), 400)
+  (kick, start) = each(
+    (Vector(0.0, -3.0), "She'll catch a truss in 2.2 s."),
+    (Vector(6.0, 0.0), "She'd miss everything"),
+  )
+  expect while_aiming(lookahead.flight(on_tank.ordered(:kick(kick)))).starts_with(start)
+}
