@@ -1,3 +1,4 @@
+// Behind the Water Tanks: a game of kicks, shadows and solar flares.
 import icons { Icon }
 import widgets/toasts
 import widgets/tooltips
@@ -9,40 +10,57 @@ import ./keyboard
 import ./mission_log { MissionLog }
 import ./picker { Medals }
 import ./progress
+import ./sound
 import ./stage { Stage }
 import ./wording
 
 view Page() {
   <main class="game dark" on.keydown={keyboard.press(event)} on.keyup={keyboard.release(event)}>
-    <header>
-      <h1>"Behind the " <span>"Water Tanks"</span></h1>
-      <nav>
-        <button class="small" on.click={dialogs.open(:missions)}>
-          <Icon name={icons.orbit}/><span>"Missions"</span>
-        </button>
-        <button class="small" on.click={dialogs.open(:help)}>
-          <Icon name={icons.book_open}/><span>"How to play"</span>
-        </button>
-      </nav>
-    </header>
+    <Masthead/>
     <Stage/>
     <Radio/>
-    <aside>
-      <hgroup>
-        <h2>{wording.title(game.shift)}</h2>
-        <p class="briefing">{game.shift.briefing}</p>
-      </hgroup>
-      if game.shows_log {
-        <MissionLog/>
-      } else {
-        <ForecastCard/>
-        <Gauges/>
-        <Medals score={progress.best(game.shift)} par={game.walk.mission.par}/>
-      }
-    </aside>
+    <Panel/>
     <Toolbar/>
     <OpenDialog/>
     <tooltips.Tooltips/>
     <toasts.ToastList/>
   </main>
+}
+
+view Masthead() {
+  <header>
+    <h1>"Behind the " <span>"Water Tanks"</span></h1>
+    <nav>
+      <button class="small" on.click={dialogs.open(:missions)}>
+        <Icon name={icons.orbit}/><span>"Missions"</span>
+      </button>
+      <button class="small" on.click={dialogs.open(:help)}>
+        <Icon name={icons.book_open}/><span>"How to play"</span>
+      </button>
+      <button
+        class="small icon"
+        aria-label="Sound"
+        aria-pressed={sound.is_on}
+        on.click={sound.toggle()}
+      >
+        <Icon name={if sound.is_on { icons.volume_2 } else { icons.volume_x }}/>
+      </button>
+    </nav>
+  </header>
+}
+
+view Panel() {
+  <aside>
+    <hgroup>
+      <h2>{wording.title(game.shift)}</h2>
+      <p class="briefing">{game.shift.briefing}</p>
+    </hgroup>
+    if game.shows_log {
+      <MissionLog/>
+    } else {
+      <ForecastCard/>
+      <Gauges/>
+      <Medals score={progress.best(game.shift)} par={game.walk.mission.par}/>
+    }
+  </aside>
 }

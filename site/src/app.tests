@@ -52,3 +52,11 @@ test "the help opens, and Escape closes it" {
   tab.press("escape")
   expect not tab.is_visible("Stop aiming")
 }
+
+test "the sound stays off after a reload" {
+  tab = open_game()
+  expect tab.attribute("Sound", "aria-pressed") == "true"
+  tab.click("Sound")
+  tab.reload()
+  expect tab.attribute("Sound", "aria-pressed") == "false"
+}

@@ -8,6 +8,7 @@ import ./rules/medals { Score }
 import ./rules/missions { Shift }
 import ./rules/ticks
 import ./rules/vector { Vector }
+import ./sound
 import ./wording
 
 // An aim that's shorter than this makes no kick, which gives a way to change your mind.
@@ -169,7 +170,10 @@ task keep_time {
 
 fn advance() {
   if @heading != Vector {} and @walk.her.is_still() { follow_heading() }
+  entries_heard = @book.entries.size
   @book.advance()
+  sound.play_tick(@walk)
+  for entry in @book.entries[entries_heard..] { sound.play_event(entry.event) }
   if @book.walk.outlook() != @settled.outlook() { @settled = @book.walk }
   if Score.of(@walk) is some(score) { progress.record(@shift, score) }
 }
