@@ -99,3 +99,36 @@ dialog { width: 38rem; max-width: calc(100vw - 1.5rem); border: 1px solid var(--
 
 /* The whole card is the button's target. */
 .missions button::after { position: absolute; inset: 0; content: "" }
+
+/* A small screen has room for little but the station. */
+@media (max-width: 50rem), (max-height: 32rem) {
+  .game { grid-template-columns: 18rem minmax(0, 1fr) }
+  .game > header { display: flex; align-items: center; justify-content: space-between; padding: 0.5rem 0.75rem }
+  .game > header nav { margin: 0 }
+  .game > header nav span { position: absolute; width: 1px; overflow: hidden; clip-path: inset(50%) }
+  h1 { margin: 0; font-size: 0.6rem }
+  h1 span { font-size: 1rem }
+  aside { gap: 0.6rem; padding: 0.5rem 0.75rem }
+  aside hgroup { order: 1 }
+  .forecast { gap: 0.1rem 0.5rem; padding: 0.5rem 0.75rem }
+  .countdown { font-size: 1.6rem }
+  .gauges { gap: 0.4rem }
+  .radio { height: 4rem; font-size: 0.85rem }
+  .radio small { font-size: 0.7rem }
+  .tools { gap: 0; padding: 0.25rem }
+  .missions canvas { width: 4rem; height: 4rem }
+}
+
+@media (max-width: 50rem) and (orientation: portrait) {
+  .game {
+    grid-template:
+      "title" auto
+      "stage" min(100vw, 52dvh)
+      "advice" auto
+      "panel" minmax(0, 1fr)
+      "tools" auto / minmax(0, 1fr);
+  }
+
+  .forecast:has(.countdown) { grid-template-columns: 1fr auto }
+  .countdown { grid-area: 1 / 2 / 4; align-self: center }
+}

@@ -60,3 +60,14 @@ test "the sound stays off after a reload" {
   tab.reload()
   expect tab.attribute("Sound", "aria-pressed") == "false"
 }
+
+test "the page fits a phone, whichever way up it's held" {
+  (width, height) = each((360, 680), (844, 390))
+  tab = open_game()
+  tab.resize(width, height)
+  expect not tab.overflows_horizontally(css("html"))
+  for part in ["canvas", ".countdown", ".dose", ".radio", ".tools"] {
+    box = tab.bounding_box(css(part))
+    expect box.y + box.height <= F64(height)
+  }
+}
