@@ -34,6 +34,8 @@ h1 span { display: block; color: var(--water); font-size: 1.75rem; font-weight: 
 
 .game > header nav { display: flex; gap: 0.4rem; margin-top: 0.6rem }
 
+nav button, .log button:not(.primary) { background: var(--rule) }
+
 .game > canvas { grid-area: stage; width: 100%; height: 100%; contain: size; cursor: crosshair; touch-action: none; user-select: none }
 
 aside { grid-area: panel; display: grid; align-content: start; gap: 1.1rem; padding: 0 1.25rem 1rem; overflow-y: auto }
@@ -99,6 +101,17 @@ dialog { width: 38rem; max-width: calc(100vw - 1.5rem); border: 1px solid var(--
 
 /* The whole card is the button's target. */
 .missions button::after { position: absolute; inset: 0; content: "" }
+
+/* Help */
+
+.help dl:not(.shortcuts) dt { color: var(--water); font-size: 1rem; font-weight: 700 }
+
+.legend { display: grid; gap: 0.35rem; margin: 0; padding: 0.9rem 0 0; border-top: 1px solid var(--rule); color: var(--muted-foreground); font-size: 0.8rem }
+.legend li { display: flex; align-items: center; gap: 0.6rem; margin: 0 }
+.legend li::before { width: 1.1rem; height: 0.55rem; content: "" }
+.legend .flare::before { background: var(--harm) }
+.legend .shadow::before { outline: 1px solid #66739a; background: black }
+.legend .shelter::before { border-radius: 1rem; background: var(--safe) }
 
 /* A small screen has room for little but the station. */
 @media (max-width: 50rem), (max-height: 32rem) {

@@ -5,6 +5,7 @@ import widgets/tooltips
 import ./commands { Toolbar }
 import ./dialogs { OpenDialog }
 import ./game
+import ./help { Legend }
 import ./instruments { ForecastCard, Gauges, Radio }
 import ./keyboard
 import ./mission_log { MissionLog }
@@ -61,6 +62,7 @@ view Panel() {
       <ForecastCard/>
       <Gauges/>
       <Medals score={progress.best(game.shift)} par={game.walk.mission.par}/>
+      <Legend/>
     }
   </aside>
 }

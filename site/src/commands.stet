@@ -7,7 +7,7 @@ import ./pointer
 pub table Command | label: Str                     | keys: Str {
   kick            | "Aim a kick, and then make it" | "k"
   cancel          | "Stop aiming"                  | "escape"
-  pause           | "Pause"                        | "p"
+  pause           | "Pause or play"                | "p"
   hurry           | "Fast forward"                 | "f"
   rewind          | "Take back the last kick"      | "z"
   restart         | "Start over"                   | "r"
@@ -37,8 +37,9 @@ pub view Toolbar() {
   live is_over = game.ending is not none
 
   <footer class="tools">
-    <Tool command={:pause} aria-pressed={game.is_paused} disabled={@is_over}>
-      <Icon name={icons.pause}/>"Pause"
+    <Tool command={:pause} disabled={game.shows_log}>
+      <Icon name={if game.is_paused { icons.play } else { icons.pause }}/>
+      if game.is_paused { "Play" } else { "Pause" }
     </Tool>
     <Tool command={:hurry} aria-pressed={game.is_hurried} disabled={@is_over}>
       <Icon name={icons.fast_forward}/>"Faster"

@@ -26,3 +26,11 @@ pub view Help() {
     <shortcuts.Sheet commands={commands.all()}/>
   </div>
 }
+
+pub view Legend() {
+  <ul class="legend" aria-label="Legend">
+    <li class="flare">"The sun flares at each red arc."</li>
+    <li class="shadow">"Only a tank's shadow is safe."</li>
+    <li class="shelter">"Green will be in shade next burst."</li>
+  </ul>
+}

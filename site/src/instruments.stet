@@ -97,7 +97,7 @@ pub view Radio() {
       } else {
         {advice.during(game.walk, game.shelter)}
         if game.is_paused {
-          <small>"The clock is stopped until she moves, or you press Pause."</small>
+          <small>"The clock is stopped until she moves, or you press Play."</small>
         }
       }
     </p>

@@ -40,6 +40,7 @@ fn draw_play(pen: Pen) {
     guides.draw_route(pen, walk)
   }
 
+  if walk.tick() == 0 { guides.draw_name_tag(pen, walk.her_place()) }
   if pointer.hover is some(place) { guides.draw_cursor(pen, walk, place) }
   scene.draw_astronaut(pen, walk)
 }

@@ -1,6 +1,8 @@
 // The ring round the station is a clock. The sun goes once round it while her air lasts, and each
 // burst is marked where the sun will be when it comes.
+import browser
 import math { pi }
+import ../rules/forecast { Burst }
 import ../rules/vector { Vector }
 import ../rules/walk { Walk, edge }
 import ./pen { Pen, danger }
@@ -20,17 +22,22 @@ pub fn draw(pen: Pen, walk: Walk) {
     )
   }
 
-  for burst in walk.mission.forecast.bursts {
-    (from, to) = (sun_angle(walk, burst.start), sun_angle(walk, burst.end))
-    color = if walk.tick() < burst.end { danger } else { "#8a7f99" }
-    pen.ring(hub, edge, color, F64(burst.class.dose_per_tick) / 200.0, from: from, to: to)
-    pen.label(burst.class.letter, Vector.polar(edge + 2.4, (from + to) / 2.0), color)
-  }
-
+  for burst in walk.mission.forecast.bursts { draw_burst(pen, walk, burst) }
   draw_sun(pen, Vector.polar(edge, now), walk.outlook() is :raging(_))
 }
 
 fn sun_angle(walk: Walk, tick: Int) -> F64 { pi - walk.world.station.angle_at(tick) }
+
+fn draw_burst(pen: Pen, walk: Walk, burst: Burst) {
+  (from, to) = (sun_angle(walk, burst.start), sun_angle(walk, burst.end))
+  color = if walk.tick() < burst.end { danger } else { "#8a7f99" }
+
+  // Round ends would make the burst look longer than it is.
+  pen.context.line_cap = :butt
+  pen.ring(hub, edge, color, F64(burst.class.dose_per_tick) / 160.0, from: from, to: to)
+  pen.context.line_cap = :round
+  pen.label(burst.class.letter, Vector.polar(edge + 2.6, (from + to) / 2.0), color)
+}
 
 fn draw_sun(pen: Pen, center: Vector, is_flaring: Bool) {
   pen.glow(center, if is_flaring { 26.0 } else { 12.0 }, "255 196 110", 0.9)

@@ -31,6 +31,12 @@ pub fn draw_safe_holds(pen: Pen, shelter: Shelter, now: World) {
   }
 }
 
+// Points her out, for a player who has just arrived.
+pub fn draw_name_tag(pen: Pen, place: Vector) {
+  pen.line([place + Vector(-1.8, -1.8), place + Vector(-3.6, -3.6)], chalk, 0.15)
+  pen.label("You", place + Vector(-4.8, -4.8), chalk)
+}
+
 pub fn draw_route(pen: Pen, walk: Walk) {
   places = walk.her.route.map(hold => place_of(hold, walk.world))
   goal = places.last() else return

@@ -14,7 +14,7 @@ const handhold = "#f0e2c0"
 pub fn draw_station(pen: Pen, station: Station) {
   // Stays as thin as wire hold the trusses to the hub. They're no use to climb.
   for beam in station.beams {
-    pen.line([Vector {}, beam.to], "rgb(170 182 207 / 0.1)", pen.pixel)
+    pen.line([Vector {}, beam.to], "rgb(170 182 207 / 0.1)", 0.12)
   }
 
   for beam in station.beams { draw_beam(pen, beam) }
@@ -31,7 +31,7 @@ fn draw_beam(pen: Pen, beam: Beam) {
 
   pen.line(zigzag, "#66739a", 0.12)
   corners = [beam.from + side, beam.to + side, beam.to - side, beam.from - side, beam.from + side]
-  pen.line(corners, steel, 0.17)
+  pen.line(corners, steel, max(0.17, 0.8 * pen.pixel))
 }
 
 pub fn draw_tether(pen: Pen, world: World, tank: Int) {

@@ -2,7 +2,7 @@
 import math { pi, tau }
 import ../rules/vector { Vector }
 import ../rules/walk { Walk }
-import ./pen { Pen, chalk, safe, work }
+import ./pen { Pen, safe, work }
 
 pub fn draw(pen: Pen, walk: Walk) {
   rungs = walk.world.station.rungs
@@ -15,7 +15,7 @@ pub fn draw(pen: Pen, walk: Walk) {
 }
 
 fn draw_airlock(pen: Pen, place: Vector, is_open: Bool) {
-  color = if is_open { work } else { chalk }
+  color = if is_open { work } else { "#8fa3d4" }
   if is_open { pen.glow(place, 7.0, "255 201 77", 0.6) }
   for radius in [1.6, 2.3] {
     hatch =

@@ -60,7 +60,7 @@ pub fn draw_stars(pen: Pen) {
   pen.context.fill_style = "rgb(215 225 255 / 0.6)"
   for speck in specks {
     place = Vector.polar(speck.across.sqrt() * pen.horizon, speck.along * tau)
-    size = pen.pixel * (0.7 + 1.4 * speck.size * speck.size)
+    size = 0.09 + 0.17 * speck.size * speck.size
     pen.context.fill_rect(place.x, place.y, size, size)
   }
 }
