@@ -71,3 +71,22 @@ test "the page fits a phone, whichever way up it's held" {
     expect box.y + box.height <= F64(height)
   }
 }
+
+test "the radio stops telling her to take cover once she has" {
+  set_time_limit(2m)
+  tab = open_game()
+  tab.press("f")
+  tab.click("Play")
+  wait(6750ms)
+  tab.press("f")
+  expect text_of(tab, ".verdict") == "She's exposed!"
+  click_on(tab, Vector(6.0, 0.0))
+  wait(2500ms)
+  expect text_of(tab, ".verdict") == "She's in shade."
+  expect text_of(tab, ".radio") == "She'll be safe for this burst if you leave her be."
+}
+
+test "random use never breaks the page" {
+  set_time_limit(3m)
+  open_game().run_random_steps(60)
+}

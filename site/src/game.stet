@@ -35,8 +35,8 @@ var heading = Vector {}
 // The logbook as it was before each kick was ordered.
 var before_kicks: List<Logbook> = []
 
-// The walk as it stood when its future last changed. Looking ahead from here gives the same answer
-// as looking from the present tick, without the work of doing so on every frame.
+// Looking ahead is too slow to do on every frame, so it's done from this copy of the walk. That's
+// renewed at each order, as a burst begins or ends, and as she passes into or out of its shade.
 var settled = @book.walk
 
 pub live walk = @book.walk
@@ -174,6 +174,9 @@ fn advance() {
   @book.advance()
   sound.play_tick(@walk)
   for entry in @book.entries[entries_heard..] { sound.play_event(entry.event) }
-  if @book.walk.outlook() != @settled.outlook() { @settled = @book.walk }
+  if @walk.outlook() != @settled.outlook() or @walk.exposure() != @settled.exposure() {
+    @settled = @walk
+  }
+
   if Score.of(@walk) is some(score) { progress.record(@shift, score) }
 }

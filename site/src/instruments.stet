@@ -27,13 +27,16 @@ pub view ForecastCard() {
 view Verdict() {
   shelter = game.shelter else return
 
-  if game.walk.outlook() is :raging(_) and game.aimed_kick is none {
+  course = if game.aimed_kick is none { "As things stand" } else { "With this kick" }
+
+  if game.flight?.landing == :never_lands(:lost) {
+    <p class="verdict harmful">"{course}, she drifts away."</p>
+  } else if game.walk.outlook() is :raging(_) and game.aimed_kick is none {
     is_exposed = game.walk.exposure() > 0
     <p class="verdict" class.harmful={is_exposed}>
       if is_exposed { "She's exposed!" } else { "She's in shade." }
     </p>
   } else {
-    course = if game.aimed_kick is none { "As things stand" } else { "With this kick" }
     <p class="verdict" class.harmful={shelter.dose > 0}>
       if shelter.dose > 0 {
         "{course}, she takes {wording.dose(shelter.dose)}."

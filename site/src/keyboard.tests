@@ -24,6 +24,7 @@ test "the arrow keys make an aimed kick gentler, and turn it" {
   tab = open_on_a_tank()
   drag_by(tab, Vector(-10.0, -20.0))
   expect text_of(tab, ".radio") == "She'd miss everything, and drift away!"
+  expect text_of(tab, ".verdict") == "With this kick, she drifts away."
   for _ in 0..8 { tab.press("right") }
   hard = flight_seconds(tab)
   tab.press("down")
