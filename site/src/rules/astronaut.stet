@@ -105,6 +105,15 @@ fn Astronaut.turn_toward(edit self, direction: Vector) {
 
 // She has reached `grip`, and takes the next step of her order.
 fn Astronaut.move_on(edit self, edit world: World, grip: Hold) {
+  // She has no thrusters, so whatever momentum she gains here, the tank that she was on loses.
+  claim match grip {
+    :handle(tank, _) if 0 <= tank < old world.tanks.size => {
+      (was, now) = ((old world).tanks[tank].body.momentum, world.tanks[tank].body.momentum)
+      has_gained(old @body, @body, was.x - now.x, was.y - now.y)
+    }
+    else => has_gained(old @body, @body, 0, 0)
+  }
+
   if not @route.is_empty() {
     @reach_for(world, @route.remove(0))
   } else if @planned_kick is some(velocity) and grip is :handle(tank, handle) {
