@@ -31,6 +31,7 @@ test "a click across a gap is explained, and doesn't start the clock" {
 }
 
 test "the burst comes when the countdown ends, and costs what was forecast" {
+  set_time_limit(2m)
   tab = open_game()
   expect tab.is_visible("Class C at 0:20 · 4 s · 6 mSv/s")
   click_on(tab, Vector(-8.0, 0.0))

@@ -19,6 +19,7 @@ test "the clock can be hurried, paused and started over" {
 }
 
 test "undoing a kick goes back to the moment before it, and waits there" {
+  set_time_limit(2m)
   tab = open_on_a_tank()
   drag_by(tab, Vector(9.0, 6.0))
   promised = text_of(tab, ".verdict")

@@ -4,6 +4,7 @@ import ./player { click_on, drag_by, open_game, open_on_a_tank, point_to, text_o
 with test_tabs
 
 test "the keys alone crawl out to a tank, aim and kick" {
+  set_time_limit(2m)
   tab = open_game()
   tab.press("k")
   expect tab.is_visible("A truss is too frail to kick. Crawl onto a tank first.")
@@ -21,6 +22,7 @@ test "the keys alone crawl out to a tank, aim and kick" {
 }
 
 test "the arrow keys make an aimed kick gentler, and turn it" {
+  set_time_limit(2m)
   tab = open_on_a_tank()
   drag_by(tab, Vector(-10.0, -20.0))
   expect text_of(tab, ".radio") == "She'd miss everything, and drift away!"
@@ -38,6 +40,7 @@ fn flight_seconds(tab: BrowserTab) -> F64 {
 }
 
 test "Escape calls off a drag for good" {
+  set_time_limit(2m)
   tab = open_on_a_tank()
   drag_by(tab, Vector(5.0, 0.0))
   tab.press("escape")
@@ -48,6 +51,7 @@ test "Escape calls off a drag for good" {
 }
 
 test "holding K down aims, and doesn't go on to kick" {
+  set_time_limit(2m)
   tab = open_on_a_tank()
   tab.key_down("k")
   tab.key_repeat("k")

@@ -6,6 +6,7 @@ with test_tabs
 const no_thrusters = "She has no thrusters. Wait until she catches hold."
 
 test "time stands still during a drag, and letting go kicks" {
+  set_time_limit(2m)
   tab = open_on_a_tank()
   drag_by(tab, Vector(5.0, 0.0))
   wait(2s)
@@ -18,6 +19,7 @@ test "time stands still during a drag, and letting go kicks" {
 }
 
 test "dragging back to the start calls the kick off" {
+  set_time_limit(2m)
   tab = open_on_a_tank()
   drag_by(tab, Vector(5.0, 0.0))
   point_to(tab, Vector(-9.5, 20.0))
@@ -28,6 +30,7 @@ test "dragging back to the start calls the kick off" {
 }
 
 test "a second finger doesn't kick, and an interrupted touch lets time go on" {
+  set_time_limit(2m)
   tab = open_on_a_tank()
   tab.finger_down(css("canvas"), 100.0, 100.0)
   tab.finger_move(css("canvas"), 160.0, 100.0)

@@ -1,0 +1,38 @@
+import test_tabs { TestColor, wait }
+import ./player { click_on, color_of, drag_by, open_game, open_on_a_tank, text_of }
+import ./rules/vector { Vector }
+
+with test_tabs
+
+const green = TestColor { r: 95, g: 240, b: 200, a: 255 }
+const white = TestColor { r: 238, g: 243, b: 255, a: 255 }
+const sunlight = TestColor { r: 255, g: 246, b: 220, a: 255 }
+const red = TestColor { r: 255, g: 107, b: 90, a: 255 }
+
+test "a green handhold is safe, and the shadows swing round with the sun" {
+  set_time_limit(2m)
+  tab = open_game()
+  expect color_of(tab, Vector(6.0, 0.0)) == green and color_of(tab, Vector(-8.0, 0.0)) != green
+
+  // The sun moves 3 degrees a second, so after 21 seconds it's 63 degrees round, in the first arc.
+  sun_place = Vector(-18.2, -35.6)
+  expect color_of(tab, sun_place) == red
+  tab.press("f")
+  click_on(tab, Vector(6.0, 0.0))
+  wait(7s)
+  expect color_of(tab, sun_place) == sunlight
+  expect color_of(tab, Vector(22.0, 30.0)).r < 20 and color_of(tab, Vector(22.0, -30.0)).r > 100
+  wait(2s)
+  expect text_of(tab, ".dose") == "Dose 0.0 mSv of 100"
+}
+
+test "an aim shows where she'll land, and the shelter that the kick would cost" {
+  set_time_limit(2m)
+  tab = open_on_a_tank()
+  rung_by_antenna = Vector(22.0, 16.6)
+  expect color_of(tab, rung_by_antenna) == green
+  drag_by(tab, Vector(9.0, -6.0))
+  wait(500ms)
+  expect color_of(tab, Vector(25.95, -2.7)) == white
+  expect color_of(tab, rung_by_antenna) != green
+}
