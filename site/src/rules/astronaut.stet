@@ -72,9 +72,54 @@ pub fn within_her_strength(velocity: Vector) -> Vector {
   Vector.polar(velocity.length().clamp(gentlest_kick, hardest_kick), velocity.angle())
 }
 
+// The tank that she kicked off or landed on, between one tick and the next.
+pub spec fn shoved_tank(was: Astronaut, now: Astronaut) -> Int? {
+  if now.grip is none { was.held_tank() } else if was.grip is none { now.held_tank() } else { none }
+}
+
+// The momentum that she'd have at `place` with no push: her own if she's adrift, and otherwise that
+// of being carried along by what she holds.
+pub spec fn Astronaut.unpushed_momentum(self, world: World, place: Vector) -> Push {
+  match @grip {
+    none => @body.momentum
+    some(:handle(tank, _)) if 0 <= tank < world.tanks.size =>
+      Push.of(world.tanks[tank].body.velocity_at(place) * @body.mass)
+    some(_) => Push.of(world.station.velocity_at(place) * @body.mass)
+  }
+}
+
+// Whether she gained just the momentum that the shoved tank lost, or none if she shoved no tank.
+pub spec fn is_equal_and_opposite(
+  was: Astronaut,
+  now: Astronaut,
+  before: World,
+  after: World,
+) -> Bool {
+  unpushed = Body { ..was.body, momentum: was.unpushed_momentum(before, now.body.position) }
+  match shoved_tank(was, now) {
+    some(tank) => 0 <= tank < min(before.tanks.size, after.tanks.size) and {
+      (had, has) = (before.tanks[tank].body.momentum, after.tanks[tank].body.momentum)
+      has_gained(unpushed, now.body, had.x - has.x, had.y - has.y)
+    }
+    none => has_gained(unpushed, now.body, 0, 0)
+  }
+}
+
 // Moves her on by a tick, in a world that has just moved on itself.
 pub fn Astronaut.advance(edit self, edit world: World) {
   claim world.tick == old world.tick
+
+  // A kick or a landing pushes her and one tank equally and oppositely, and nothing else does.
+  claim is_equal_and_opposite(old self, self, old world, world)
+  claim world.is_untouched_but_for(shoved_tank(old self, self), old world)
+
+  // She has no thrusters.
+  claim if old @grip is none and @held_tank() is none { @body.momentum == old @body.momentum }
+
+  // She never lets go, except to make a kick that was ordered, from a tank.
+  claim if old @grip is not none and @grip is none {
+    old @held_tank() is not none and old @planned_kick is not none
+  }
 
   if @grip is some(grip) {
     @crawl(world, grip)

@@ -1,3 +1,4 @@
+import math { tau }
 import ./fixtures { tank_at, world_with }
 
 data Scene { world: World, her: Astronaut }
@@ -59,6 +60,53 @@ test "landing on a tank shoves it along" {
   scene.run(240)
   expect scene.her.held_tank() == 1
   expect scene.world.tanks[1].body.velocity().distance_to(Vector(0.0, 1.0)) < 0.001
+}
+
+// Runs a tick, and measures her velocity by how far she goes, without asking for her momentum.
+fn Scene.measure_velocity(edit self) -> Vector {
+  from = @her.body.position
+  @run(1)
+  (@her.body.position - from) * 60.0
+}
+
+// The station turns once a minute, and its tank is already drifting and tumbling.
+fn tumbling_scene_from(hold: Hold) -> Scene {
+  var tumbling = tank_at(Vector(0.0, 25.0), velocity: Vector(0.5, 1.0))
+  tumbling.body.spin = 0.2
+  place = world_with([tumbling], ticks_per_turn: 3600)
+  Scene { her: Astronaut(place, hold), world: place }
+}
+
+test "while she rides, her momentum is that of the way she really moves" {
+  var scene = tumbling_scene_from(each(Hold.rung(5), Hold.handle(0, 1), Hold.handle(0, 4)))
+  measured = scene.measure_velocity()
+  expect measured.length() > 0.5 and scene.her.body.velocity().distance_to(measured) < 0.005
+}
+
+test "a kick from a tumbling tank adds her aim, as seen on board, to the speed of her ride" {
+  var scene = tumbling_scene_from(:handle(0, each(0..12)))
+  scene.run(600)
+  expect scene.order(:kick(Vector(0.0, 4.0))) is none
+  var unkicked = copy scene.world
+  while scene.her.grip is not none and scene.world.tick < 1200 {
+    scene.run(1)
+    unkicked.advance()
+  }
+
+  (ride, kicked) = (unkicked.tanks[0].body, scene.world.tanks[0].body)
+  feet = scene.her.body.position
+  aim = Vector(0.0, 4.0).turned(-tau * F64(scene.world.tick) / 3600.0)
+  expect (kicked.velocity() - ride.velocity()).distance_to(aim / -3.0) < 0.001
+
+  // The tank takes up the turning of her push about its center, the other way round.
+  turning = (feet - ride.position).cross(aim * 130.0)
+  expect ((kicked.spin - ride.spin) * ride.inertia + turning).abs() < 0.01
+
+  // From then on she flies straight, at a steady speed.
+  for _ in 0..120 {
+    measured = scene.measure_velocity()
+    expect measured.distance_to(ride.velocity_at(feet) + aim) < 0.001
+  }
 }
 
 test "she can only kick a tank, and can do nothing while she's adrift" {

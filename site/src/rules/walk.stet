@@ -1,5 +1,5 @@
 // One spacewalk, a tick at a time: her dose, her repairs and how it ends.
-import ./astronaut { Astronaut, Order, Refusal }
+import ./astronaut { Astronaut, Order, Refusal, is_equal_and_opposite, shoved_tank }
 import ./forecast { Forecast, Outlook }
 import ./holds { Hold }
 import ./shade { Point, meets_water }
@@ -102,6 +102,13 @@ pub fn Walk.ending(self) -> Ending? {
 pub fn Walk.obey(edit self, order: Order) -> Refusal? {
   claim identical(self, Walk { ..old self, her: @her })
 
+  // An order changes only what she means to do.
+  claim identical(@her, Astronaut {
+    ..old @her,
+    route: @her.route,
+    planned_kick: @her.planned_kick,
+  })
+
   @her.obey(@world, order)
 }
 
@@ -117,6 +124,17 @@ spec fn Walk.is_behind_water(self) -> Bool {
 
 pub fn Walk.advance(edit self) {
   claim @tick() == old @tick() + 1 and identical(@mission, old @mission)
+
+  // Beyond what its tether and its bumps do, a tank is only pushed by her kick or her landing. What
+  // it loses then is just what she gains.
+  spec left_alone = (old @world).left_alone()
+  claim is_equal_and_opposite(old @her, @her, left_alone, @world)
+  claim @world.is_untouched_but_for(shoved_tank(old @her, @her), left_alone)
+
+  // She has no thrusters.
+  claim if old @her.grip is none and @her.held_tank() is none {
+    @her.body.momentum == old @her.body.momentum
+  }
 
   // Her dose rises at the burst's rate if the line from her to the sun is open, and else stays.
   claim @dose - old @dose == match @mission.forecast.burst_at(@tick()) {

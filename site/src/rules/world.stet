@@ -1,6 +1,6 @@
 // The station and its tanks, as they move when nobody touches them. Positions are in the sun's
 // frame, in which a loose body goes in a straight line, unless they're said to be on board.
-import ./body { Push }
+import ./body { Body, Push }
 import ./shade { Disc, Point }
 import ./station { Station, beam_half_width }
 import ./tank { Tank, cage_radius }
@@ -30,6 +30,23 @@ pub fn World.water(self) -> List<Disc> { @tanks.flat_map(tank => tank.water()) }
 
 pub fn World.is_shaded(self, position: Vector) -> Bool {
   shade.is_shaded(Point.of(position), @water())
+}
+
+// Whether all is as it was `before`, apart from how fast the shoved tank moves and spins.
+pub spec fn World.is_untouched_but_for(self, shoved: Int?, before: World) -> Bool {
+  identical(self, World { ..before, tanks: @tanks })
+    and @tanks.size == before.tanks.size
+    and every index, was in before.tanks {
+      now = @tanks[index]
+      pushed = Body { ..was.body, momentum: now.body.momentum, spin: now.body.spin }
+      identical(now, if index == shoved { Tank { ..was, body: pushed } } else { was })
+    }
+}
+
+// The world a tick later, if she touches nothing.
+pub fn World.left_alone(take self) -> World {
+  @advance()
+  self
 }
 
 pub fn World.advance(edit self) {
