@@ -1,5 +1,7 @@
 import test_tabs { TestColor, wait }
 import ./player { click_on, color_of, drag_by, open_game, open_on_a_tank, text_of }
+import ./rules/fixtures { clearance }
+import ./rules/missions { Shift }
 import ./rules/vector { Vector }
 
 with test_tabs
@@ -8,6 +10,23 @@ const green = TestColor { r: 95, g: 240, b: 200, a: 255 }
 const white = TestColor { r: 238, g: 243, b: 255, a: 255 }
 const sunlight = TestColor { r: 255, g: 246, b: 220, a: 255 }
 const red = TestColor { r: 255, g: 107, b: 90, a: 255 }
+
+test "every tank's shadow is drawn just where the plain model puts it" {
+  set_time_limit(2m)
+  tab = open_game()
+  tanks = Shift.first_push.mission().start.tanks
+
+  // These two lines cross all four shadows, in open sky. Only a shadow is so dark.
+  for x in [-13.0, 36.0] {
+    for y in -23..=23 {
+      place = Vector(x, F64(y))
+      margin = clearance(tanks, place)
+      if margin.abs() > 0.3 and (place.length() - 40.0).abs() > 1.0 {
+        expect (color_of(tab, place).b < 45) == (margin < 0.0)
+      }
+    }
+  }
+}
 
 test "a green handhold is safe, and the shadows swing round with the sun" {
   set_time_limit(2m)

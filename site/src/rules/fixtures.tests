@@ -38,3 +38,24 @@ pub fn practice(shelter_y: F64 = 20.0) -> Mission {
     par: 300,
   }
 }
+
+// A plain model of shade: by how many meters the line from a position to the sun misses all the
+// water, which is negative in shade. It lays the bladders out for itself, so it mustn't call `Tank`.
+pub fn clearance(tanks: [Tank], position: Vector) -> F64 {
+  var least = 1e9
+  for tank in tanks {
+    offsets: List<F64> = match tank.bladders {
+      2 => [-1.2, 1.2]
+      3 => [-2.4, 0.0, 2.4]
+      else => [-3.6, -1.2, 1.2, 3.6]
+    }
+
+    for offset in offsets {
+      across = max(0.0, tank.body.position.x + offset * tank.body.angle.cos() - position.x)
+      down = tank.body.position.y + offset * tank.body.angle.sin() - position.y
+      least = min(least, (across * across + down * down).sqrt() - 1.9)
+    }
+  }
+
+  least
+}

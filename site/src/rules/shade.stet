@@ -18,15 +18,13 @@ spec fn is_inside(disc: Disc, x: Int, y: Int) -> Bool {
   across * across + down * down <= disc.radius * disc.radius
 }
 
-// This is what "blocked" means: somewhere on the way from the point to the sun, there's water.
-pub spec fn meets_water(point: Point, water: [Disc]) -> Bool {
-  any disc in water {
-    any x: Int { x <= point.x and is_inside(disc, x, point.y) }
-  }
+// This is what "blocked" means: somewhere on the way from the point to the sun, it's in the disc.
+pub spec fn meets_disc(point: Point, disc: Disc) -> Bool {
+  any x: Int { x <= point.x and is_inside(disc, x, point.y) }
 }
 
 fn Disc.blocks(self, point: Point) -> Bool {
-  claim result == any x: Int { x <= point.x and is_inside(self, x, point.y) }
+  claim result == meets_disc(point, self)
 
   // If any of the line is in the disc, then the part that's nearest to its center is.
   nearest_x = min(point.x, @center.x)
@@ -37,7 +35,7 @@ fn Disc.blocks(self, point: Point) -> Bool {
 }
 
 pub fn is_shaded(point: Point, water: [Disc]) -> Bool {
-  claim result == meets_water(point, water)
+  claim result == any disc in water { meets_disc(point, disc) }
 
   water.any(disc => disc.blocks(point))
 }

@@ -37,6 +37,11 @@ pub fn Tank.bladder_centers(self) -> List<Vector> {
 // No part of the cage is further than this from the tank's center.
 pub fn Tank.extent(self) -> F64 { @bladder_offset(@bladders - 1) + cage_radius }
 
+// The water in one bladder, to the nearest millimeter.
+pub spec fn Tank.bladder_disc(self, bladder: Int) -> Disc {
+  Disc { center: Point.of(@bladder_center(bladder)), radius: shade.millimeters(bladder_radius) }
+}
+
 pub fn Tank.water(self) -> List<Disc> {
   radius = shade.millimeters(bladder_radius)
   @bladder_centers().map(center => Disc { center: Point.of(center), radius })

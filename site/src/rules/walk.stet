@@ -2,7 +2,6 @@
 import ./astronaut { Astronaut, Order, Refusal, is_equal_and_opposite, shoved_tank }
 import ./forecast { Forecast, Outlook }
 import ./holds { Hold }
-import ./shade { Point, meets_water }
 import ./vector { Vector }
 import ./world { World }
 
@@ -118,9 +117,7 @@ pub fn Walk.ordered(take self, order: Order) -> Walk {
   self
 }
 
-spec fn Walk.is_behind_water(self) -> Bool {
-  meets_water(Point.of(@her.body.position), @world.water())
-}
+spec fn Walk.is_behind_water(self) -> Bool { @world.is_behind_a_bladder(@her.body.position) }
 
 pub fn Walk.advance(edit self) {
   claim @tick() == old @tick() + 1 and identical(@mission, old @mission)

@@ -1,7 +1,7 @@
 // The station and its tanks, as they move when nobody touches them. Positions are in the sun's
 // frame, in which a loose body goes in a straight line, unless they're said to be on board.
 import ./body { Body, Push }
-import ./shade { Disc, Point }
+import ./shade { Disc, Point, meets_disc }
 import ./station { Station, beam_half_width }
 import ./tank { Tank, cage_radius }
 import ./ticks
@@ -26,9 +26,31 @@ pub fn World.on_board(self, position: Vector) -> Vector { position.turned(-@angl
 pub fn World.rung_position(self, rung: Int) -> Vector { @station.rungs[rung].turned(@angle()) }
 
 // Only the tanks give shelter. A flare goes straight through the trusses.
-pub fn World.water(self) -> List<Disc> { @tanks.flat_map(tank => tank.water()) }
+pub fn World.water(self) -> List<Disc> {
+  // It has each bladder of each tank, and nothing else.
+  claim every tank in @tanks {
+    every bladder in 0..tank.bladders { result.has(tank.bladder_disc(bladder)) }
+  }
+
+  claim every disc in result {
+    any tank in @tanks {
+      any bladder in 0..tank.bladders { disc == tank.bladder_disc(bladder) }
+    }
+  }
+
+  @tanks.flat_map(tank => tank.water())
+}
+
+// What shelter means. It goes by the tanks themselves, so that it shares no slip with `water`.
+pub spec fn World.is_behind_a_bladder(self, position: Vector) -> Bool {
+  any tank in @tanks {
+    any bladder in 0..tank.bladders { meets_disc(Point.of(position), tank.bladder_disc(bladder)) }
+  }
+}
 
 pub fn World.is_shaded(self, position: Vector) -> Bool {
+  claim result == @is_behind_a_bladder(position)
+
   shade.is_shaded(Point.of(position), @water())
 }
 

@@ -1,4 +1,5 @@
-import ./fixtures { tank_at, world_with }
+import ./tank { BladderCount }
+import ./fixtures { clearance, tank_at, world_with }
 
 fn run(edit world: World, seconds: Int) {
   for _ in 0..seconds * ticks.per_second { world.advance() }
@@ -40,4 +41,26 @@ test "a tank gives shade and a truss doesn't" {
   world = world_with([tank_at(Vector(10.0, 8.0))])
   expect world.is_shaded(Vector(30.0, 9.8))
   expect not world.is_shaded(each(Vector(30.0, 10.0), Vector(0.0, 8.0), Vector(30.0, 0.0)))
+}
+
+data Placing { bladders: BladderCount, x: i8, y: i8, angle: i8 }
+type Layout = List<Placing> where it.size <= 8
+
+fn Placing.tank(self) -> Tank {
+  var placed = Tank(@bladders, 0, 99.0)
+  placed.body.position = Vector(F64(@x), F64(@y)) / 5.0
+  placed.body.angle = F64(@angle) / 10.0
+  placed
+}
+
+test "however the tanks lie, their shade is the plain model's to within 2 mm" (layout: Layout) {
+  world = world_with(layout.map(placing => placing.tank()))
+  for tank in world.tanks {
+    // These points spiral out from the tank, to 7 m.
+    for step in 0..70 {
+      position = tank.body.position + Vector.polar(F64(step) / 10.0, F64(step) * 2.4)
+      margin = clearance(world.tanks, position)
+      if margin.abs() > 0.002 { expect world.is_shaded(position) == (margin < 0.0) }
+    }
+  }
 }
