@@ -72,7 +72,11 @@ fn is_exposure(book: Logbook, entry: Entry) -> Bool {
 
 fn describe(book: Logbook, entry: Entry) -> Text {
   match entry.event {
-    :kicked(_, speed, recoil) => "Kick {book.kicks_by(entry.tick)}: {speed.to_fixed(1)} m/s, tank {recoil.to_fixed(1)} m/s back"
+    :kicked(tank, push, recoil) => {
+      speed = book.walk.her.body.speed_from(push).to_fixed(1)
+      tank_speed = book.walk.world.tanks[tank].body.speed_from(recoil).to_fixed(1)
+      "Kick {book.kicks_by(entry.tick)}: {speed} m/s, tank {tank_speed} m/s back"
+    }
     :caught(tank) => if tank is none { "Caught a truss" } else { "Caught a tank" }
     :burst_began(burst) => "Class {burst.class.letter} burst: {wording.dose(book.dose_from(burst))}"
     :repaired(index) => "{book.walk.mission.repairs[index].name} fixed"

@@ -55,3 +55,15 @@ test "a kick that loses her opens the log, and can be taken back" {
   tab.click("Undo kick")
   expect text_of(tab, ".countdown") == "12.0 s"
 }
+
+test "a tank of four bladders is logged as going back a quarter as fast as she flies" {
+  set_time_limit(2m)
+  tab = open_game()
+  tab.press("f")
+  click_on(tab, Vector(-3.5, -18.0))
+  wait(4s)
+  kick_by(tab, Vector(0.0, -10.0))
+  wait(1s)
+  tab.click("Log")
+  expect tab.texts(css(".entries div"))[0] == "Kick 1: 4.0 m/s, tank 1.0 m/s back"
+}

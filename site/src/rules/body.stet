@@ -17,6 +17,8 @@ fn whole(units: F64) -> Int { units.round().to_int() else panic("a push isn't fi
 
 pub fn Push.newton_seconds(self) -> Vector { Vector(F64(@x), F64(@y)) / units_per_newton_second }
 
+pub fn Push.minus(self, other: Push) -> Push { Push { x: @x - other.x, y: @y - other.y } }
+
 // `mass` is in kilograms, `inertia` in kilogram square meters and `spin` in radians a second.
 pub data Body {
   mass: F64,
@@ -33,6 +35,9 @@ pub fn Body.velocity(self) -> Vector { @momentum.newton_seconds() / @mass }
 pub fn Body.velocity_at(self, point: Vector) -> Vector {
   @velocity() + (point - @position).quarter_turned() * @spin
 }
+
+// How much a push changes this body's velocity, in meters a second.
+pub fn Body.speed_from(self, push: Push) -> F64 { push.newton_seconds().length() / @mass }
 
 pub fn Body.set_velocity(edit self, velocity: Vector) { @momentum = Push.of(velocity * @mass) }
 

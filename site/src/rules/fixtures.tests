@@ -40,7 +40,8 @@ pub fn practice(shelter_y: F64 = 20.0) -> Mission {
 }
 
 // A plain model of shade: by how many meters the line from a position to the sun misses all the
-// water, which is negative in shade. It lays the bladders out for itself, so it mustn't call `Tank`.
+// water, which is negative in shade. It lays the bladders out for itself, so it mustn't call
+// `Tank`.
 pub fn clearance(tanks: [Tank], position: Vector) -> F64 {
   var least = 1e9
   for tank in tanks {

@@ -1,5 +1,6 @@
 // A walk together with its record: where she was on every tick, and what happened along the way.
-import ./astronaut { Order, Refusal }
+import ./astronaut { Order, Refusal, is_equal_and_opposite }
+import ./body { Push, has_gained }
 import ./forecast { Burst }
 import ./vector { Vector }
 import ./walk { Ending, Mission, Walk }
@@ -9,12 +10,17 @@ const ticks_per_snapshot = 15
 // Where she was on board, and the dose that she took there in one tick.
 pub data Mark { position: Vector, dose: Int }
 
+// In a kick, `push` is the momentum that she gained, and `recoil` is what the tank gained.
 pub type Event =
-  | kicked(tank: Int, speed: F64, recoil: F64)
+  | kicked(tank: Int, push: Push, recoil: Push)
   | caught(tank: Int?)
   | burst_began(Burst)
   | repaired(Int)
   | ended(Ending)
+
+spec fn Event.is_balanced(self) -> Bool {
+  if self is :kicked(_, push, recoil) { push.x == -recoil.x and push.y == -recoil.y } else { true }
+}
 
 pub data Entry { tick: Int, event: Event }
 
@@ -27,6 +33,8 @@ pub type Logbook {
 }
   // The path accounts for all of her dose.
   claim @marks.sum(mark => mark.dose) == @walk.dose
+  // Each kick's two pushes, which are measured separately, cancel.
+  claim every entry in @entries { entry.event.is_balanced() }
 
 pub fn Logbook.new(mission: Mission) -> Logbook {
   start = Walk(mission)
@@ -44,6 +52,12 @@ pub fn Logbook.advance(edit self) {
     identical(self, old self)
   }
 
+  // Entries are only ever added, under the tick on which they happened.
+  spec earlier = old @entries.size
+  claim earlier <= @entries.size and @entries[..earlier] == old @entries
+  claim every entry in @entries[earlier..] { entry.tick == @walk.tick() }
+  claim reports_any_kick(@entries[earlier..].map(entry => entry.event), old @walk, @walk)
+
   if @walk.ending() is not none { return }
   was = @walk
   @walk.advance()
@@ -52,17 +66,33 @@ pub fn Logbook.advance(edit self) {
   if was.tick() % ticks_per_snapshot == 0 { @snapshots.push(was) }
 }
 
+// Whether a tick's events have one kick if she let go and else none, with the push that its tank
+// got.
+spec fn reports_any_kick(events: [Event], was: Walk, now: Walk) -> Bool {
+  has_let_go = was.her.held_tank() is not none and now.her.grip is none
+  events.count(event => event is :kicked(_, _, _)) == (if has_let_go { 1 } else { 0 })
+    and every event in events {
+      if event is :kicked(tank, _, recoil) {
+        (unkicked, kicked) = (was.world.left_alone().tanks, now.world.tanks)
+        tank == was.her.held_tank()
+          and 0 <= tank < min(unkicked.size, kicked.size)
+          and has_gained(unkicked[tank].body, kicked[tank].body, recoil.x, recoil.y)
+      }
+    }
+}
+
 fn events_between(was: Walk, now: Walk) -> List<Event> {
+  proved require is_equal_and_opposite(was.her, now.her, was.world.left_alone(), now.world)
+  claim reports_any_kick(result, was, now)
+  claim every event in result { event.is_balanced() }
+
   var events = List<Event>()
   if was.outlook() is :coming(_) and now.outlook() is :raging(burst) {
     events.push(:burst_began(burst))
   }
 
-  if now.her.grip is none
-      and was.her.held_tank() is some(tank)
-      and was.her.planned_kick is some(kick) {
-    mass_ratio = was.her.body.mass / was.world.tanks[tank].body.mass
-    events.push(:kicked(tank, kick.length(), kick.length() * mass_ratio))
+  if now.her.grip is none and was.her.held_tank() is some(tank) {
+    events.push(measured_kick(was, now, tank))
   }
 
   if was.her.grip is none and now.her.grip is not none { events.push(:caught(now.her.held_tank())) }
@@ -72,6 +102,14 @@ fn events_between(was: Walk, now: Walk) -> List<Event> {
 
   if now.ending() is some(ending) { events.push(:ended(ending)) }
   events
+}
+
+// A kick is measured against how the tank would have moved without it, and she with the tank. That
+// leaves out whatever its tether or a bump did on the same tick.
+fn measured_kick(was: Walk, now: Walk, tank: Int) -> Event {
+  (unkicked, kicked) = (was.world.left_alone().tanks[tank].body, now.world.tanks[tank].body)
+  riding = Push.of(unkicked.velocity_at(now.her.body.position) * was.her.body.mass)
+  :kicked(tank, now.her.body.momentum.minus(riding), kicked.momentum.minus(unkicked.momentum))
 }
 
 // What she has taken from a burst so far.
