@@ -33,6 +33,8 @@ pub type Logbook {
 }
   // The path accounts for all of her dose.
   claim @marks.sum(mark => mark.dose) == @walk.dose
+  // It has a mark for every tick, so a tick's number finds its mark.
+  claim @marks.size == @walk.tick() + 1
   // Each kick's two pushes, which are measured separately, cancel.
   claim every entry in @entries { entry.event.is_balanced() }
 
@@ -41,7 +43,11 @@ pub fn Logbook.new(mission: Mission) -> Logbook {
   Logbook { marks: [Mark { position: start.her_place(), dose: 0 }], walk: start }
 }
 
-pub fn Logbook.obey(edit self, order: Order) -> Refusal? { @walk.obey(order) }
+pub fn Logbook.obey(edit self, order: Order) -> Refusal? {
+  claim identical(self, Logbook { ..old self, walk: (old @walk).ordered(order) })
+
+  @walk.obey(order)
+}
 
 pub fn Logbook.advance(edit self) {
   // Each tick adds one mark, which has her place and whatever her dose rose by.
@@ -56,7 +62,10 @@ pub fn Logbook.advance(edit self) {
   spec earlier = old @entries.size
   claim earlier <= @entries.size and @entries[..earlier] == old @entries
   claim every entry in @entries[earlier..] { entry.tick == @walk.tick() }
-  claim reports_any_kick(@entries[earlier..].map(entry => entry.event), old @walk, @walk)
+  claim if old @walk.ending() is none {
+    added = @entries[earlier..].map(entry => entry.event)
+    reports_any_kick(added, old @walk, @walk) and reports_any_burst(added, old @walk)
+  }
 
   if @walk.ending() is not none { return }
   was = @walk
@@ -81,9 +90,19 @@ spec fn reports_any_kick(events: [Event], was: Walk, now: Walk) -> Bool {
     }
 }
 
+// Whether the events of the tick after `was` have a burst just if its countdown has run out.
+spec fn reports_any_burst(events: [Event], was: Walk) -> Bool {
+  every burst: Burst {
+    events.has(:burst_began(burst))
+      == (was.outlook() == :coming(burst) and burst.start == was.tick() + 1)
+  }
+}
+
 fn events_between(was: Walk, now: Walk) -> List<Event> {
+  proved require now.tick() == was.tick() + 1 and identical(now.mission, was.mission)
   proved require is_equal_and_opposite(was.her, now.her, was.world.left_alone(), now.world)
   claim reports_any_kick(result, was, now)
+  claim reports_any_burst(result, was)
   claim every event in result { event.is_balanced() }
 
   var events = List<Event>()
@@ -97,6 +116,8 @@ fn events_between(was: Walk, now: Walk) -> List<Event> {
 
   if was.her.grip is none and now.her.grip is not none { events.push(:caught(now.her.held_tank())) }
   for index, left in now.work_left {
+    invariant reports_any_kick(events, was, now) and reports_any_burst(events, was)
+
     if left == 0 and was.work_left[index] > 0 { events.push(:repaired(index)) }
   }
 

@@ -21,6 +21,17 @@ test "the path is marked just where she was exposed" {
   expect book.walk.mission.forecast.bursts.map(burst => book.dose_from(burst)) == [4500, 0]
 }
 
+test "the replay's snapshots agree with the path" {
+  var book = Logbook(practice())
+  expect book.obey(:crawl(:handle(0, 1))) is none
+  book.run(300)
+  expect book.snapshots.map(it => it.tick()) == List.filled_by(20, index => 15 * index)
+  for snapshot in book.snapshots {
+    expect snapshot.her_place() == book.marks[snapshot.tick()].position
+    expect snapshot.dose == book.marks[..snapshot.tick() + 1].sum(mark => mark.dose)
+  }
+}
+
 test "a whole walk is written up once, and nothing is added after it ends" {
   var book = Logbook(practice(0.0))
   orders: List<Order> = [

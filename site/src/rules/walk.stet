@@ -15,6 +15,7 @@ pub data Repair { name: Text, rung: Int, ticks: Int }
 
 // A quick walk takes fewer ticks than `par`.
 pub data Mission { start: World, forecast: Forecast, airlock: Int, repairs: List<Repair>, par: Int }
+  where start.tick == 0
 
 // Her air lasts for one turn of the station.
 pub fn Mission.air(self) -> Int { @start.station.ticks_per_turn }
