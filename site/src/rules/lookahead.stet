@@ -49,6 +49,7 @@ pub fn shelter(take walk: Walk) -> Shelter? {
   }
 
   var found = Shelter { burst, world: walk.world, safe_holds: holds.all(walk.world), dose: 0 }
+  if walk.tick() >= burst.start { keep_shaded(edit found.safe_holds, walk.world) }
   var is_outside = true
   while walk.tick() + 1 < burst.end {
     if walk.ending() == :home { is_outside = false }
@@ -56,9 +57,13 @@ pub fn shelter(take walk: Walk) -> Shelter? {
     if walk.tick() < burst.start { continue }
     if walk.tick() == burst.start { found.world = walk.world }
     if is_outside { found.dose += walk.exposure() }
-    water = walk.world.water()
-    found.safe_holds.retain(hold => shade.is_shaded(Point.of(hold.position(walk.world)), water))
+    keep_shaded(edit found.safe_holds, walk.world)
   }
 
   found
+}
+
+fn keep_shaded(edit candidates: List<Hold>, world: World) {
+  water = world.water()
+  candidates.retain(hold => shade.is_shaded(Point.of(hold.position(world)), water))
 }

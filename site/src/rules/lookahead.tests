@@ -44,6 +44,12 @@ test "during a burst only the rest of it counts, and after the last there's noth
   expect shelter(at_tick(Walk(practice(0.0)), 1200)) is none
 }
 
+test "even on a burst's last tick, a hold that's in the sun isn't safe" {
+  last = shelter(at_tick(Walk(practice()), 129)) else panic("no burst")
+  expect last.dose == 0 and last.safe_holds.has(:handle(0, 4))
+  expect not last.safe_holds.has(:rung(0))
+}
+
 test "a burst can't reach her if she'll be inside by then" {
   repaired = at_tick(ordered(Walk(practice()), :crawl(:rung(2))), 200)
   expect shelter(repaired)?.dose == 150_000
