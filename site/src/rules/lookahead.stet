@@ -39,31 +39,134 @@ pub data Shelter {
   safe_holds: List<Hold>,
   // What she has still to take from it.
   dose: Int,
+  // The walk on each tick from now to the burst's last, which only the claims below see.
+  future: ProofOnly<List<Walk>>,
+}
+
+// Whether these are the walk and its next ticks, with no more orders.
+spec fn plays_on_from(future: [Walk], walk: Walk) -> Bool {
+  future.size > 0
+    and identical(future[0], walk)
+    and every i in 1..future.size { is_followed_by(future[i - 1], future[i]) }
+}
+
+spec fn is_followed_by(before: Walk, after: Walk) -> Bool {
+  opaque
+
+  identical(after, before.advanced())
+}
+
+spec fn is_sheltered(hold: Hold, world: World) -> Bool {
+  opaque
+
+  world.is_behind_a_bladder(hold.position(world))
+}
+
+spec fn stays_sheltered(hold: Hold, future: [Walk], start: Int) -> Bool {
+  opaque
+
+  every then in future { then.tick() < start or is_sheltered(hold, then.world) }
+}
+
+proof fn one_tick_more(hold: Hold, future: [Walk], next: Walk, start: Int) {
+  claim stays_sheltered(hold, future + [next], start)
+    == (stays_sheltered(hold, future, start)
+      and (next.tick() < start or is_sheltered(hold, next.world)))
+}
+
+spec fn are_the_safe_holds(safe: [Hold], world: World, future: [Walk], start: Int) -> Bool {
+  every hold: Hold {
+    safe.has(hold) == (holds.all(world).has(hold) and stays_sheltered(hold, future, start))
+  }
+}
+
+spec fn stays_outside(future: [Walk], ticks: Int) -> Bool {
+  every i, then in future { i >= ticks or then.ending() != :home }
+}
+
+// Whether this is her dose when she first gets home, or at the end if she doesn't.
+spec fn is_final_dose(dose: Int, future: [Walk]) -> Bool {
+  every i, then in future {
+    is_last = i + 1 == future.size or then.ending() == :home
+    if is_last and stays_outside(future, i) { then.dose == dose }
+  }
 }
 
 // How the present or next burst will go, if there is one.
 pub fn shelter(take walk: Walk) -> Shelter? {
+  spec now = old walk
+  claim match result {
+    some(ahead) => now.outlook() == :coming(ahead.burst) or now.outlook() == :raging(ahead.burst)
+    none => now.outlook() == :clear
+  }
+
+  claim if result is some(ahead) {
+    plays_on_from(ahead.future, now) and now.tick() + ahead.future.size == ahead.burst.end
+  }
+
+  // A hold is called safe just if it will be in shade on every tick that's left of the burst.
+  claim if result is some(ahead) {
+    are_the_safe_holds(ahead.safe_holds, now.world, ahead.future, ahead.burst.start)
+  }
+
+  // She'll take just the dose that's foretold.
+  claim if result is some(ahead) { is_final_dose(now.dose + ahead.dose, ahead.future) }
+
   burst = match walk.outlook() {
     :coming(next) | :raging(next) => next
     :clear => return none
   }
 
-  var found = Shelter { burst, world: walk.world, safe_holds: holds.all(walk.world), dose: 0 }
-  if walk.tick() >= burst.start { keep_shaded(edit found.safe_holds, walk.world) }
-  var is_outside = true
+  var world = walk.world, safe_holds = holds.all(walk.world), dose = 0, is_outside = true
+  spec var future: List<Walk> = [walk]
+  if walk.tick() >= burst.start { safe_holds = in_shade(safe_holds, walk.world) }
   while walk.tick() + 1 < burst.end {
+    invariant walk.tick() < burst.end and identical(walk.mission, now.mission)
+    invariant plays_on_from(future, now) and now.tick() + future.size == walk.tick() + 1
+    invariant identical(future[future.size - 1], walk)
+    invariant are_the_safe_holds(safe_holds, now.world, future, burst.start)
+    invariant is_outside == stays_outside(future, future.size - 1)
+    invariant is_final_dose(now.dose + dose, future)
+
     if walk.ending() == :home { is_outside = false }
     walk.advance()
+    spec earlier = future
+    spec future = earlier + [walk]
+    prove every hold: Hold {
+      if holds.all(now.world).has(hold) {
+        is_safe_now = walk.tick() < burst.start or is_sheltered(hold, walk.world)
+        stays_sheltered(hold, future, burst.start)
+          == (stays_sheltered(hold, earlier, burst.start) and is_safe_now)
+      }
+    } by {
+      one_tick_more(hold, earlier, walk, burst.start)
+    }
+
     if walk.tick() < burst.start { continue }
-    if walk.tick() == burst.start { found.world = walk.world }
-    if is_outside { found.dose += walk.exposure() }
-    keep_shaded(edit found.safe_holds, walk.world)
+    if walk.tick() == burst.start { world = walk.world }
+    if is_outside { dose += walk.exposure() }
+    safe_holds = in_shade(safe_holds, walk.world)
   }
 
-  found
+  Shelter { burst, world, safe_holds, dose, future: proof_only(future) }
 }
 
-fn keep_shaded(edit candidates: List<Hold>, world: World) {
+fn in_shade(candidates: [Hold], world: World) -> List<Hold> {
+  claim every hold: Hold {
+    result.has(hold) == (candidates.has(hold) and is_sheltered(hold, world))
+  }
+
   water = world.water()
-  candidates.retain(hold => shade.is_shaded(Point.of(hold.position(world)), water))
+  var shaded = List<Hold>()
+  for index, candidate in candidates {
+    invariant every hold: Hold {
+      shaded.has(hold) == (candidates[..index].has(hold) and is_sheltered(hold, world))
+    }
+
+    is_shaded = shade.is_shaded(Point.of(candidate.position(world)), water)
+    prove is_shaded == is_sheltered(candidate, world)
+    if is_shaded { shaded.push(candidate) }
+  }
+
+  shaded
 }

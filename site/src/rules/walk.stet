@@ -154,3 +154,9 @@ pub fn Walk.advance(edit self) {
   @dose += @exposure()
   if @repair_in_hand() is some(index) { @work_left[index] -= 1 }
 }
+
+// The walk as it will be a tick later.
+pub fn Walk.advanced(take self) -> Walk {
+  @advance()
+  self
+}
