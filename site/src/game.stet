@@ -39,6 +39,9 @@ var before_kicks: List<Logbook> = []
 // renewed at each order, as a burst begins or ends, and as she passes into or out of its shade.
 var settled = @book.walk
 
+// Looking ahead from it is as good as looking ahead from now, whatever the player has done.
+tested claim @settled.leads_to(@book.walk) and @settled.outlook() == @book.walk.outlook()
+
 pub live walk = @book.walk
 pub live ending = @walk.ending()
 pub live shows_log = @is_log_open or @ending is not none

@@ -160,3 +160,10 @@ pub fn Walk.advanced(take self) -> Walk {
   @advance()
   self
 }
+
+// Whether the walk turns into `later` with no more orders.
+pub fn Walk.leads_to(self, later: Walk) -> Bool {
+  var played = copy self
+  while played.tick() < later.tick() { played.advance() }
+  played == later
+}
