@@ -6,7 +6,7 @@ import ./rules/logbook { Logbook }
 import ./rules/lookahead
 import ./rules/medals { Score }
 import ./rules/missions { Shift }
-import ./rules/ticks
+import ./rules/pacer { Pacer }
 import ./rules/vector { Vector }
 import ./sound
 import ./wording
@@ -156,19 +156,19 @@ pub fn toggle_hurry() { @is_hurried = not @is_hurried }
 task keep_time {
   run while not @is_paused and @aim is none and not @shows_log
 
-  var last_frame = await Window.next_frame(), ticks_due = 0.0
+  var pacer = Pacer(), last_frame = microseconds(await Window.next_frame())
   loop {
-    now = await Window.next_frame()
-
-    // A hidden tab gets no frames, and she shouldn't pay for the time that it was away.
-    seconds = min(now - last_frame, 250.0) / 1000.0
+    now = microseconds(await Window.next_frame())
+    due = pacer.ticks_due(max(0, now - last_frame), if @is_hurried { :hurried } else { :steady })
     last_frame = now
-    ticks_due += seconds * F64(ticks.per_second) * (if @is_hurried { 3.0 } else { 1.0 })
-    while ticks_due >= 0.5 and @ending is none {
-      advance()
-      ticks_due -= 1.0
+    for _ in 0..due {
+      if @ending is none { advance() }
     }
   }
+}
+
+fn microseconds(milliseconds: F64) -> Int {
+  (milliseconds * 1000.0).round().to_int() else panic("a frame's time isn't finite")
 }
 
 fn advance() {
