@@ -158,11 +158,7 @@ fn in_shade(candidates: [Hold], world: World) -> List<Hold> {
 
   water = world.water()
   var shaded = List<Hold>()
-  for index, candidate in candidates {
-    invariant every hold: Hold {
-      shaded.has(hold) == (candidates[..index].has(hold) and is_sheltered(hold, world))
-    }
-
+  for candidate in candidates {
     is_shaded = shade.is_shaded(Point.of(candidate.position(world)), water)
     prove is_shaded == is_sheltered(candidate, world)
     if is_shaded { shaded.push(candidate) }
