@@ -51,6 +51,7 @@ pub fn Astronaut.why_no_kick(self) -> Refusal? {
 pub fn Astronaut.obey(edit self, world: World, order: Order) -> Refusal? {
   claim identical(@body, old @body)
   claim if result is not none { identical(self, old self) }
+  claim if order is :kick(_) { (result is none) == (old @grip is some(:handle(_, _))) }
 
   grip = @grip else return :adrift
   match order {

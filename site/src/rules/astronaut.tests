@@ -109,6 +109,17 @@ test "a kick from a tumbling tank adds her aim, as seen on board, to the speed o
   }
 }
 
+test "she flies through a tether without catching it" {
+  var scene = scene_from(:knot(0, 2))
+  knot = copy scene.her.body.position
+  scene.her.grip = none
+  scene.her.body.position = knot + Vector(-6.0, 0.0)
+  scene.her.body.set_velocity(Vector(3.0, 0.0))
+  scene.run(240)
+  expect scene.her.grip is none
+  expect scene.her.body.position.distance_to(knot + Vector(6.0, 0.0)) < 1e-9
+}
+
 test "she can only kick a tank, and can do nothing while she's adrift" {
   var climbing = scene_from(each(Hold.rung(0), Hold.knot(0, 2)))
   expect climbing.order(:kick(Vector(3.0, 0.0))) == :not_on_tank

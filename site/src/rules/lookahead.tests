@@ -1,4 +1,5 @@
 import ./astronaut { Order }
+import ./clean_runs { clean_run }
 import ./fixtures { practice }
 import ./missions { Shift }
 
@@ -26,6 +27,24 @@ test "a flight ends on the rung that she'll catch" {
 
 test "a flight at nothing is known to lose her" {
   expect flight(ordered(on_the_tank(), :kick(Vector(6.0, 0.0))))?.landing == :never_lands(:lost)
+}
+
+test "each flight of a real mission goes just as was foreseen" {
+  shift = each(Shift.all)
+  var played = Walk(shift.mission())
+  for (tick, order) in clean_run(shift) {
+    played = ordered(at_tick(played, tick), order)
+    if order is :crawl(_) { continue }
+    foreseen = flight(played) else panic("no flight")
+    var flying = copy played
+    for place in foreseen.path[1..] {
+      flying.advance()
+      expect flying.her_place() == place
+    }
+
+    expect foreseen.start == tick
+      and flying.her.grip.map(hold => Landing.catches(hold)) == foreseen.landing
+  }
 }
 
 test "a burst's shelter and dose are known before it comes" {

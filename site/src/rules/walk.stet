@@ -92,6 +92,13 @@ pub fn Walk.ending(self) -> Ending? {
     @her.grip == :rung(@mission.airlock) and every left in @work_left { left == 0 }
   }
 
+  // She's never lost while she has hold of something, or while she's inside the dial.
+  claim if result == :lost { @her.grip is none and @her.body.position.length() > edge }
+
+  // Her air lasts for one turn of the station, and no walk outlasts it.
+  spec turn = @mission.start.station.ticks_per_turn
+  claim if @tick() < turn { result != :out_of_air } else { result is not none }
+
   if @dose >= dose_limit { return :overdosed }
   if @is_repaired() and @her.rests_on(:rung(@mission.airlock)) { return :home }
   is_leaving = @her.grip is none and @her.body.position.dot(@her.body.velocity()) > 0.0
