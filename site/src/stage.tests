@@ -1,3 +1,4 @@
+import math { tau }
 import test_tabs { TestColor, wait }
 import ./player { click_on, color_of, drag_by, open_game, open_on_a_tank, text_of }
 import ./rules/fixtures { clearance }
@@ -25,6 +26,26 @@ test "every tank's shadow is drawn just where the plain model puts it" {
         expect (color_of(tab, place).b < 45) == (margin < 0.0)
       }
     }
+  }
+}
+
+test "the drawn shadows still match the plain model a quarter of a turn later" {
+  set_time_limit(4m)
+  tab = open_game()
+  tab.press("f")
+  tab.click("Play")
+  wait(10s)
+  var world = Shift.first_push.mission().start
+  for _ in 0..1800 { world.advance() }
+
+  // This circle lies in open sky, between the trusses and the dial.
+  for step in 0..180 {
+    place = Vector.polar(36.0, tau * F64(step) / 180.0)
+    margin = clearance(world.tanks, place.turned(-tau / 4.0))
+
+    // One pixel may be a star, so this takes the darker of two on the same ray from the sun.
+    blue = min(color_of(tab, place).b, color_of(tab, place + Vector(0.0, 0.7)).b)
+    if margin.abs() > 0.3 { expect (blue < 45) == (margin < 0.0) }
   }
 }
 
