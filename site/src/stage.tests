@@ -29,22 +29,25 @@ test "every tank's shadow is drawn just where the plain model puts it" {
   }
 }
 
-test "the drawn shadows still match the plain model a quarter of a turn later" {
+// Shadows overlap, but each of the 13 bladders casts some shade of its own at one of these times.
+test "the drawn shadows still match the plain model once the sun has moved" {
   set_time_limit(4m)
+  seconds = each(3, 15, 30)
   tab = open_game()
   tab.press("f")
   tab.click("Play")
-  wait(10s)
+  wait(1s * seconds / 3)
   var world = Shift.first_push.mission().start
-  for _ in 0..1800 { world.advance() }
+  for _ in 0..seconds * 60 { world.advance() }
+  sun_turn = tau * F64(seconds) / 120.0
 
   // This circle lies in open sky, between the trusses and the dial.
   for step in 0..180 {
     place = Vector.polar(36.0, tau * F64(step) / 180.0)
-    margin = clearance(world.tanks, place.turned(-tau / 4.0))
+    margin = clearance(world.tanks, place.turned(-sun_turn))
 
     // One pixel may be a star, so this takes the darker of two on the same ray from the sun.
-    blue = min(color_of(tab, place).b, color_of(tab, place + Vector(0.0, 0.7)).b)
+    blue = min(color_of(tab, place).b, color_of(tab, place + Vector.polar(0.7, sun_turn)).b)
     if margin.abs() > 0.3 { expect (blue < 45) == (margin < 0.0) }
   }
 }
