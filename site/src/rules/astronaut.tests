@@ -62,6 +62,29 @@ test "landing on a tank shoves it along" {
   expect scene.world.tanks[1].body.velocity().distance_to(Vector(0.0, 1.0)) < 0.001
 }
 
+fn scene_adrift(tank: Tank, position: Vector, velocity: Vector) -> Scene {
+  place = world_with([tank])
+  var her = Astronaut { ..Astronaut(place, :rung(0)), grip: none }
+  her.body.position = position
+  her.body.set_velocity(velocity)
+  Scene { her, world: place }
+}
+
+fn Scene.land(edit self) {
+  while @her.grip is none and @world.tick < 600 { @run(1) }
+  expect @her.held_tank() == 0
+}
+
+test "landing on the end of a still tank slows her down" {
+  var small = Tank(2, 5, 99.0)
+  small.body.position = Vector(0.0, 30.0)
+  var scene = scene_adrift(small, Vector(4.4, 24.0), Vector(0.0, 6.0))
+  scene.land()
+  expect scene.her.body.velocity().length() < 6.0
+  scene.run(1)
+  expect scene.her.body.velocity().length() < 6.0
+}
+
 // Runs a tick, and measures her velocity by how far she goes, without asking for her momentum.
 fn Scene.measure_velocity(edit self) -> Vector {
   from = @her.body.position
