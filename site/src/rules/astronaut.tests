@@ -1,4 +1,5 @@
 import math { tau }
+import ./tank { BladderCount }
 import ./fixtures { tank_at, world_with }
 
 data Scene { world: World, her: Astronaut }
@@ -83,6 +84,37 @@ test "landing on the end of a still tank slows her down" {
   expect scene.her.body.velocity().length() < 6.0
   scene.run(1)
   expect scene.her.body.velocity().length() < 6.0
+}
+
+fn energy(of: Body) -> F64 {
+  (of.mass * of.velocity().dot(of.velocity()) + of.inertia * of.spin * of.spin) / 2.0
+}
+
+test "however she lands on a tank, she's left moving with it, and the two gain no energy" (
+  bladders: BladderCount,
+  angle: i8,
+  spin: i8,
+  sideways: i8,
+  speed: u8,
+) {
+  var tank = Tank(bladders, 5, 99.0)
+  tank.body.position = Vector(0.0, 30.0)
+  tank.body.angle = F64(angle) / 40.0
+  tank.body.spin = F64(spin) / 200.0
+
+  // She heads for one point or another along the tank's length.
+  target = tank.body.position + Vector.polar(F64(sideways) / 128.0 * tank.extent(), tank.body.angle)
+  velocity = Vector(0.0, 3.0 + F64(speed) / 40.0)
+  var scene = scene_adrift(tank, target - Vector(0.0, 15.0), velocity)
+  before = energy(scene.her.body) + energy(tank.body)
+
+  // The tank may have turned out of her way by the time that she gets there.
+  while scene.her.grip is none and scene.world.tick < 600 { scene.run(1) }
+  if scene.her.grip is none { return }
+
+  (hers, tanks) = (scene.her.body, scene.world.tanks[0].body)
+  expect hers.velocity().distance_to(tanks.velocity_at(hers.position)) < 0.001
+  expect energy(hers) + energy(tanks) <= before
 }
 
 // Runs a tick, and measures her velocity by how far she goes, without asking for her momentum.
