@@ -230,8 +230,7 @@ fn Astronaut.catch_hold(edit self, edit world: World, hold: Hold) {
   if hold is :handle(index, _) {
     edit landed_on = world.tanks[index].body
     hands = @body.position
-    reduced_mass = @body.mass * landed_on.mass / (@body.mass + landed_on.mass)
-    push = Push.of((landed_on.velocity_at(hands) - @body.velocity()) * reduced_mass)
+    push = @body.push_to_keep_up_with(landed_on)
     body.push_apart(edit @body, edit landed_on, push, hands)
   }
 

@@ -52,6 +52,19 @@ pub fn Body.receive(edit self, push: Push, at: Vector) {
   @spin += (at - @position).cross(push.newton_seconds()) / @inertia
 }
 
+// The push on this body's center that leaves it moving with the part of `other` that it touches,
+// once `other` has had the opposite push.
+pub fn Body.push_to_keep_up_with(self, other: Body) -> Push {
+  gap = other.velocity_at(@position) - @velocity()
+  reduced_mass = @mass * other.mass / (@mass + other.mass)
+
+  // An off-center push turns `other` as well, and that closes part of the gap.
+  across = (@position - other.position).quarter_turned()
+  closed_by_turning =
+    across * (gap.dot(across) / (other.inertia / reduced_mass + across.dot(across)))
+  Push.of((gap - closed_by_turning) * reduced_mass)
+}
+
 // Whether a body's momentum has changed by exactly this much.
 pub spec fn has_gained(was: Body, now: Body, x: Int, y: Int) -> Bool {
   now.momentum.x - was.momentum.x == x and now.momentum.y - was.momentum.y == y

@@ -13,33 +13,32 @@ pub fn clean_run(shift: Shift) -> List<(Int, Order)> {
     :broken_wheel => [
       (120, :crawl(:handle(0, 1))), (360, :kick(Vector(6.0, 0.0))), (690, :kick(Vector(0.0, 6.0))),
       (1110, :crawl(:rung(64))), (1800, :crawl(:handle(4, 1))), (2280, :kick(Vector(-1.5, -5.5))),
-      (2640, :crawl(:handle(0, 1))), (2790, :kick(Vector(-1.0, -3.5))),
-      (2850, :kick(Vector(5.0, -3.0))), (3570, :crawl(:rung(50))), (4020, :crawl(:rung(43))),
-      (4620, :crawl(:handle(3, 1))), (5100, :kick(Vector(-3.5, -1.0))),
-      (5460, :crawl(:handle(3, 1))), (5580, :kick(Vector(-5.5, 1.5))),
+      (2850, :kick(Vector(4.5, -4.0))), (3210, :crawl(:rung(43))), (3570, :crawl(:rung(50))),
+      (4020, :crawl(:rung(43))), (4500, :crawl(:handle(3, 1))), (4980, :kick(Vector(-5.5, -2.5))),
+      (5340, :crawl(:handle(3, 1))), (5490, :kick(Vector(-6.0, 1.0))),
     ]
     :long_weld => [
       (360, :crawl(:handle(0, 1))), (690, :kick(Vector(4.0, 4.0))),
-      (1170, :kick(Vector(-5.0, 3.0))), (1590, :kick(Vector(5.5, 1.5))), (1860, :crawl(:rung(52))),
-      (3900, :crawl(:handle(3, 10))), (4740, :kick(Vector(0.0, -6.0))), (5310, :crawl(:rung(3))),
+      (1170, :kick(Vector(-4.5, 1.0))), (1680, :kick(Vector(2.0, 4.5))), (2040, :crawl(:rung(52))),
+      (2970, :crawl(:rung(56))), (3330, :crawl(:rung(52))), (4200, :crawl(:rung(60))),
+      (4740, :crawl(:handle(3, 1))), (4890, :kick(Vector(-0.5, -6.0))), (5430, :crawl(:rung(3))),
     ]
     :pinwheel => [
       (0, :crawl(:handle(1, 1))), (210, :kick(Vector(2.0, -3.0))), (870, :crawl(:handle(3, 1))),
       (1380, :kick(Vector(-5.0, 3.0))), (1680, :crawl(:rung(51))), (2250, :crawl(:handle(4, 1))),
       (2640, :kick(Vector(-1.0, -3.5))), (2970, :crawl(:handle(4, 1))),
       (3090, :kick(Vector(0.0, -6.0))), (3390, :crawl(:rung(8))), (3540, :crawl(:rung(15))),
-      (4110, :crawl(:handle(2, 3))), (4800, :kick(Vector(4.0, 4.0))),
-      (5130, :kick(Vector(1.5, 5.5))),
+      (4110, :crawl(:handle(2, 3))), (4770, :kick(Vector(3.5, 4.5))),
+      (5100, :kick(Vector(0.5, 2.5))),
     ]
     :big_one => [
       (0, :crawl(:handle(0, 2))), (270, :kick(Vector(3.5, 1.0))), (1050, :crawl(:handle(4, 1))),
-      (1350, :kick(Vector(-6.0, 0.0))), (1860, :kick(Vector(3.0, 5.0))), (2130, :crawl(:rung(62))),
-      (2730, :crawl(:handle(5, 1))), (3030, :kick(Vector(2.0, -3.0))),
-      (3270, :crawl(:handle(5, 1))), (3480, :kick(Vector(0.0, -6.0))),
-      (3630, :kick(Vector(-3.0, -2.0))), (4290, :crawl(:handle(2, 1))),
-      (4590, :kick(Vector(4.0, -4.0))), (4890, :crawl(:rung(36))), (5220, :crawl(:handle(3, 1))),
-      (5520, :kick(Vector(-3.0, 1.5))), (5700, :crawl(:rung(36))), (6180, :crawl(:handle(3, 1))),
-      (6480, :kick(Vector(-1.5, 5.5))), (6870, :crawl(:rung(4))),
+      (1350, :kick(Vector(-6.0, 0.0))), (1980, :kick(Vector(3.0, 5.0))), (2280, :crawl(:rung(62))),
+      (2970, :crawl(:handle(5, 1))), (3300, :kick(Vector(4.0, -3.5))),
+      (3420, :crawl(:handle(5, 1))), (3660, :kick(Vector(-3.0, -4.0))),
+      (4320, :crawl(:handle(2, 1))), (4620, :kick(Vector(4.5, -4.0))), (4950, :crawl(:rung(36))),
+      (5340, :crawl(:handle(3, 1))), (5640, :kick(Vector(-4.0, 1.5))), (5940, :crawl(:rung(36))),
+      (6270, :crawl(:handle(3, 1))), (6570, :kick(Vector(-0.5, 5.5))), (6780, :crawl(:rung(4))),
     ]
   }
 }
