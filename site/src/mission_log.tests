@@ -33,6 +33,18 @@ test "the chart is bright just where she was exposed, and the replay takes it ba
   expect color_of(tab, Vector(0.0, 8.0)).r < 130 and color_of(tab, Vector(-2.0, 0.0)) == dim
 }
 
+test "the chart is bright where she was exposed, even if she's still there" {
+  set_time_limit(2m)
+  tab = open_game()
+  tab.press("f")
+  click_on(tab, Vector(-8.0, 0.0))
+  wait(9s)
+  tab.click("Log")
+  wait(500ms)
+  expect text_of(tab, ".entries li") == "0:20 Class C burst: 24.0 mSv"
+  expect color_of(tab, Vector(-8.0, 0.0)) == bright
+}
+
 test "the log holds the clock and takes no orders, until it's closed" {
   tab = open_game()
   tab.click("Log")
