@@ -1,6 +1,7 @@
 // These play the page beside a walk of their own, which is given the same orders on the same ticks.
+import random
 import test_tabs { BrowserTab, TestColor, wait }
-import ./player { click_on, color_of, drag_by, open_game, point_to, text_of }
+import ./player { bright, click_on, color_of, drag_by, open_game, point_to, text_of }
 import ./rules/clean_runs { clean_run }
 import ./rules/fixtures { clearance }
 import ./rules/holds { Hold }
@@ -11,6 +12,13 @@ with test_tabs
 // Her glow, and the halos of the dots beside it, can tint a dot slightly.
 fn is_green(color: TestColor) -> Bool {
   (Int(color.r) - 95).abs() + (Int(color.g) - 240).abs() + (Int(color.b) - 200).abs() < 30
+}
+
+// Where one dot's smoothed rim lies over another dot, the browser's blending can be off by a step.
+fn is_bright(color: TestColor) -> Bool {
+  [(color.r, bright.r), (color.g, bright.g), (color.b, bright.b)].all(
+    ((seen, wanted)) => (Int(seen) - wanted).abs() <= 2
+  )
 }
 
 data Pair { tab: BrowserTab, model: Walk }
@@ -131,6 +139,43 @@ test "the greens and the verdict stay true through kicks off several tanks, a la
   wait(250ms)
   pair.expect_true_greens()
   pair.expect_true_verdict()
+}
+
+// She waits on one of the hub's 17 rungs, and leaves for another around the first burst. A walk
+// takes seconds to play, so just a few are drawn.
+test "wherever she goes, the chart is bright just where she was exposed" {
+  set_time_limit(4m)
+  var dice = random.new(each(1, 2, 3, 4, 5, 6))
+  var pair = open_pair(:first_push), burns = List<Vector>(), path = List<Vector>()
+  pair.tab.press("f")
+
+  // A hurried frame is 45 ticks.
+  leaving = 45 * (25 + dice.below(7))
+  for until in [leaving, leaving + 45 * (2 + dice.below(7))] {
+    pair.give(:crawl(:rung(dice.below(17))))
+    var played = copy pair.model
+    while played.tick() < until {
+      dose = played.dose
+      played.advance()
+      path.push(played.her_place())
+      if played.dose > dose { burns.push(played.her_place()) }
+    }
+
+    pair.play_to(until, ticks_a_second: 180)
+  }
+
+  pair.tab.press("l")
+  wait(250ms)
+  var last_read = Vector(99.0, 99.0)
+  for place in path.reversed() {
+    if place.distance_to(last_read) < 0.5 { continue }
+    last_read = place
+
+    // A burn is drawn wider than the path, so the pixels at its rim could go either way.
+    to_burn = burns.map(burn => burn.distance_to(place)).min() else 99.0
+    if to_burn < 0.01 { expect is_bright(color_of(pair.tab, place)) }
+    if to_burn > 1.0 { expect not is_bright(color_of(pair.tab, place)) }
+  }
 }
 
 // In the open, each tick of the first burst adds 0.1 mSv, so the gauge counts them one by one.

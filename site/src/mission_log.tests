@@ -1,10 +1,9 @@
 import test_tabs { TestColor, css, wait }
-import ./player { click_on, color_of, kick_by, open_game, open_on_a_tank, text_of }
+import ./player { bright, click_on, color_of, kick_by, open_game, open_on_a_tank, text_of }
 import ./rules/vector { Vector }
 
 with test_tabs
 
-const bright = TestColor { r: 255, g: 243, b: 176, a: 255 }
 const dim = TestColor { r: 93, g: 132, b: 216, a: 255 }
 
 test "the chart is bright just where she was exposed, and the replay takes it back" {
