@@ -19,9 +19,11 @@ fn paint(canvas: HTMLCanvasElement) {
 
 fn draw_log(pen: Pen) {
   walk = game.replayed
+  marks = game.book.marks[..walk.tick() + 1]
   scene.draw_surroundings(pen, walk)
-  trail.draw_chart(pen, game.book.marks[..walk.tick() + 1], game.book.entries)
+  trail.draw_chart(pen, marks, game.book.entries)
   scene.draw_astronaut(pen, walk)
+  trail.draw_burns(pen, marks)
 }
 
 fn draw_play(pen: Pen) {

@@ -18,6 +18,10 @@ pub fn draw_chart(pen: Pen, marks: [Mark], entries: [Entry]) {
   pen.disc(Vector {}, pen.horizon + 1.0, "rgb(4 6 14 / 0.55)")
   pen.line(places(marks, _ => true), safe_path, 0.45)
   draw_kick_numbers(pen, marks, entries)
+}
+
+// The bright parts of the chart. These go on last, or she'd hide any that she's still at.
+pub fn draw_burns(pen: Pen, marks: [Mark]) {
   burns = places(marks, mark => mark.dose > 0)
   for place in burns { pen.disc(place, 0.95, "#ff8a3d") }
   for place in burns { pen.glow(place, 4.0, "255 170 70", 0.16) }
