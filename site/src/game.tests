@@ -141,6 +141,29 @@ test "the greens and the verdict stay true through kicks off several tanks, a la
   pair.expect_true_verdict()
 }
 
+test "a burst that she wouldn't survive is said to end her walk" {
+  set_time_limit(4m)
+  var pair = open_pair(:big_one)
+  pair.tab.press("f")
+  pair.tab.click("Play")
+  pair.play_to(2880, ticks_a_second: 180)
+  expect text_of(pair.tab, ".verdict") == "As things stand, the sun ends her walk."
+  wait(4s)
+  expect text_of(pair.tab, ".outcome") == "Too much sun"
+}
+
+// She'd see out this burst in shade, and still be adrift when the next one came.
+test "a kick that she wouldn't survive isn't called safe" {
+  set_time_limit(4m)
+  var pair = open_pair(:big_one)
+  pair.tab.press("f")
+  pair.give(:crawl(:handle(0, 1)))
+  pair.play_to(3420, ticks_a_second: 180)
+  drag_by(pair.tab, Vector(-2.5, 5.0))
+  expect text_of(pair.tab, ".radio") == "She wouldn't last long enough to land!"
+  expect text_of(pair.tab, ".verdict") == "With this kick, the sun ends her walk."
+}
+
 // She waits on one of the hub's 17 rungs, and leaves for another around the first burst. A walk
 // takes seconds to play, so just a few are drawn.
 test "wherever she goes, the chart is bright just where she was exposed" {
