@@ -28,22 +28,15 @@ view Verdict() {
   shelter = game.shelter else return
 
   course = if game.aimed_kick is none { "As things stand" } else { "With this kick" }
+  fate = shelter.fate(game.flight)
 
-  if game.flight?.landing == :never_lands(:lost) {
-    <p class="verdict harmful">"{course}, she drifts away."</p>
-  } else if game.walk.outlook() is :raging(_) and game.aimed_kick is none {
+  if fate is not :fails_by(_) and game.walk.outlook() is :raging(_) and game.aimed_kick is none {
     is_exposed = game.walk.exposure() > 0
     <p class="verdict" class.harmful={is_exposed}>
       if is_exposed { "She's exposed!" } else { "She's in shade." }
     </p>
   } else {
-    <p class="verdict" class.harmful={shelter.dose > 0}>
-      if shelter.dose > 0 {
-        "{course}, she takes {wording.dose(shelter.dose)}."
-      } else {
-        "{course}, she's safe."
-      }
-    </p>
+    <p class="verdict" class.harmful={fate != :unharmed}>"{course}, {wording.fate(fate)}."</p>
   }
 }
 

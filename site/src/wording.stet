@@ -1,6 +1,7 @@
 // How the page puts the game's facts into words.
 import ./rules/astronaut { Refusal }
 import ./rules/forecast { Burst }
+import ./rules/lookahead { Fate }
 import ./rules/medals { Medal }
 import ./rules/missions { Shift }
 import ./rules/ticks
@@ -25,6 +26,14 @@ pub fn medal(it: Medal, par: Int) -> Text {
     :home => "Get home"
     :unscathed => "No dose"
     :quick => "Under {ticks.as_clock(par)}"
+  }
+}
+
+pub fn fate(it: Fate) -> Text {
+  match it {
+    :unharmed => "she's safe"
+    :takes(amount) => "she takes {dose(amount)}"
+    :fails_by(_) => "she drifts away"
   }
 }
 

@@ -80,15 +80,15 @@ spec fn are_the_safe_holds(safe: [Hold], world: World, future: [Walk], start: In
   }
 }
 
-spec fn stays_outside(future: [Walk], ticks: Int) -> Bool {
-  every i, then in future { i >= ticks or then.ending() != :home }
+spec fn goes_on(future: [Walk], ticks: Int) -> Bool {
+  every i, then in future { i >= ticks or then.ending() is none }
 }
 
-// Whether this is her dose when she first gets home, or at the end if she doesn't.
+// Whether this is her dose when the walk ends, or on the last of these ticks if it doesn't.
 spec fn is_final_dose(dose: Int, future: [Walk]) -> Bool {
   every i, then in future {
-    is_last = i + 1 == future.size or then.ending() == :home
-    if is_last and stays_outside(future, i) { then.dose == dose }
+    is_last = i + 1 == future.size or then.ending() is not none
+    if is_last and goes_on(future, i) { then.dose == dose }
   }
 }
 
@@ -125,7 +125,7 @@ pub fn shelter(take walk: Walk) -> Shelter? {
     invariant plays_on_from(future, now) and now.tick() + future.size == walk.tick() + 1
     invariant identical(future[future.size - 1], walk)
     invariant are_the_safe_holds(safe_holds, now.world, future, burst.start)
-    invariant is_outside == stays_outside(future, future.size - 1)
+    invariant is_outside == goes_on(future, future.size - 1)
     invariant is_final_dose(now.dose + dose, future)
 
     if walk.ending() == :home { is_outside = false }
@@ -165,4 +165,12 @@ fn in_shade(candidates: [Hold], world: World) -> List<Hold> {
   }
 
   shaded
+}
+
+pub type Fate = unharmed | takes(dose: Int) | fails_by(Ending)
+
+// What the burst, and any flight that she's on, will come to for her.
+pub fn Shelter.fate(self, flown: Flight?) -> Fate {
+  if flown?.landing == :never_lands(:lost) { return :fails_by(:lost) }
+  if @dose > 0 { :takes(@dose) } else { :unharmed }
 }

@@ -1,7 +1,9 @@
 import ./astronaut { Order }
 import ./clean_runs { clean_run }
 import ./fixtures { practice }
+import ./forecast { Class, Forecast }
 import ./missions { Shift }
+import ./walk { Mission }
 
 fn ordered(take walk: Walk, order: Order) -> Walk {
   expect walk.obey(order) is none
@@ -93,4 +95,43 @@ test "after any kick on a real station, the burst goes just as was foreseen" (
   }
 
   expect played.dose == foreseen.dose and always_shaded == foreseen.safe_holds
+}
+
+// Plays on until the walk ends, or else until the burst is over and any flight is too.
+fn real_fate(take walk: Walk, burst: Burst) -> Fate {
+  var dose = 0
+  loop {
+    if walk.ending() is some(ending) { return :fails_by(ending) }
+    has_landed = walk.her.grip is not none and walk.her.planned_kick is none
+    if has_landed and walk.tick() + 1 >= burst.end { break }
+    earlier_dose = walk.dose
+    walk.advance()
+    if walk.tick() < burst.end { dose += walk.dose - earlier_dose }
+  }
+
+  if dose == 0 { :unharmed } else { :takes(dose) }
+}
+
+// The first burst may be harmless or deadly, and the second is deadly. Her air may run out too.
+test "whatever the storm and the kick, the fate that's foretold is the one that she meets" (
+  shift: Shift,
+  kick: (i8, i8)?,
+  air_left: u8,
+  lull: u8,
+  length: u8,
+  class: Class,
+) {
+  plain = shift.mission()
+  now = plain.air() - 1 - 10 * Int(air_left)
+  start = now + 1 + Int(lull)
+  first = Burst { start, end: start + 1 + 4 * Int(length), class }
+  second = Burst { start: first.end + 60, end: first.end + 900, class: :extreme }
+  stormy = Mission { ..plain, forecast: Forecast { bursts: [first, second] } }
+
+  var played = at_tick(ordered(Walk(stormy), :crawl(:handle(0, 1))), now)
+  if kick is some((x, y)) {
+    played = ordered(played, :kick(Vector(F64(x), F64(y)) / 20.0))
+  }
+
+  expect shelter(played)?.fate(flight(played)) == real_fate(played, first)
 }
