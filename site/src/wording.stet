@@ -33,7 +33,10 @@ pub fn fate(it: Fate) -> Text {
   match it {
     :unharmed => "she's safe"
     :takes(amount) => "she takes {dose(amount)}"
-    :fails_by(_) => "she drifts away"
+    :fails_by(:overdosed) => "the sun ends her walk"
+    :fails_by(:lost) => "she drifts away"
+    :fails_by(:out_of_air) => "she runs out of air"
+    :fails_by(:home) => panic("getting home is no failure")
   }
 }
 

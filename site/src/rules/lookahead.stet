@@ -39,6 +39,8 @@ pub data Shelter {
   safe_holds: List<Hold>,
   // What she has still to take from it.
   dose: Int,
+  // How the walk ends, if it does before the burst is over.
+  ending: Ending?,
   // The walk on each tick from now to the burst's last, which only the claims below see.
   future: ProofOnly<List<Walk>>,
 }
@@ -84,11 +86,11 @@ spec fn goes_on(future: [Walk], ticks: Int) -> Bool {
   every i, then in future { i >= ticks or then.ending() is none }
 }
 
-// Whether this is her dose when the walk ends, or on the last of these ticks if it doesn't.
-spec fn is_final_dose(dose: Int, future: [Walk]) -> Bool {
+// Whether this is how things stand when the walk ends, or on the last of these ticks if it doesn't.
+spec fn is_outcome(dose: Int, ending: Ending?, future: [Walk]) -> Bool {
   every i, then in future {
     is_last = i + 1 == future.size or then.ending() is not none
-    if is_last and goes_on(future, i) { then.dose == dose }
+    if is_last and goes_on(future, i) { then.dose == dose and then.ending() == ending }
   }
 }
 
@@ -109,15 +111,17 @@ pub fn shelter(take walk: Walk) -> Shelter? {
     are_the_safe_holds(ahead.safe_holds, now.world, ahead.future, ahead.burst.start)
   }
 
-  // She'll take just the dose that's foretold.
-  claim if result is some(ahead) { is_final_dose(now.dose + ahead.dose, ahead.future) }
+  // She'll take just the dose that's foretold, and the walk will end just if it's said to.
+  claim if result is some(ahead) {
+    is_outcome(now.dose + ahead.dose, ahead.ending, ahead.future)
+  }
 
   burst = match walk.outlook() {
     :coming(next) | :raging(next) => next
     :clear => return none
   }
 
-  var world = walk.world, safe_holds = holds.all(walk.world), dose = 0, is_outside = true
+  var world = walk.world, safe_holds = holds.all(walk.world), dose = 0, ending = walk.ending()
   spec var future: List<Walk> = [walk]
   if walk.tick() >= burst.start { safe_holds = in_shade(safe_holds, walk.world) }
   while walk.tick() + 1 < burst.end {
@@ -125,10 +129,9 @@ pub fn shelter(take walk: Walk) -> Shelter? {
     invariant plays_on_from(future, now) and now.tick() + future.size == walk.tick() + 1
     invariant identical(future[future.size - 1], walk)
     invariant are_the_safe_holds(safe_holds, now.world, future, burst.start)
-    invariant is_outside == goes_on(future, future.size - 1)
-    invariant is_final_dose(now.dose + dose, future)
+    invariant (ending is none) == goes_on(future, future.size)
+    invariant is_outcome(now.dose + dose, ending, future)
 
-    if walk.ending() == :home { is_outside = false }
     walk.advance()
     spec earlier = future
     spec future = earlier + [walk]
@@ -142,13 +145,17 @@ pub fn shelter(take walk: Walk) -> Shelter? {
       one_tick_more(hold, earlier, walk, burst.start)
     }
 
+    if ending is none {
+      dose += walk.exposure()
+      ending = walk.ending()
+    }
+
     if walk.tick() < burst.start { continue }
     if walk.tick() == burst.start { world = walk.world }
-    if is_outside { dose += walk.exposure() }
     safe_holds = in_shade(safe_holds, walk.world)
   }
 
-  Shelter { burst, world, safe_holds, dose, future: proof_only(future) }
+  Shelter { burst, world, safe_holds, dose, ending, future: proof_only(future) }
 }
 
 fn in_shade(candidates: [Hold], world: World) -> List<Hold> {
@@ -171,6 +178,7 @@ pub type Fate = unharmed | takes(dose: Int) | fails_by(Ending)
 
 // What the burst, and any flight that she's on, will come to for her.
 pub fn Shelter.fate(self, flown: Flight?) -> Fate {
-  if flown?.landing == :never_lands(:lost) { return :fails_by(:lost) }
+  ending = if flown?.landing is some(:never_lands(adrift)) { some(adrift) } else { @ending }
+  if ending is some(failure) and failure != :home { return :fails_by(failure) }
   if @dose > 0 { :takes(@dose) } else { :unharmed }
 }

@@ -73,8 +73,11 @@ test "even on a burst's last tick, a hold that's in the sun isn't safe" {
 
 test "a burst can't reach her if she'll be inside by then" {
   repaired = at_tick(ordered(Walk(practice()), :crawl(:rung(2))), 200)
-  expect shelter(repaired)?.dose == 150_000
-  expect shelter(ordered(repaired, :crawl(:rung(0))))?.dose == 0
+  expect shelter(repaired)?.fate(none) == :fails_by(:overdosed)
+
+  // She has had 4.5 mSv already, and the rest of this burst's 150 would come after her walk ended.
+  expect shelter(repaired)?.dose == 95_500
+  expect shelter(ordered(repaired, :crawl(:rung(0))))?.fate(none) == :unharmed
 }
 
 test "after any kick on a real station, the burst goes just as was foreseen" (
@@ -85,6 +88,10 @@ test "after any kick on a real station, the burst goes just as was foreseen" (
   on_tank = at_tick(ordered(Walk(shift.mission()), :crawl(:handle(0, 1))), 420)
   var played = ordered(on_tank, :kick(Vector(F64(x), F64(y)) / 20.0))
   foreseen = shelter(played) else panic("no burst")
+  var lived = copy played
+  while lived.tick() < foreseen.burst.end and lived.ending() is none { lived.advance() }
+  expect lived.dose == foreseen.dose
+
   played = at_tick(played, foreseen.burst.start)
   expect played.world.tanks == foreseen.world.tanks
 
@@ -94,7 +101,7 @@ test "after any kick on a real station, the burst goes just as was foreseen" (
     played.advance()
   }
 
-  expect played.dose == foreseen.dose and always_shaded == foreseen.safe_holds
+  expect always_shaded == foreseen.safe_holds
 }
 
 // Plays on until the walk ends, or else until the burst is over and any flight is too.
