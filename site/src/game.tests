@@ -115,6 +115,15 @@ test "with no new order, the greens and the verdict move on to each burst in tur
   }
 }
 
+test "a hold turns green during a burst, once the shade has reached it for good" {
+  set_time_limit(4m)
+  var pair = open_pair(:first_push)
+  pair.tab.press("f")
+  pair.give(:crawl(:rung(0)))
+  pair.play_to(1395, ticks_a_second: 180)
+  pair.expect_true_greens()
+}
+
 test "the greens and the verdict stay true through kicks off several tanks, a landing and an undo" {
   set_time_limit(4m)
   var pair = open_pair(:broken_wheel), before_last_kick = pair.model
