@@ -64,6 +64,11 @@ live intended = if @aimed_kick is some(kick) { @walk.ordered(:kick(kick)) } else
 pub live flight = lookahead.flight(@intended)
 pub live shelter = lookahead.shelter(@intended)
 
+// During a burst, the green holds are the ones that looking ahead from this very tick would find.
+tested claim if @aim is none and @walk.outlook() is :raging(_) {
+  @shelter?.safe_holds == lookahead.shelter(@walk)?.safe_holds
+}
+
 pub fn start(chosen: Shift) {
   @shift = chosen
   @before_kicks = []
