@@ -39,7 +39,7 @@ var before_kicks: List<Logbook> = []
 // renewed at each order, as a burst begins or ends, and as she passes into or out of its shade.
 var settled = @book.walk
 
-// Looking ahead from it is as good as looking ahead from now, whatever the player has done.
+// Whatever the player has done, it leads to the present walk and looks ahead to the same burst.
 tested claim @settled.leads_to(@book.walk) and @settled.outlook() == @book.walk.outlook()
 
 pub live walk = @book.walk
@@ -66,7 +66,7 @@ pub live shelter = lookahead.shelter(@intended)
 
 // During a burst, the green holds are the ones that looking ahead from this very tick would find.
 tested claim if @aim is none and @walk.outlook() is :raging(_) {
-  @shelter?.safe_holds == lookahead.shelter(@walk)?.safe_holds
+  @shelter?.safe_holds(@walk.tick()) == lookahead.shelter(@walk)?.safe_holds(@walk.tick())
 }
 
 pub fn start(chosen: Shift) {

@@ -25,7 +25,7 @@ pub fn draw_coming_tanks(pen: Pen, then: World) {
 }
 
 pub fn draw_safe_holds(pen: Pen, shelter: Shelter, now: World) {
-  for hold in shelter.safe_holds {
+  for hold in shelter.safe_holds(now.tick) {
     pen.disc(place_of(hold, now), 0.8, "rgb(95 240 200 / 0.25)")
     pen.disc(place_of(hold, now), 0.45, safe)
   }

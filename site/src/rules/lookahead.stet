@@ -35,14 +35,19 @@ pub data Shelter {
   burst: Burst,
   // How the tanks lie as the burst begins, or now if it has begun.
   world: World,
-  // The holds that stay in shade until it's over.
-  safe_holds: List<Hold>,
+  // Item n has the holds that are in shade on each of its last n ticks.
+  safe_for: List<List<Hold>>,
   // What she has still to take from it.
   dose: Int,
   // How the walk ends, if it does before the burst is over.
   ending: Ending?,
   // The walk on each tick from now to the burst's last, which only the claims below see.
   future: ProofOnly<List<Walk>>,
+}
+
+// The holds that stay in shade for as much of the burst as is left on this tick.
+pub fn Shelter.safe_holds(self, tick: Int) -> [Hold] {
+  @safe_for[@burst.end - max(tick, @burst.start)]
 }
 
 // Whether these are the walk and its next ticks, with no more orders.
@@ -68,12 +73,6 @@ spec fn stays_sheltered(hold: Hold, future: [Walk], start: Int) -> Bool {
   opaque
 
   every then in future { then.tick() < start or is_sheltered(hold, then.world) }
-}
-
-proof fn one_tick_more(hold: Hold, future: [Walk], next: Walk, start: Int) {
-  claim stays_sheltered(hold, future + [next], start)
-    == (stays_sheltered(hold, future, start)
-      and (next.tick() < start or is_sheltered(hold, next.world)))
 }
 
 spec fn are_the_safe_holds(safe: [Hold], world: World, future: [Walk], start: Int) -> Bool {
@@ -106,9 +105,13 @@ pub fn shelter(take walk: Walk) -> Shelter? {
     plays_on_from(ahead.future, now) and now.tick() + ahead.future.size == ahead.burst.end
   }
 
-  // A hold is called safe just if it will be in shade on every tick that's left of the burst.
+  // Now or on any later tick, a hold is called safe just if it will be in shade on every tick
+  // that's then left of the burst.
   claim if result is some(ahead) {
-    are_the_safe_holds(ahead.safe_holds, now.world, ahead.future, ahead.burst.start)
+    every tick in now.tick()..ahead.burst.end {
+      from = max(tick, ahead.burst.start)
+      are_the_safe_holds(ahead.safe_holds(tick), now.world, ahead.future, from)
+    }
   }
 
   // She'll take just the dose that's foretold, and the walk will end just if it's said to.
@@ -121,41 +124,90 @@ pub fn shelter(take walk: Walk) -> Shelter? {
     :clear => return none
   }
 
-  var world = walk.world, safe_holds = holds.all(walk.world), dose = 0, ending = walk.ending()
+  every_hold = holds.all(walk.world)
+  var worlds = List<World>(), dose = 0, ending = walk.ending()
   spec var future: List<Walk> = [walk]
-  if walk.tick() >= burst.start { safe_holds = in_shade(safe_holds, walk.world) }
+  if walk.tick() >= burst.start { worlds.push(walk.world) }
   while walk.tick() + 1 < burst.end {
     invariant walk.tick() < burst.end and identical(walk.mission, now.mission)
     invariant plays_on_from(future, now) and now.tick() + future.size == walk.tick() + 1
     invariant identical(future[future.size - 1], walk)
-    invariant are_the_safe_holds(safe_holds, now.world, future, burst.start)
+    invariant worlds.size == max(0, walk.tick() + 1 - max(now.tick(), burst.start))
+    invariant is_last_stretch(worlds, future, walk.tick() + 1)
     invariant (ending is none) == goes_on(future, future.size)
     invariant is_outcome(now.dose + dose, ending, future)
 
     walk.advance()
-    spec earlier = future
-    spec future = earlier + [walk]
-    prove every hold: Hold {
-      if holds.all(now.world).has(hold) {
-        is_safe_now = walk.tick() < burst.start or is_sheltered(hold, walk.world)
-        stays_sheltered(hold, future, burst.start)
-          == (stays_sheltered(hold, earlier, burst.start) and is_safe_now)
-      }
-    } by {
-      one_tick_more(hold, earlier, walk, burst.start)
-    }
-
+    spec future = future + [walk]
     if ending is none {
       dose += walk.exposure()
       ending = walk.ending()
     }
 
-    if walk.tick() < burst.start { continue }
-    if walk.tick() == burst.start { world = walk.world }
-    safe_holds = in_shade(safe_holds, walk.world)
+    if walk.tick() >= burst.start { worlds.push(walk.world) }
   }
 
-  Shelter { burst, world, safe_holds, dose, ending, future: proof_only(future) }
+  safe_for = in_shade_to_the_end(every_hold, worlds)
+  prove every from in burst.end - worlds.size..burst.end {
+    are_the_safe_holds(safe_for[burst.end - from], now.world, future, from)
+  } by {
+    prove every hold: Hold {
+      if every_hold.has(hold) {
+        is_sheltered_for(hold, burst.end - from, worlds) == stays_sheltered(hold, future, from)
+      }
+    } by {
+      counts_back(hold, worlds, future, from, burst.end)
+    }
+  }
+
+  Shelter { burst, world: worlds[0], safe_for, dose, ending, future: proof_only(future) }
+}
+
+// Item n has the candidates that are in shade in each of the last n worlds. Going backward means
+// that a hold needn't be looked at again once the sun has found it.
+fn in_shade_to_the_end(candidates: [Hold], worlds: [World]) -> List<List<Hold>> {
+  claim result.size == worlds.size + 1
+  claim every n, safe in result { are_safe_for(safe, n, candidates, worlds) }
+
+  var safe_for: List<List<Hold>> = [copy candidates]
+  for n in 0..worlds.size {
+    invariant safe_for.size == n + 1
+    invariant every count, safe in safe_for { are_safe_for(safe, count, candidates, worlds) }
+
+    safe_for.push(in_shade(safe_for[n], worlds[worlds.size - 1 - n]))
+  }
+
+  safe_for
+}
+
+spec fn is_sheltered_for(hold: Hold, count: Int, worlds: [World]) -> Bool {
+  opaque
+
+  every i, world in worlds { i < worlds.size - count or is_sheltered(hold, world) }
+}
+
+spec fn are_safe_for(safe: [Hold], count: Int, candidates: [Hold], worlds: [World]) -> Bool {
+  every hold: Hold {
+    safe.has(hold) == (candidates.has(hold) and is_sheltered_for(hold, count, worlds))
+  }
+}
+
+// Whether these are the worlds of the last few of those ticks, which end just before `end`.
+spec fn is_last_stretch(worlds: [World], future: [Walk], end: Int) -> Bool {
+  worlds.size <= future.size
+    and (every i, then in future { then.tick() == end - future.size + i })
+    and every i, world in worlds {
+      identical(world, future[future.size - worlds.size + i].world)
+    }
+}
+
+// Counting back from the end comes to the same as going by the tick.
+proof fn counts_back(hold: Hold, worlds: [World], future: [Walk], from: Int, end: Int) {
+  require is_last_stretch(worlds, future, end) and 0 <= end - from <= worlds.size
+  claim is_sheltered_for(hold, end - from, worlds) == stays_sheltered(hold, future, from)
+
+  earlier = future.size - worlds.size
+  prove every i in earlier..future.size { identical(future[i].world, worlds[i - earlier]) }
 }
 
 fn in_shade(candidates: [Hold], world: World) -> List<Hold> {

@@ -51,13 +51,13 @@ test "each flight of a real mission goes just as was foreseen" {
 
 test "a burst's shelter and dose are known before it comes" {
   open = shelter(Walk(practice())) else panic("no burst")
-  expect open.dose == 4500 and open.world.tick == 100 and not open.safe_holds.has(:rung(0))
+  expect open.dose == 4500 and open.world.tick == 100 and not open.safe_holds(0).has(:rung(0))
 
   // The far end of a tank is behind its own water, and the near end isn't.
-  expect open.safe_holds.has(:handle(0, 4)) and not open.safe_holds.has(:handle(0, 10))
+  expect open.safe_holds(0).has(:handle(0, 4)) and not open.safe_holds(0).has(:handle(0, 10))
 
   shaded = shelter(Walk(practice(0.0))) else panic("no burst")
-  expect shaded.dose == 0 and shaded.safe_holds.has(:rung(0))
+  expect shaded.dose == 0 and shaded.safe_holds(0).has(:rung(0))
 }
 
 test "during a burst only the rest of it counts, and after the last there's nothing to find" {
@@ -67,8 +67,8 @@ test "during a burst only the rest of it counts, and after the last there's noth
 
 test "even on a burst's last tick, a hold that's in the sun isn't safe" {
   last = shelter(at_tick(Walk(practice()), 129)) else panic("no burst")
-  expect last.dose == 0 and last.safe_holds.has(:handle(0, 4))
-  expect not last.safe_holds.has(:rung(0))
+  expect last.dose == 0 and last.safe_holds(129).has(:handle(0, 4))
+  expect not last.safe_holds(129).has(:rung(0))
 }
 
 test "a burst can't reach her if she'll be inside by then" {
@@ -101,7 +101,7 @@ test "after any kick on a real station, the burst goes just as was foreseen" (
     played.advance()
   }
 
-  expect always_shaded == foreseen.safe_holds
+  expect always_shaded == foreseen.safe_holds(420)
 }
 
 // Plays on until the walk ends, or else until the burst is over and any flight is too.
