@@ -57,3 +57,16 @@ test "holding K down aims, and doesn't go on to kick" {
   tab.key_repeat("k")
   expect tab.has_text(css(".verdict"), "With this kick") and tab.is_disabled("Undo kick")
 }
+
+// One key is always let go before the other, which leaves her a new way to go.
+test "letting go of two arrow keys doesn't start a clock that has been stopped" {
+  tab = open_game()
+  tab.key_down("up")
+  tab.key_down("down")
+  tab.press("r")
+  if each(false, true) { tab.click("Missions") }
+  tab.key_up("up")
+  tab.key_up("down")
+  wait(2s)
+  expect text_of(tab, ".countdown") == "20.0 s"
+}
