@@ -10,10 +10,15 @@ import ./instruments { ForecastCard, Gauges, Radio }
 import ./keyboard
 import ./mission_log { MissionLog }
 import ./picker { Medals }
+import ./pointer
 import ./progress
 import ./sound
 import ./stage { Stage }
 import ./wording
+
+// An order starts the clock, so one only comes from a command, a key going down, a click or a drag on
+// the station, or a held key while the clock is already running.
+claim never uses game.give except [commands.run, keyboard.press, pointer.release, game.advance]
 
 view Page() {
   <main class="game dark" on.keydown={keyboard.press(event)} on.keyup={keyboard.release(event)}>
