@@ -16,8 +16,8 @@ import ./sound
 import ./stage { Stage }
 import ./wording
 
-// An order starts the clock, so one only comes from a command, a key going down, a click or a drag on
-// the station, or a held key while the clock is already running.
+// An order starts the clock, so one only comes from a command, a key going down, a click or a drag
+// on the station, or a held key while the clock is already running.
 claim never uses game.give except [commands.run, keyboard.press, pointer.release, game.advance]
 
 view Page() {

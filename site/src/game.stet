@@ -134,8 +134,11 @@ pub fn adjust_aim(turn: F64, speed: F64) {
   @aim = within_her_strength(Vector.polar(was.length() + speed, was.angle() + turn))
 }
 
-pub fn steer(direction: Vector) {
-  @heading = direction
+// She takes this up at her next hold, for as long as the clock is running.
+pub fn set_heading(direction: Vector) { @heading = direction }
+
+// Sends her that way at once, in place of any route, unless she's busy with a kick or a last reach.
+pub fn set_off() {
   if @aim is none and (@walk.her.is_still() or not @walk.her.route.is_empty()) { follow_heading() }
 }
 

@@ -34,6 +34,7 @@ pub fn press(event: KeyEvent) {
   } else if not @held_arrows.has(arrow) {
     @held_arrows.push(arrow)
     steer()
+    game.set_off()
   }
 }
 
@@ -46,7 +47,7 @@ pub fn release(event: KeyEvent) {
 fn steer() {
   var heading = Vector {}
   for arrow in @held_arrows { heading += arrow }
-  game.steer(heading)
+  game.set_heading(heading)
 }
 
 // A key or a button that's let go in another window is never reported.
