@@ -14,6 +14,11 @@ test "she's told to take cover only if a burst would reach her" {
   expect heard(after(Walk(practice(0.0)), each(0, 100))).starts_with("She'll be safe")
 }
 
+test "after the all clear, she isn't told of a next burst" {
+  crawling = after(Walk(practice(0.0)), 1200).ordered(:crawl(:rung(5)))
+  expect crawling.outlook() == :clear and heard(crawling) == "She's on her way."
+}
+
 test "an aim says where it will end" {
   on_tank = after(Walk(practice()).ordered(:crawl(:handle(0, 1))), 400)
   (kick, start) = each(
