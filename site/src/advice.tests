@@ -1,4 +1,5 @@
 import ./rules/fixtures { practice }
+import ./rules/holds
 import ./rules/vector { Vector }
 
 fn after(take walk: Walk, count: Int) -> Walk {
@@ -17,6 +18,19 @@ test "she's told to take cover only if a burst would reach her" {
 test "after the all clear, she isn't told of a next burst" {
   crawling = after(Walk(practice(0.0)), 1200).ordered(:crawl(:rung(5)))
   expect crawling.outlook() == :clear and heard(crawling) == "She's on her way."
+}
+
+test "whatever she does after the all clear, the radio says nothing of bursts or shelter" (
+  goal: u8,
+  kick: (i8, i8)?,
+  delays: (u8, u8),
+) {
+  var played = after(Walk(practice(0.0)), 1200)
+  every_hold = holds.all(played.world)
+  played = after(played.ordered(:crawl(every_hold[goal % every_hold.size])), 2 * Int(delays.0))
+  if kick is some((x, y)) { played = played.ordered(:kick(Vector(F64(x), F64(y)))) }
+  said = heard(after(played, delays.1)).lower_ascii()
+  expect ["burst", "cover", "shad", "green"].all(word => not said.contains(word))
 }
 
 test "an aim says where it will end" {
