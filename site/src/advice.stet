@@ -22,6 +22,7 @@ pub fn during(walk: Walk, shelter: Shelter?) -> Str {
   }
 
   if not walk.her.is_still() {
+    if shelter is none { return "She's on her way." }
     return "She's on her way. Green handholds will be safe in the next burst."
   }
 
