@@ -50,6 +50,9 @@ pub fn Logbook.obey(edit self, order: Order) -> Refusal? {
 }
 
 pub fn Logbook.advance(edit self) {
+  // The page plays through here, so the walk's own claims only cover it if this is all it does.
+  claim if old @walk.ending() is none { identical(@walk, (old @walk).advanced()) }
+
   // Each tick adds one mark, which has her place and whatever her dose rose by.
   claim if old @walk.ending() is none {
     mark = Mark { position: @walk.her_place(), dose: @walk.dose - old @walk.dose }
