@@ -55,6 +55,14 @@ test "a kick from any handle, in any direction, gets her clear and makes no mome
   expect (hers.x + tanks.x, hers.y + tanks.y) == (0, 0)
 }
 
+test "a kick along a tank's side gets her clear of its far end" {
+  var scene = scene_from(:handle(0, 2))
+  expect scene.order(:kick(Vector(-12.7, -7.4))) is none
+  while scene.her.grip is not none and scene.world.tick < 300 { scene.run(1) }
+  scene.run(45)
+  expect scene.her.grip is none
+}
+
 test "landing on a tank shoves it along" {
   var scene = scene_from(:handle(0, 7))
   expect scene.order(:kick(Vector(0.0, 4.0))) is none
