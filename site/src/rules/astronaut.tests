@@ -63,6 +63,22 @@ test "a kick along a tank's side gets her clear of its far end" {
   expect scene.her.grip is none
 }
 
+// A gentler kick takes the same path more slowly, and from further round she'd only scramble first.
+test "no kick off a still tank of any size brings her back to it" {
+  var tank = Tank(each(2, 3, 4), 5, 99.0)
+  tank.body.position = Vector(0.0, 50.0)
+  place = world_with([tank])
+  handle = each(0..tank.handle_count())
+  for degrees in -90..=90 {
+    var scene = Scene { her: Astronaut(place, :handle(0, handle)), world: copy place }
+    aim = tank.handle(handle).outward.turned(tau * F64(degrees) / 360.0) * hardest_kick
+    expect scene.order(:kick(aim)) is none
+    while scene.her.grip is not none and scene.world.tick < 300 { scene.run(1) }
+    scene.run(120)
+    expect scene.her.grip is none
+  }
+}
+
 test "landing on a tank shoves it along" {
   var scene = scene_from(:handle(0, 7))
   expect scene.order(:kick(Vector(0.0, 4.0))) is none
