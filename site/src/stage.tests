@@ -76,6 +76,6 @@ test "an aim shows where she'll land, and the shelter that the kick would cost" 
   expect color_of(tab, rung_by_antenna) == green
   drag_by(tab, Vector(9.0, -6.0))
   wait(500ms)
-  expect color_of(tab, Vector(25.95, -2.7)) == white
+  expect color_of(tab, Vector(25.83, -6.24)) == white
   expect color_of(tab, rung_by_antenna) != green
 }

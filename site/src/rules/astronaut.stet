@@ -14,6 +14,10 @@ const crawl_speed = 3.5
 const suited_mass = 130.0
 const catching_reach = 1.6
 
+// The cosine of the widest angle from a handle at which she'll kick. Much wider, and the tank that
+// she sets spinning would swing back within her reach.
+const least_facing = 0.65
+
 // A kick is given as the velocity that it adds to hers, as seen on board.
 pub type Order = crawl(Hold) | kick(Vector)
 pub type Refusal = adrift | no_route | not_on_tank
@@ -175,7 +179,7 @@ fn Astronaut.reach_for(edit self, world: World, hold: Hold) {
 // She can't kick through a tank, so she first scrambles round to a handle that faces her way.
 fn Astronaut.line_up_kick(edit self, edit world: World, tank: Int, handle: Int, velocity: Vector) {
   outward = world.tanks[tank].handle(handle).outward
-  if outward.dot(velocity.unit()) >= 0.5 {
+  if outward.dot(velocity.unit()) >= least_facing {
     @kick(edit world.tanks, tank, Push.of(velocity * suited_mass))
   } else {
     step = if outward.cross(velocity) > 0.0 { 1 } else { -1 }

@@ -19,17 +19,16 @@ pub fn clean_run(shift: Shift) -> List<(Int, Order)> {
     ]
     :long_weld => [
       (360, :crawl(:handle(0, 1))), (690, :kick(Vector(4.0, 4.0))),
-      (1170, :kick(Vector(-4.5, 1.0))), (1680, :kick(Vector(2.0, 4.5))), (2040, :crawl(:rung(52))),
-      (2970, :crawl(:rung(56))), (3330, :crawl(:rung(52))), (4200, :crawl(:rung(60))),
-      (4740, :crawl(:handle(3, 1))), (4890, :kick(Vector(-0.5, -6.0))), (5430, :crawl(:rung(3))),
+      (1170, :kick(Vector(-4.5, 1.0))), (1770, :kick(Vector(2.5, 5.5))), (2970, :crawl(:rung(56))),
+      (3330, :crawl(:rung(52))), (4230, :crawl(:rung(59))), (4800, :crawl(:handle(3, 1))),
+      (4980, :kick(Vector(-0.5, -5.5))), (5550, :crawl(:rung(3))),
     ]
     :pinwheel => [
-      (0, :crawl(:handle(1, 1))), (210, :kick(Vector(2.0, -3.0))), (870, :crawl(:handle(3, 1))),
-      (1380, :kick(Vector(-5.0, 3.0))), (1680, :crawl(:rung(51))), (2250, :crawl(:handle(4, 1))),
-      (2640, :kick(Vector(-1.0, -3.5))), (2970, :crawl(:handle(4, 1))),
-      (3090, :kick(Vector(0.0, -6.0))), (3390, :crawl(:rung(8))), (3540, :crawl(:rung(15))),
-      (4110, :crawl(:handle(2, 3))), (4770, :kick(Vector(3.5, 4.5))),
-      (5100, :kick(Vector(0.5, 2.5))),
+      (0, :crawl(:handle(1, 1))), (300, :kick(Vector(3.0, -5.0))), (810, :crawl(:handle(3, 1))),
+      (1200, :kick(Vector(-5.5, 1.5))), (1560, :crawl(:rung(51))), (2340, :crawl(:handle(4, 1))),
+      (2730, :kick(Vector(3.0, -4.5))), (2910, :crawl(:handle(4, 0))),
+      (3120, :kick(Vector(1.0, -4.5))), (3450, :crawl(:rung(15))), (3990, :crawl(:handle(2, 1))),
+      (4380, :kick(Vector(2.5, 5.0))), (4650, :crawl(:rung(3))),
     ]
     :big_one => [
       (0, :crawl(:handle(0, 2))), (270, :kick(Vector(3.5, 1.0))), (1050, :crawl(:handle(4, 1))),
