@@ -129,12 +129,13 @@ pub fn shelter(take walk: Walk) -> Shelter? {
   spec var future: List<Walk> = [walk]
   if walk.tick() >= burst.start { worlds.push(walk.world) }
   while walk.tick() + 1 < burst.end {
-    invariant walk.tick() < burst.end and identical(walk.mission, now.mission)
     invariant plays_on_from(future, now) and now.tick() + future.size == walk.tick() + 1
     invariant identical(future[future.size - 1], walk)
     invariant worlds.size == max(0, walk.tick() + 1 - max(now.tick(), burst.start))
-    invariant is_last_stretch(worlds, future, walk.tick() + 1)
     invariant (ending is none) == goes_on(future, future.size)
+
+    // The prover finds these two by itself, but they say what the loop is gathering.
+    invariant is_last_stretch(worlds, future, walk.tick() + 1)
     invariant is_outcome(now.dose + dose, ending, future)
 
     walk.advance()
