@@ -2,11 +2,11 @@
 import widgets/toasts
 import ./progress
 import ./rules/astronaut { Order, Refusal, within_her_strength }
-import ./rules/logbook { Logbook }
 import ./rules/lookahead
 import ./rules/medals { Score }
 import ./rules/missions { Shift }
 import ./rules/pacer { Pacer }
+import ./rules/session { Session }
 import ./rules/vector { Vector }
 import ./sound
 import ./wording
@@ -14,8 +14,9 @@ import ./wording
 // An aim that's shorter than this makes no kick, which gives a way to change your mind.
 const shortest_aim = 1.0
 
-pub var shift = progress.first_unfinished()
-pub var book = Logbook(@shift.mission())
+var session = Session(progress.first_unfinished())
+pub live shift = @session.present.shift
+pub live book = @session.present.book
 
 // A walk starts paused, and any order sets it going.
 pub var is_paused = true
@@ -31,9 +32,6 @@ pub var replay_position: Int? = none
 
 // The way that the arrow keys point.
 var heading = Vector {}
-
-// The logbook as it was before each kick was ordered.
-var before_kicks: List<Logbook> = []
 
 // Looking ahead is too slow to do on every frame, so it's done from this copy of the walk. That's
 // renewed at each order, as a burst begins or ends, and as she passes into or out of its shade.
@@ -52,7 +50,7 @@ pub live replayed = if @replay_position is some(position) and position < @book.s
   @walk
 }
 
-pub live can_rewind = not @before_kicks.is_empty()
+pub live can_rewind = @session.can_undo()
 
 pub live aimed_kick: Vector? = if @aim is some(aim) and aim.length() >= shortest_aim {
   within_her_strength(aim)
@@ -70,17 +68,18 @@ tested claim if @aim is none and @walk.outlook() is :raging(_) {
 }
 
 pub fn start(chosen: Shift) {
-  @shift = chosen
-  @before_kicks = []
-  resume_from(Logbook(chosen.mission()))
+  @session.start_over(chosen)
+  take_up_walk()
 }
 
 pub fn rewind() {
-  if @before_kicks.pop() is some(earlier) { resume_from(earlier) }
+  if not @can_rewind { return }
+  @session.undo()
+  take_up_walk()
 }
 
-fn resume_from(take saved: Logbook) {
-  @book = saved
+// A walk that's new, or has been brought back, waits for the player.
+fn take_up_walk() {
   @settled = @book.walk
   @aim = none
   @is_paused = true
@@ -91,7 +90,7 @@ fn resume_from(take saved: Logbook) {
 
 pub fn give(order: Order) {
   if @shows_log { return }
-  if @book.obey(order) is some(refusal) {
+  if @session.obey(order) is some(refusal) {
     explain(refusal)
     return
   }
@@ -110,11 +109,7 @@ pub fn lower_aim() { @aim = none }
 
 // Kicks as she's aiming, or says why she can't.
 pub fn kick() {
-  if @aimed_kick is some(velocity) {
-    @before_kicks.push(@book)
-    give(:kick(velocity))
-  }
-
+  if @aimed_kick is some(velocity) { give(:kick(velocity)) }
   if not @shows_log and @walk.her.why_no_kick() is some(refusal) { explain(refusal) }
   @aim = none
 }
@@ -182,7 +177,7 @@ fn microseconds(milliseconds: F64) -> Int {
 fn advance() {
   if @heading != Vector {} and @walk.her.is_still() { follow_heading() }
   entries_heard = @book.entries.size
-  @book.advance()
+  @session.advance()
   sound.play_tick(@walk)
   for entry in @book.entries[entries_heard..] { sound.play_event(entry.event) }
   if @walk.outlook() != @settled.outlook() or @walk.exposure() != @settled.exposure() {
