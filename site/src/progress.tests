@@ -36,6 +36,22 @@ test "a finished mission earns its medals, which outlast a reload" {
   expect text_of(tab, ".missions .earned span") == "Get home | Under 0:40"
 }
 
+test "a finished walk comes back with its log open, and no undo takes away its score" {
+  set_time_limit(2m)
+  tab = open_on_a_tank()
+  finish_first_mission(tab)
+  (log, scores) = (text_of(tab, ".log"), tab.stored(:local, "progress"))
+  expect log.contains("Safely inside") and scores is not none
+  tab.click(each("Next mission", "Try again"))
+  wait(1s)
+  tab.press("z")
+  wait(1s)
+  expect text_of(tab, "aside h2") == "1. First Push" and text_of(tab, ".log") == log
+  expect tab.stored(:local, "progress") == scores
+  tab.click("Undo kick")
+  expect not tab.is_visible("Safely inside") and tab.stored(:local, "progress") == scores
+}
+
 test "a new best time doesn't erase the best dose that another tab saved" {
   set_time_limit(2m)
   tab = open_on_a_tank()

@@ -1,0 +1,88 @@
+// What Z and the undo button bring back.
+import test_tabs { BrowserTab, css, wait }
+import ./player { click_on, kick_by, open_game, open_on_a_tank, text_of }
+import ./rules/vector { Vector }
+
+with test_tabs
+
+fn pick(tab: BrowserTab, title: Str) {
+  tab.click("Missions")
+  tab.click(title)
+}
+
+fn totals(tab: BrowserTab) -> Text {
+  tab.press("l")
+  shown = text_of(tab, ".totals")
+  tab.press("l")
+  shown
+}
+
+// She can only aim from a tank.
+fn is_on_a_tank(tab: BrowserTab) -> Bool {
+  tab.press("k")
+  is_aiming = tab.has_text(css(".verdict"), "With this kick")
+  tab.press("escape")
+  is_aiming
+}
+
+test "Z brings back the walk that was left, with its log and its kick still to take back" {
+  set_time_limit(2m)
+  tab = open_on_a_tank()
+  kick_by(tab, Vector(8.0, 6.0))
+  wait(4s)
+  expect text_of(tab, ".countdown") == "8.0 s"
+  tab.press("f")
+  tab.press("r")
+  expect text_of(tab, ".countdown") == "20.0 s" and tab.is_enabled("Undo restart")
+  expect tab.has_text(css(".radio"), "Undo restart")
+  tab.press("r")
+  tab.press("f")
+  tab.press("z")
+  wait(1s)
+  expect text_of(tab, ".countdown") == "8.0 s"
+    and tab.attribute("Faster", "aria-pressed") == "false"
+  expect totals(tab) == "0:12 outside · 0.0 mSv · 1 kick"
+  expect tab.is_enabled("Undo kick") and not tab.has_text(css(".radio"), "Undo restart")
+  tab.press("z")
+  expect text_of(tab, ".countdown") == "12.0 s" and is_on_a_tank(tab)
+}
+
+test "picking any mission can be undone, even after a click that was refused" {
+  set_time_limit(2m)
+  tab = open_on_a_tank()
+  pick(tab, each("1. First Push", "2. The Broken Wheel"))
+  click_on(tab, Vector(26.0, 8.0))
+  expect tab.is_visible("No handholds lead there. Kick across from a tank.")
+  wait(1s)
+  tab.press("z")
+  expect text_of(tab, "aside h2") == "1. First Push"
+  expect text_of(tab, ".countdown") == "12.0 s" and is_on_a_tank(tab)
+}
+
+test "the offer ends once she takes an order, or the clock has run" {
+  set_time_limit(2m)
+  tab = open_on_a_tank()
+  pick(tab, "2. The Broken Wheel")
+  expect tab.is_enabled("Undo restart")
+  if each(true, false) {
+    click_on(tab, Vector(6.9, -4.0))
+  } else {
+    tab.press("p")
+    wait(250ms)
+  }
+
+  expect tab.is_disabled("Undo kick") and not tab.has_text(css(".radio"), "Undo restart")
+  tab.press("z")
+  expect text_of(tab, "aside h2") == "2. The Broken Wheel" and tab.is_visible("Pause")
+}
+
+test "a walk that isn't under way is never kept, and nothing outlasts a reload" {
+  tab = open_game()
+  tab.click("Restart")
+  expect tab.is_disabled("Undo kick")
+  click_on(tab, Vector(0.0, 8.0))
+  tab.click("Restart")
+  expect tab.is_enabled("Undo restart")
+  tab.reload()
+  expect tab.is_disabled("Undo kick")
+}
