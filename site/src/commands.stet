@@ -9,7 +9,7 @@ pub table Command | label: Str                     | keys: Str {
   cancel          | "Stop aiming"                  | "escape"
   pause           | "Pause or play"                | "p"
   hurry           | "Fast forward"                 | "f"
-  rewind          | "Take back the last kick"      | "z"
+  rewind          | "Undo a kick or a restart"     | "z"
   restart         | "Start over"                   | "r"
   log             | "Mission log"                  | "l"
 }
@@ -45,7 +45,8 @@ pub view Toolbar() {
       <Icon name={icons.fast_forward}/>"Faster"
     </Tool>
     <Tool command={:rewind} disabled={not game.can_rewind}>
-      <Icon name={icons.undo_2}/>"Undo kick"
+      <Icon name={icons.undo_2}/>
+      if game.can_undo_restart { "Undo restart" } else { "Undo kick" }
     </Tool>
     <Tool command={:restart}><Icon name={icons.rotate_ccw}/>"Restart"</Tool>
     <Tool command={:log} aria-pressed={game.shows_log} disabled={@is_over}>

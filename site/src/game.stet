@@ -51,6 +51,7 @@ pub live replayed = if @replay_position is some(position) and position < @book.s
 }
 
 pub live can_rewind = @session.can_undo()
+pub live can_undo_restart = @session.can_undo_restart()
 
 pub live aimed_kick: Vector? = if @aim is some(aim) and aim.length() >= shortest_aim {
   within_her_strength(aim)

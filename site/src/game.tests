@@ -150,6 +150,31 @@ test "the greens and the verdict stay true through kicks off several tanks, a la
   pair.expect_true_verdict()
 }
 
+// The slips come while she's crawling, scrambling, flying and in the first burst.
+test "a walk that's brought back goes on tick for tick as it would have" {
+  set_time_limit(4m)
+  var pair = open_pair(:first_push)
+  pair.tab.press("f")
+  pair.give(:crawl(:handle(0, 1)))
+  for tick in [45, 1080, 1125, 1305] {
+    pair.play_to(tick, ticks_a_second: 180)
+    if tick == 1080 { pair.give(:kick(Vector(1.0, -3.0))) }
+    shown = text_of(pair.tab, "aside")
+    pair.tab.press("r")
+    wait(500ms)
+    pair.tab.press("z")
+    wait(500ms)
+    expect text_of(pair.tab, "aside") == shown
+    pair.tab.press("f")
+    pair.tab.click("Play")
+  }
+
+  pair.play_to(1440, ticks_a_second: 180)
+  expect pair.model.dose > 0
+  pair.expect_true_greens()
+  pair.expect_true_verdict()
+}
+
 test "a burst that she wouldn't survive is said to end her walk" {
   set_time_limit(4m)
   var pair = open_pair(:big_one)

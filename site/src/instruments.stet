@@ -92,9 +92,12 @@ pub view Radio() {
         {advice.while_aiming(if game.aimed_kick is none { none } else { game.flight })}
       } else {
         {advice.during(game.walk, game.shelter)}
-        if game.is_paused {
+        if game.is_paused and not game.can_undo_restart {
           <small>"The clock is stopped until she moves, or you press Play."</small>
         }
+      }
+      if game.can_undo_restart {
+        <small>"Until the clock runs, Undo restart brings back your walk."</small>
       }
     </p>
   </div>

@@ -28,7 +28,7 @@ test "a finished mission earns its medals, which outlast a reload" {
   expect text_of(tab, ".earned span") == "Get home | Under 0:40"
   tab.click("Next mission")
   expect text_of(tab, "aside h2") == "2. The Broken Wheel" and tab.count(css(".earned")) == 0
-  expect tab.is_disabled("Undo kick")
+  expect tab.is_enabled("Undo restart") and not tab.is_visible("Undo kick")
 
   tab.reload()
   expect text_of(tab, "aside h2") == "2. The Broken Wheel"

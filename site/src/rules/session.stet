@@ -38,6 +38,7 @@ pub fn Session.start_over(edit self, shift: Shift) {
   // Starting over never loses a walk, however many times it's done.
   claim identical(@real_walk(), old @real_walk())
 
+  if @present.is_under_way { @left = @present }
   @present = Attempt(shift)
 }
 
@@ -48,8 +49,8 @@ pub fn Session.obey(edit self, order: Order) -> Refusal? {
 
   before: Logbook? = if order is :kick(_) { @present.book } else { none }
   if @present.book.obey(order) is some(refusal) { return refusal }
+  @get_under_way()
   if before is some(book) { @present.before_kicks.push(book) }
-  @present.is_under_way = true
   none
 }
 
@@ -60,11 +61,18 @@ pub fn Session.advance(edit self) {
 
   claim @present.is_under_way
 
+  @get_under_way()
   @present.book.advance()
-  @present.is_under_way = true
 }
 
-pub fn Session.can_undo(self) -> Bool { not @present.before_kicks.is_empty() }
+fn Session.get_under_way(edit self) {
+  @present.is_under_way = true
+  @left = none
+}
+
+pub fn Session.can_undo_restart(self) -> Bool { @left is not none }
+
+pub fn Session.can_undo(self) -> Bool { @can_undo_restart() or not @present.before_kicks.is_empty() }
 
 pub fn Session.undo(edit self) {
   // A walk that was left comes back just as it was, with its mission, its log and its kicks.
@@ -72,5 +80,9 @@ pub fn Session.undo(edit self) {
     identical(self, Session { present: walk })
   }
 
-  if @present.before_kicks.pop() is some(earlier) { @present.book = earlier }
+  if @left.take() is some(walk) {
+    @present = walk
+  } else if @present.before_kicks.pop() is some(earlier) {
+    @present.book = earlier
+  }
 }
