@@ -86,3 +86,53 @@ test "a walk that isn't under way is never kept, and nothing outlasts a reload" 
   tab.reload()
   expect tab.is_disabled("Undo kick")
 }
+
+const scrambling = "She's scrambling round the tank to kick."
+
+// She has to get round the tank for this kick.
+fn open_on_a_scramble() -> BrowserTab {
+  tab = open_on_a_tank()
+  kick_by(tab, Vector(-12.0, 0.0))
+  wait(250ms)
+  expect text_of(tab, ".radio") == scrambling
+  tab
+}
+
+test "a kick that was called off isn't there to take back" {
+  set_time_limit(2m)
+  tab = open_on_a_scramble()
+  click_on(tab, Vector {})
+  wait(3s)
+  expect text_of(tab, ".countdown") == "8.8 s" and tab.is_disabled("Undo kick")
+  tab.press("z")
+  wait(1s)
+  expect totals(tab) == "0:12 outside · 0.0 mSv · 0 kicks"
+}
+
+test "a kick that she's still scrambling to make can be taken back" {
+  set_time_limit(2m)
+  tab = open_on_a_scramble()
+  tab.press("z")
+  wait(1s)
+  expect text_of(tab, ".countdown") == "12.0 s" and is_on_a_tank(tab)
+  expect tab.is_disabled("Undo kick")
+}
+
+test "Z skips a kick that was called off, and takes back the one before it" {
+  set_time_limit(2m)
+  tab = open_on_a_tank()
+  kick_by(tab, Vector(9.0, 6.0))
+  tab.press("f")
+  wait(1s)
+  click_on(tab, Vector(12.0, 17.0))
+  wait(3s)
+  tab.press("f")
+  kick_by(tab, Vector(14.0, 12.0))
+  wait(250ms)
+  expect text_of(tab, ".radio") == scrambling
+  click_on(tab, Vector(26.3, 9.6))
+  wait(1s)
+  expect totals(tab).ends_with("1 kick")
+  tab.press("z")
+  expect totals(tab) == "0:08 outside · 0.0 mSv · 0 kicks" and tab.is_disabled("Undo kick")
+}
