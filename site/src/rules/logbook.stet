@@ -141,6 +141,13 @@ pub fn Logbook.dose_from(self, burst: Burst) -> Int {
   @marks[min(burst.start, @marks.size)..min(burst.end, @marks.size)].sum(mark => mark.dose)
 }
 
+pub fn Logbook.kicks_made(self) -> Int { @entries.count(entry => entry.event is :kicked(_, _, _)) }
+
+// The kicks that she has made, and any that she's still scrambling to make.
+pub fn Logbook.kicks_begun(self) -> Int {
+  @kicks_made() + (if @walk.her.planned_kick is none { 0 } else { 1 })
+}
+
 pub fn Logbook.kicks_by(self, tick: Int) -> Int {
   @entries.count(entry => entry.tick <= tick and entry.event is :kicked(_, _, _))
 }

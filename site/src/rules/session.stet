@@ -72,12 +72,23 @@ fn Session.get_under_way(edit self) {
 
 pub fn Session.can_undo_restart(self) -> Bool { @left is not none }
 
-pub fn Session.can_undo(self) -> Bool { @can_undo_restart() or not @present.before_kicks.is_empty() }
+pub fn Session.can_undo(self) -> Bool {
+  claim result == (@left is not none or @present.book.kicks_begun() > 0)
+
+  @can_undo_restart() or not @present.before_kicks.is_empty()
+}
 
 pub fn Session.undo(edit self) {
   // A walk that was left comes back just as it was, with its mission, its log and its kicks.
   claim if not old @present.is_under_way and old @real_walk() is some(walk) {
     identical(self, Session { present: walk })
+  }
+
+  // Otherwise it takes back exactly one kick that she made or is scrambling to make, or does
+  // nothing.
+  spec kicks = old @present.book.kicks_begun()
+  claim if old @left is none {
+    if kicks > 0 { @present.book.kicks_made() == kicks - 1 } else { identical(self, old self) }
   }
 
   if @left.take() is some(walk) {
