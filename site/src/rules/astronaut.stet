@@ -126,6 +126,10 @@ pub fn Astronaut.advance(edit self, edit world: World) {
     old @held_tank() is not none and old @planned_kick is not none
   }
 
+  // She means to kick until she lets go, and never comes to mean it by herself.
+  claim (@planned_kick is none)
+    == (old @planned_kick is none or (old @grip is not none and @grip is none))
+
   if @grip is some(grip) {
     @crawl(world, grip)
     if @offset == Vector {} { @move_on(edit world, grip) }

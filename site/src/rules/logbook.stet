@@ -70,6 +70,9 @@ pub fn Logbook.advance(edit self) {
     reports_any_kick(added, old @walk, @walk) and reports_any_burst(added, old @walk)
   }
 
+  // A kick that she's scrambling to make stays that way until it's logged.
+  claim @kicks_begun() == old @kicks_begun()
+
   if @walk.ending() is not none { return }
   was = @walk
   @walk.advance()

@@ -7,13 +7,31 @@ import ./missions { Shift }
 pub data Attempt {
   shift: Shift,
   book: Logbook,
-  // The logbook as it was before each kick was ordered.
+  // The logbook as it was before each kick was ordered. One that was called off stays, since
+  // undoing the kick that replaced it finds her scrambling to make it again.
   before_kicks: List<Logbook> = [],
   // Whether she has taken an order or the clock has run.
   is_under_way: Bool = false,
 }
 
+// Whether no kick was begun without the logbook being put by first.
+spec fn misses_no_kick(before_kicks: [Logbook], book: Logbook) -> Bool {
+  book.kicks_begun() <= most_kicks(before_kicks, before_kicks.size)
+    and every i, before in before_kicks { before.kicks_begun() <= most_kicks(before_kicks, i) }
+}
+
+// The most kicks that she can have begun, after the first `orders` were given.
+spec fn most_kicks(before_kicks: [Logbook], orders: Int) -> Int {
+  if 0 < orders <= before_kicks.size { before_kicks[orders - 1].kicks_made() + 1 } else { 0 }
+}
+
 fn Attempt.new(shift: Shift) -> Attempt { Attempt { shift, book: Logbook(shift.mission()) } }
+
+// Which of `before_kicks` led to the latest kick that she made or is scrambling to make.
+fn Attempt.latest_kick(self) -> Int? {
+  kicks = @book.kicks_begun()
+  @before_kicks.find_last_where(before => before.kicks_made() < kicks)
+}
 
 pub type Session {
   pub readonly present: Attempt,
@@ -21,6 +39,8 @@ pub type Session {
   left: Attempt? = none,
 }
   claim if @left is some(left) { left.is_under_way and not @present.is_under_way }
+  claim misses_no_kick(@present.before_kicks, @present.book)
+  claim if @left is some(left) { misses_no_kick(left.before_kicks, left.book) }
   // A walk that isn't under way has nothing to lose.
   claim @present.is_under_way
     or (@present.book.walk.tick() == 0 and @present.before_kicks.is_empty())
@@ -46,11 +66,21 @@ pub fn Session.obey(edit self, order: Order) -> Refusal? {
   // The page plays through here, so the walk's own claims only cover it if this is all it does.
   claim identical(@present.book.walk, (old @present.book.walk).ordered(order))
   claim if result is none { @present.is_under_way } else { identical(self, old self) }
+  claim @present.shift == old @present.shift
+
+  // Each kick that she's ordered to make puts the logbook by, just as it was.
+  spec was = old @present
+  claim if result is none and order is :kick(_) {
+    identical(@present.before_kicks, was.before_kicks + [was.book])
+  } else {
+    identical(@present.before_kicks, was.before_kicks)
+  }
 
   before: Logbook? = if order is :kick(_) { @present.book } else { none }
   if @present.book.obey(order) is some(refusal) { return refusal }
-  @get_under_way()
   if before is some(book) { @present.before_kicks.push(book) }
+  @present.is_under_way = true
+  @left = none
   none
 }
 
@@ -59,13 +89,9 @@ pub fn Session.advance(edit self) {
     identical(@present.book.walk, (old @present.book.walk).advanced())
   }
 
-  claim @present.is_under_way
+  claim identical(@present, Attempt { ..old @present, book: @present.book, is_under_way: true })
 
-  @get_under_way()
   @present.book.advance()
-}
-
-fn Session.get_under_way(edit self) {
   @present.is_under_way = true
   @left = none
 }
@@ -75,7 +101,7 @@ pub fn Session.can_undo_restart(self) -> Bool { @left is not none }
 pub fn Session.can_undo(self) -> Bool {
   claim result == (@left is not none or @present.book.kicks_begun() > 0)
 
-  @can_undo_restart() or not @present.before_kicks.is_empty()
+  @can_undo_restart() or @present.latest_kick() is not none
 }
 
 pub fn Session.undo(edit self) {
@@ -91,9 +117,20 @@ pub fn Session.undo(edit self) {
     if kicks > 0 { @present.book.kicks_made() == kicks - 1 } else { identical(self, old self) }
   }
 
+  // It goes back to a logbook that was put by, and keeps all that were put by before that one.
+  claim if old @left is none and kicks > 0 {
+    (was, kept) = (old @present, @present.before_kicks.size)
+    kept < was.before_kicks.size and identical(@present, Attempt {
+      ..was,
+      book: was.before_kicks[kept],
+      before_kicks: was.before_kicks[..kept],
+    })
+  }
+
   if @left.take() is some(walk) {
     @present = walk
-  } else if @present.before_kicks.pop() is some(earlier) {
-    @present.book = earlier
+  } else if @present.latest_kick() is some(index) {
+    @present.book = @present.before_kicks[index]
+    @present.before_kicks.truncate(index)
   }
 }
