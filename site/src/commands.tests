@@ -43,3 +43,12 @@ test "a hidden tab doesn't use up her air" {
   wait(250ms)
   expect text_of(tab, ".air") == "Air 1:59"
 }
+
+test "P does nothing while the log is open" {
+  is_running = each(false, true)
+  tab = open_game()
+  if is_running { tab.click("Play") }
+  for key in ["l", "p", "l"] { tab.press(key) }
+  wait(2s)
+  expect text_of(tab, ".countdown") == if is_running { "18.0 s" } else { "20.0 s" }
+}
