@@ -1,5 +1,6 @@
-import test_tabs { wait }
-import ./player { click_on, drag_by, open_game, open_on_a_tank, text_of }
+import random
+import test_tabs { css, wait }
+import ./player { click_on, drag_by, kick_by, open_game, open_on_a_tank, text_of }
 import ./rules/vector { Vector }
 
 with test_tabs
@@ -51,4 +52,49 @@ test "P does nothing while the log is open" {
   for key in ["l", "p", "l"] { tab.press(key) }
   wait(2s)
   expect text_of(tab, ".countdown") == if is_running { "18.0 s" } else { "20.0 s" }
+}
+
+fn button_of(command: Command) -> Text {
+  css(".tools [data-tip-keys='{command.keys.upper_ascii()}']")
+}
+
+// All that the page says after each command. A click on a disabled button does nothing.
+fn shown_after(commands: [Command], is_over: Bool, uses_keys: Bool) -> List<Text> {
+  tab = open_game()
+  if is_over {
+    tab.press("f")
+    click_on(tab, Vector(17.0, 0.0))
+    wait(2750ms)
+    kick_by(tab, Vector(-10.0, -20.0))
+    wait(4s)
+    expect text_of(tab, ".outcome") == "Drifted away"
+  }
+
+  var shown = List<Text>()
+  for command in commands {
+    if tab.is_visible(css(".replay")) { tab.type("Replay", "0") }
+    if uses_keys {
+      tab.press(command.keys)
+    } else if tab.is_enabled(button_of(command)) {
+      tab.click(button_of(command))
+    }
+
+    wait(250ms)
+    shown.push(text_of(tab, "aside, .radio, .tools") + text_of(tab, ".tools [aria-pressed=true]"))
+  }
+
+  tab.close()
+  shown
+}
+
+test "a key does just what its button does, and nothing when that's disabled" {
+  set_time_limit(4m)
+  is_over = each(false, true)
+
+  // Every button is tried as the walk stands, and then in a drawn order.
+  var dice = random.new(each(1, 2))
+  buttons: List<Command> = [:log, :pause, :hurry, :rewind, :restart]
+  commands = buttons + List.filled_by(20, _ => buttons[dice.below(buttons.size)])
+  by_buttons = shown_after(commands, is_over, false)
+  for index, shown in shown_after(commands, is_over, true) { expect shown == by_buttons[index] }
 }
