@@ -18,7 +18,18 @@ pub fn all() -> List<shortcuts.Command<Command>> {
   Command.all.map(id => shortcuts.Command { id, label: id.label, keys: id.keys })
 }
 
+// This goes for a command's button and its key alike.
+fn is_enabled(command: Command) -> Bool {
+  match command {
+    :pause => not game.shows_log
+    :hurry | :log => game.ending is none
+    :rewind => game.can_rewind
+    :kick | :cancel | :restart => true
+  }
+}
+
 pub fn run(command: Command) {
+  if not is_enabled(command) { return }
   match command {
     :kick => game.aim_or_kick()
     :cancel => game.lower_aim()
@@ -34,22 +45,20 @@ pub fn run(command: Command) {
 }
 
 pub view Toolbar() {
-  live is_over = game.ending is not none
-
   <footer class="tools">
-    <Tool command={:pause} disabled={game.shows_log}>
+    <Tool command={:pause}>
       <Icon name={if game.is_paused { icons.play } else { icons.pause }}/>
       if game.is_paused { "Play" } else { "Pause" }
     </Tool>
-    <Tool command={:hurry} aria-pressed={game.is_hurried} disabled={@is_over}>
+    <Tool command={:hurry} aria-pressed={game.is_hurried}>
       <Icon name={icons.fast_forward}/>"Faster"
     </Tool>
-    <Tool command={:rewind} disabled={not game.can_rewind}>
+    <Tool command={:rewind}>
       <Icon name={icons.undo_2}/>
       if game.can_undo_restart { "Undo restart" } else { "Undo kick" }
     </Tool>
     <Tool command={:restart}><Icon name={icons.rotate_ccw}/>"Restart"</Tool>
-    <Tool command={:log} aria-pressed={game.shows_log} disabled={@is_over}>
+    <Tool command={:log} aria-pressed={game.shows_log}>
       <Icon name={icons.route}/>"Log"
     </Tool>
   </footer>
@@ -61,6 +70,7 @@ view Tool(command: Command, children: view(), ...button) {
     data-tip={command.label}
     data-tip-keys={command.keys.upper_ascii()}
     data-tip-side="top"
+    disabled={not is_enabled(command)}
     on.click={run(command)}
     ...
   >

@@ -74,7 +74,6 @@ pub fn start(chosen: Shift) {
 }
 
 pub fn rewind() {
-  if not @can_rewind { return }
   @session.undo()
   take_up_walk()
 }
