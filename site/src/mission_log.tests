@@ -78,3 +78,14 @@ test "a tank of four bladders is logged as going back a quarter as fast as she f
   tab.click("Log")
   expect tab.texts(css(".entries div"))[0] == "Kick 1: 4.0 m/s, tank 1.0 m/s back"
 }
+
+test "reading the help with the log open doesn't stop a clock that was running" {
+  tab = open_game()
+  tab.click("Play")
+  tab.press("l")
+  tab.click("How to play")
+  tab.click("Close")
+  tab.press("l")
+  wait(2s)
+  expect text_of(tab, ".countdown") == "18.0 s"
+}
