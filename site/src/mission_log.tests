@@ -89,3 +89,35 @@ test "reading the help with the log open doesn't stop a clock that was running" 
   wait(2s)
   expect text_of(tab, ".countdown") == "18.0 s"
 }
+
+test "whatever is done with the log open, short of a restart or an undo, it leaves the clock be" {
+  set_time_limit(2m)
+  tab = open_game()
+  is_running = each(false, true)
+  if is_running { tab.click("Play") }
+  var seconds_left = 20
+  for act in [
+    "p", "k", "escape", "left", "z", "station", "Sound", "Missions", "How to play", "away",
+  ] {
+    tab.press("l")
+    match act {
+      "station" => click_on(tab, Vector(0.0, 8.0))
+      "Sound" => tab.click(act)
+      "Missions" | "How to play" => {
+        tab.click(act)
+        tab.click("Close")
+      }
+      "away" => {
+        tab.hide()
+        tab.show()
+      }
+      else => tab.press(act)
+    }
+
+    wait(500ms)
+    tab.press("l")
+    wait(1s)
+    if is_running { seconds_left -= 1 }
+    expect (act, text_of(tab, ".countdown")) == (act, "{seconds_left}.0 s")
+  }
+}
