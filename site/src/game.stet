@@ -152,7 +152,11 @@ pub fn toggle_log() {
 
 pub fn replay(position: Int) { @replay_position = position }
 
-pub fn pause() { @is_paused = true }
+// The log is holding the clock already, and has to leave it as it found it.
+pub fn pause() {
+  if not @shows_log { @is_paused = true }
+}
+
 pub fn toggle_pause() { @is_paused = not @is_paused }
 pub fn toggle_hurry() { @is_hurried = not @is_hurried }
 
