@@ -136,3 +136,15 @@ test "Z skips a kick that was called off, and takes back the one before it" {
   tab.press("z")
   expect totals(tab) == "0:08 outside · 0.0 mSv · 0 kicks" and tab.is_disabled("Undo kick")
 }
+
+test "an arrow key that's held for an aim doesn't lose the walk when Restart is clicked" {
+  set_time_limit(2m)
+  tab = open_on_a_tank()
+  tab.press("k")
+  tab.key_down("left")
+  tab.click("Restart")
+  tab.key_repeat("left")
+  tab.key_up("left")
+  tab.press("z")
+  expect text_of(tab, ".countdown") == "12.0 s"
+}
