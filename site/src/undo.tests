@@ -1,6 +1,6 @@
 // What Z and the undo button bring back.
 import test_tabs { BrowserTab, css, wait }
-import ./player { click_on, kick_by, open_game, open_on_a_tank, text_of }
+import ./player { click_on, kick_by, open_game, open_on_a_tank, point_to, text_of }
 import ./rules/vector { Vector }
 
 with test_tabs
@@ -147,4 +147,41 @@ test "an arrow key that's held for an aim doesn't lose the walk when Restart is 
   tab.key_up("left")
   tab.press("z")
   expect text_of(tab, ".countdown") == "12.0 s"
+}
+
+test "nothing that's held from before starting over gives the new walk an order" {
+  set_time_limit(4m)
+  held = each("pointer", "arrow")
+  tab = open_on_a_tank()
+  kick_by(tab, Vector(-10.0, -20.0))
+  tab.press("f")
+  wait(4s)
+  for way in ["r", "Restart", "Try again", "2. The Broken Wheel"] {
+    if held == "arrow" {
+      tab.key_down("left")
+    } else {
+      point_to(tab, Vector {})
+      tab.pointer_down()
+    }
+
+    match way {
+      "r" => tab.press(way)
+      "Restart" | "Try again" => tab.press_in(way, "enter")
+      else => {
+        tab.press_in("Missions", "enter")
+        tab.press_in(way, "enter")
+      }
+    }
+
+    if held == "arrow" {
+      tab.key_repeat("left")
+      tab.key_up("left")
+    } else {
+      tab.pointer_up()
+    }
+
+    wait(500ms)
+    tab.press("z")
+    expect (way, text_of(tab, ".outcome")) == (way, "Drifted away")
+  }
 }
