@@ -20,6 +20,9 @@ import ./wording
 // on the station, or a held key while the clock is already running.
 claim never uses game.give except [commands.run, keyboard.press, pointer.release, game.advance]
 
+// Every way of starting over also calls off a press on the station.
+claim never uses game.start except [commands.start_over]
+
 view Page() {
   <main class="game dark" on.keydown={keyboard.press(event)} on.keyup={keyboard.release(event)}>
     <Masthead/>

@@ -3,6 +3,7 @@ import icons { Icon }
 import widgets/shortcuts
 import ./game
 import ./pointer
+import ./rules/missions { Shift }
 
 pub table Command | label: Str                     | keys: Str {
   kick            | "Aim a kick, and then make it" | "k"
@@ -37,11 +38,18 @@ pub fn run(command: Command) {
     :hurry => game.toggle_hurry()
     :rewind => game.rewind()
     :log => game.toggle_log()
-    :restart => game.start(game.shift)
+    :restart => start_over(game.shift)
   }
 
   // If that ended an aim, then the drag that began it mustn't go on to kick.
   if game.aim is none { pointer.cancel() }
+}
+
+// A press on the old walk's station mustn't end as an order in the new one, or Z would have nothing
+// to bring back.
+pub fn start_over(shift: Shift) {
+  game.start(shift)
+  pointer.cancel()
 }
 
 pub view Toolbar() {

@@ -1,6 +1,7 @@
 // What opens over the game. The walk is paused meanwhile.
 import icons { Icon }
 import widgets/dialog
+import ./commands
 import ./game
 import ./help { Help }
 import ./picker { MissionList }
@@ -31,7 +32,7 @@ pub view OpenDialog() {
       :help => <Help/>
       :missions => <MissionList
         on.pick={
-          game.start(value)
+          commands.start_over(value)
           @topic = none
         }
       />

@@ -32,6 +32,8 @@ pub fn press(event: KeyEvent) {
   if game.aim is not none {
     game.adjust_aim(arrow.x * turn_per_press, -arrow.y * speed_per_press)
   } else if not @held_arrows.has(arrow) {
+    // A key that has been down since an aim, the log or a dialog mustn't start a stopped clock.
+    if event.repeat and game.is_paused { return }
     @held_arrows.push(arrow)
     steer()
     game.set_off()

@@ -1,4 +1,5 @@
 // The mission log's panel. Its chart is on the canvas.
+import ./commands
 import ./game
 import ./picker { Medals }
 import ./rules/logbook { Entry, Logbook }
@@ -42,9 +43,9 @@ view WhatNext() {
   if @score is not none { <Medals score={@score} par={game.walk.mission.par}/> }
   <div class="row">
     if @score is not none and Shift.all.get(Int(game.shift) + 1) is some(next) {
-      <button class="primary" autofocus on.click={game.start(next)}>"Next mission"</button>
+      <button class="primary" autofocus on.click={commands.start_over(next)}>"Next mission"</button>
     }
-    <button class.primary={@score is none} on.click={game.start(game.shift)}>"Try again"</button>
+    <button class.primary={@score is none} on.click={commands.start_over(game.shift)}>"Try again"</button>
   </div>
 }
 
