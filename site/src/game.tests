@@ -186,6 +186,20 @@ test "a burst that she wouldn't survive is said to end her walk" {
   expect text_of(pair.tab, ".outcome") == "Too much sun"
 }
 
+test "the gauge doesn't read 100 while she's alive" {
+  set_time_limit(4m)
+  var pair = open_pair(:broken_wheel)
+  pair.tab.press("f")
+  pair.give(:crawl(pair.model.hold_near(Vector(6.9, -4.0)) else panic("there's no hold there")))
+  pair.play_to(6795, ticks_a_second: 180)
+  pair.tab.press("f")
+  pair.tab.set_frame_rate(60)
+  pair.play_to(6824)
+  expect pair.model.dose == 99_950 and text_of(pair.tab, ".dose") == "Dose 99.9 mSv of 100"
+  pair.tab.press("l")
+  expect text_of(pair.tab, ".totals") == "1:53 outside · 99.9 mSv · 0 kicks"
+}
+
 // She'd see out this burst in shade, and still be adrift when the next one came.
 test "a kick that she wouldn't survive isn't called safe" {
   set_time_limit(4m)
