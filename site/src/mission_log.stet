@@ -45,7 +45,9 @@ view WhatNext() {
     if @score is not none and Shift.all.get(Int(game.shift) + 1) is some(next) {
       <button class="primary" autofocus on.click={commands.start_over(next)}>"Next mission"</button>
     }
-    <button class.primary={@score is none} on.click={commands.start_over(game.shift)}>"Try again"</button>
+    <button class.primary={@score is none} on.click={commands.start_over(game.shift)}>
+      "Try again"
+    </button>
   </div>
 }
 
