@@ -5,12 +5,27 @@ import ./rules/lookahead { Fate }
 import ./rules/medals { Medal }
 import ./rules/missions { Shift }
 import ./rules/ticks
-import ./rules/walk { Ending }
+import ./rules/walk { Ending, dose_limit }
 
-// Millisieverts, rounded up so that no dose reads as none.
 pub fn dose(microsieverts: Int) -> Text {
-  tenths = microsieverts.ceil_div(100)
+  tenths = tenths_shown(microsieverts)
   "{tenths / 10}.{tenths % 10} mSv"
+}
+
+// A dose in tenths of a millisievert.
+fn tenths_shown(microsieverts: Int) -> Int {
+  // It reads as none just if it's none, and as fatal just if it's fatal.
+  claim (result > 0) == (microsieverts > 0)
+  claim (result * 100 >= dose_limit) == (microsieverts >= dose_limit)
+
+  // Apart from that it's rounded up.
+  claim if 99_900 < microsieverts < 100_000 {
+    result == 999
+  } else {
+    0 <= result * 100 - microsieverts < 100
+  }
+
+  microsieverts.ceil_div(100)
 }
 
 pub fn burst(it: Burst) -> Text {
