@@ -25,7 +25,8 @@ fn tenths_shown(microsieverts: Int) -> Int {
     0 <= result * 100 - microsieverts < 100
   }
 
-  microsieverts.ceil_div(100)
+  tenths = microsieverts.ceil_div(100)
+  if microsieverts < dose_limit { min(tenths, dose_limit / 100 - 1) } else { tenths }
 }
 
 pub fn burst(it: Burst) -> Text {
@@ -69,4 +70,5 @@ pub table outcome(ending: Ending) -> Str {
 }
 
 expect dose(0) == "0.0 mSv" and dose(50) == "0.1 mSv" and dose(24_000) == "24.0 mSv"
+expect dose(99_950) == "99.9 mSv" and dose(100_000) == "100.0 mSv" and dose(100_050) == "100.1 mSv"
 expect burst(Burst { start: 4320, end: 4620, class: :medium }) == "Class M at 1:12 · 5 s · 9 mSv/s"
