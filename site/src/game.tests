@@ -48,6 +48,10 @@ fn Pair.give(edit self, order: Order) {
   point_to(@tab, Vector(42.0, 42.0))
 }
 
+fn Pair.crawl_to(edit self, place: Vector) {
+  @give(:crawl(@model.hold_near(place) else panic("there's no hold there")))
+}
+
 fn Pair.play_to(edit self, tick: Int, ticks_a_second: Int = 60) {
   wait(1s * (tick - @model.tick()) / ticks_a_second)
   while @model.tick() < tick { @model.advance() }
@@ -190,7 +194,7 @@ test "the gauge doesn't read 100 while she's alive" {
   set_time_limit(4m)
   var pair = open_pair(:broken_wheel)
   pair.tab.press("f")
-  pair.give(:crawl(pair.model.hold_near(Vector(6.9, -4.0)) else panic("there's no hold there")))
+  pair.crawl_to(Vector(6.9, -4.0))
   pair.play_to(6795, ticks_a_second: 180)
   pair.tab.press("f")
   pair.tab.set_frame_rate(60)
@@ -247,6 +251,66 @@ test "wherever she goes, the chart is bright just where she was exposed" {
     if to_burn < 0.01 { expect is_bright(color_of(pair.tab, place)) }
     if to_burn > 1.0 { expect not is_bright(color_of(pair.tab, place)) }
   }
+}
+
+// Whether a fixed repair's name has ink here. Nothing else on the chart is that green, but its
+// ring.
+fn is_lettered(tab: BrowserTab, site: Vector, offset: Vector) -> Bool {
+  if offset.length() < 2.6 { return false }
+  color = color_of(tab, site + offset)
+  color.g > color.r + 40 and color.g > color.b
+}
+
+// How many meters of that name show without a break, wherever it's written near its site.
+fn unbroken_name(tab: BrowserTab, site: Vector) -> F64 {
+  grid = List.filled_by(21 * 17, i => Vector(F64(i % 21 - 10), F64(i / 21 - 8) * 0.8))
+  found =
+    grid.sorted_by(it => it.length()).first_where(it => is_lettered(tab, site, it)) else return 0.0
+  var longest = 0.0, start = -99.0, last_ink = -99.0
+  for column in -50..=50 {
+    x = found.x + F64(column) * 0.16
+    if [0.0, 0.35, -0.35].any(down => is_lettered(tab, site, Vector(x, found.y + down))) {
+      if x - last_ink > 0.7 { start = x }
+      last_ink = x
+      longest = max(longest, x - start)
+    }
+  }
+
+  longest
+}
+
+test "a repair's name can be read beside a bright path, and hides none of it" {
+  set_time_limit(4m)
+  var pair = open_pair(:first_push), burns = List<Vector>()
+  antenna = Hold.rung(pair.model.mission.repairs[0].rung)
+  pair.tab.press("f")
+  pair.crawl_to(Vector(17.0, 0.0))
+  pair.play_to(450, ticks_a_second: 180)
+  pair.tab.press("f")
+  pair.play_to(480)
+  pair.give(:kick(Vector(3.6, 2.4)))
+  pair.play_to(510)
+  pair.tab.press("f")
+  pair.play_to(690, ticks_a_second: 180)
+  pair.give(:crawl(antenna))
+
+  // She leaves just before the burst, or late enough to be exposed right across the name's place.
+  pair.play_to(each(1230, 1185), ticks_a_second: 180)
+  pair.crawl_to(Vector(13.0, 15.0))
+  var played = copy pair.model
+  while played.tick() < 1455 {
+    played.advance()
+    if played.exposure() > 0 { burns.push(played.her_place()) }
+  }
+
+  pair.play_to(1455, ticks_a_second: 180)
+  pair.tab.press("l")
+  wait(250ms)
+  expect burns.any(burn => burn.distance_to(pair.place_of(antenna) + Vector(0.0, 3.6)) < 2.5)
+  for burn in burns { expect is_bright(color_of(pair.tab, burn)) }
+
+  // The whole of "Antenna" is 7.5 m long at this size, and under 6.6 m without a letter.
+  expect unbroken_name(pair.tab, pair.place_of(antenna)) > 7.0
 }
 
 // In the open, each tick of the first burst adds 0.1 mSv, so the gauge counts them one by one.
