@@ -3,6 +3,7 @@ import browser
 import ./drawing/guides
 import ./drawing/pen { Pen }
 import ./drawing/scene
+import ./drawing/sites
 import ./drawing/trail
 import ./game
 import ./pointer
@@ -21,6 +22,7 @@ fn draw_log(pen: Pen) {
   walk = game.replayed
   marks = game.book.marks[..walk.tick() + 1]
   scene.draw_surroundings(pen, walk)
+  sites.draw_names_clear_of(pen, walk, trail.taken_by(game.book))
   trail.draw_chart(pen, marks, game.book.entries)
   scene.draw_astronaut(pen, walk)
   trail.draw_burns(pen, marks)
@@ -29,6 +31,7 @@ fn draw_log(pen: Pen) {
 fn draw_play(pen: Pen) {
   walk = game.walk
   scene.draw_surroundings(pen, walk)
+  sites.draw_names(pen, walk)
   trail.draw_wake(pen, game.book.marks)
   if game.shelter is some(shelter) {
     if walk.tick() < shelter.burst.start { guides.draw_coming_tanks(pen, shelter.world) }

@@ -11,6 +11,8 @@ pub const work = "#ffc94d"
 pub const chalk = "#eef3ff"
 pub const night = "#04060e"
 
+const label_font = "600 11px system-ui, sans-serif"
+
 // `pixel` is the size of a CSS pixel, and nothing further than `horizon` from the hub can show.
 pub data Pen { context: CanvasRenderingContext2D, pixel: F64, horizon: F64 }
 
@@ -97,11 +99,19 @@ pub fn Pen.glow(self, center: Vector, radius: F64, rgb: Str, strength: F64) {
 }
 
 // Words stay large enough to read, however small the canvas is.
+fn Pen.label_scale(self) -> F64 { max(0.115, @pixel * 0.9) }
+
+// The room that a label takes, with its outline.
+pub fn Pen.label_size(self, words: Str) -> Vector {
+  @context.font = label_font
+  Vector(@context.measure_text(words).width + 3.0, 14.0) * @label_scale()
+}
+
 pub fn Pen.label(self, words: Str, center: Vector, color: Str) {
-  scale = max(0.115, @pixel * 0.9)
+  scale = @label_scale()
   @placed(center, 0.0, () => {
     @context.scale(scale, scale)
-    @context.font = "600 11px system-ui, sans-serif"
+    @context.font = label_font
     @context.text_align = :center
     @context.text_baseline = :middle
     @context.stroke_style = "rgb(4 6 14 / 0.7)"

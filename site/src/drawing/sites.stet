@@ -2,39 +2,71 @@
 import math { pi, tau }
 import ../rules/vector { Vector }
 import ../rules/walk { Walk }
+import ./layout { Patch, name_drop }
 import ./pen { Pen, safe, work }
+
+data Name { words: Text, site: Vector, color: Text }
 
 pub fn draw(pen: Pen, walk: Walk) {
   rungs = walk.world.station.rungs
   draw_airlock(pen, rungs[walk.mission.airlock], walk.is_repaired())
   for index, repair in walk.mission.repairs {
     place = rungs[repair.rung]
-    draw_repair(pen, place, repair.name, 1.0 - F64(walk.work_left[index]) / F64(repair.ticks))
+    draw_repair(pen, place, 1.0 - F64(walk.work_left[index]) / F64(repair.ticks))
     if walk.repair_in_hand() == index { draw_sparks(pen, place, walk.tick()) }
   }
 }
 
+pub fn draw_names(pen: Pen, walk: Walk) {
+  for name in names(walk) {
+    pen.label(name.words, name.site + Vector(0.0, name_drop), name.color)
+  }
+}
+
+// On the chart, each name moves aside for whatever is taken, for the sites and for the other names.
+pub fn draw_names_clear_of(pen: Pen, walk: Walk, take taken: List<Patch>) {
+  all_names = names(walk)
+  taken += all_names.map(name => Patch.square(name.site, 4.6))
+  for name in all_names {
+    room = layout.room_beside(name.site, pen.label_size(name.words), taken)
+    pen.label(name.words, room.center, name.color)
+    taken.push(room)
+  }
+}
+
+fn names(walk: Walk) -> List<Name> {
+  rungs = walk.world.station.rungs
+  airlock = rungs[walk.mission.airlock]
+  var found: List<Name> = [
+    Name { words: "Airlock", site: airlock, color: airlock_color(walk.is_repaired()) },
+  ]
+  for index, repair in walk.mission.repairs {
+    color = if walk.work_left[index] == 0 { safe } else { work }
+    found.push(Name { words: repair.name, site: rungs[repair.rung], color })
+  }
+
+  found
+}
+
+fn airlock_color(is_open: Bool) -> Str {
+  if is_open { work } else { "#8fa3d4" }
+}
+
 fn draw_airlock(pen: Pen, place: Vector, is_open: Bool) {
-  color = if is_open { work } else { "#8fa3d4" }
   if is_open { pen.glow(place, 7.0, "255 201 77", 0.6) }
   for radius in [1.6, 2.3] {
     hatch =
       List.filled_by(9, corner => place + Vector.polar(radius, (F64(corner) + 0.5) * tau / 8.0))
-    pen.line(hatch, color, radius / 10.0)
+    pen.line(hatch, airlock_color(is_open), radius / 10.0)
   }
-
-  pen.label("Airlock", place + Vector(0.0, 3.7), color)
 }
 
-fn draw_repair(pen: Pen, place: Vector, name: Str, progress: F64) {
-  is_done = progress >= 1.0
-  if not is_done { pen.glow(place, 6.0, "255 201 77", 0.5) }
+fn draw_repair(pen: Pen, place: Vector, progress: F64) {
+  if progress < 1.0 { pen.glow(place, 6.0, "255 201 77", 0.5) }
   pen.ring(place, 2.1, work, 0.25)
   if progress > 0.0 {
     pen.ring(place, 2.1, safe, 0.4, from: -pi / 2.0, to: progress * tau - pi / 2.0)
   }
-
-  pen.label(name, place + Vector(0.0, 3.6), if is_done { safe } else { work })
 }
 
 fn draw_sparks(pen: Pen, place: Vector, tick: Int) {

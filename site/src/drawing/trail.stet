@@ -1,6 +1,7 @@
 // Her path: dim where she was safe, and bright wherever she was exposed.
-import ../rules/logbook { Entry, Mark }
+import ../rules/logbook { Entry, Logbook, Mark }
 import ../rules/vector { Vector }
+import ./layout { Patch }
 import ./pen { Pen, chalk, night }
 
 const safe_path = "#5d84d8"
@@ -26,6 +27,15 @@ pub fn draw_burns(pen: Pen, marks: [Mark]) {
   for place in burns { pen.disc(place, 0.95, "#ff8a3d") }
   for place in burns { pen.glow(place, 4.0, "255 170 70", 0.16) }
   for place in burns { pen.disc(place, 0.6, exposed_path) }
+}
+
+// What no name may cover: the burns and the brightest of their glow, the kicks' numbers, and her.
+pub fn taken_by(book: Logbook) -> List<Patch> {
+  burns = places(book.marks, mark => mark.dose > 0)
+  kicks = book.entries.filter(entry => entry.event is :kicked(_, _, _))
+  burns.map(place => Patch.square(place, 3.6))
+    + kicks.map(kick => Patch.square(book.marks[kick.tick].position, 2.6))
+    + [Patch.square(book.walk.her_place(), 3.6)]
 }
 
 fn draw_kick_numbers(pen: Pen, marks: [Mark], entries: [Entry]) {

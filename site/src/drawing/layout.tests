@@ -1,0 +1,31 @@
+// Names are this big on a desktop and on a phone.
+const sizes = [Vector(7.9, 1.6), Vector(14.5, 3.5)]
+
+test "a name stays just below its site while there's room" {
+  room = room_beside(Vector(5.0, 2.0), each(sizes), [Patch.square(Vector(5.0, -3.0), 3.0)])
+  expect room.center.distance_to(Vector(5.0, 5.6)) < 1e-9
+}
+
+// She wanders from the site, 2 m at a step, and is exposed all the way. She can't survive more than
+// about 60 m of crawling like that.
+type Wander = List<u8> where it.size <= 30
+
+test "wherever she's exposed, a name keeps clear of it and near its site" (wander: Wander) {
+  size = each(sizes)
+  var burns: List<Vector> = [Vector {}], bearing = 1.5
+  for turn in wander {
+    bearing += F64(turn)
+    for _ in 0..8 {
+      burns.push(burns[burns.size - 1] + Vector.polar(0.25, bearing))
+    }
+  }
+
+  room = room_beside(Vector {}, size, burns.map(burn => Patch.square(burn, 3.0)))
+  for burn in burns { expect distance_from(room, burn) > 1.49 }
+  expect distance_from(room, Vector {}) < 9.0
+}
+
+fn distance_from(patch: Patch, point: Vector) -> F64 {
+  (low, high) = (patch.center - patch.size / 2.0, patch.center + patch.size / 2.0)
+  point.distance_to(Vector(point.x.clamp(low.x, high.x), point.y.clamp(low.y, high.y)))
+}
