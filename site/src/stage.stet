@@ -22,10 +22,12 @@ fn draw_log(pen: Pen) {
   walk = game.replayed
   marks = game.book.marks[..walk.tick() + 1]
   scene.draw_surroundings(pen, walk)
-  sites.draw_names_clear_of(pen, walk, trail.taken_by(game.book))
   trail.draw_chart(pen, marks, game.book.entries)
   scene.draw_astronaut(pen, walk)
   trail.draw_burns(pen, marks)
+
+  // The names make room for the whole walk, so that they stay put during the replay.
+  sites.draw_names_clear_of(pen, walk, trail.taken_by(game.book))
 }
 
 fn draw_play(pen: Pen) {

@@ -1,4 +1,5 @@
 // Finds room on the chart for a name. Sizes are in meters.
+import math { tau }
 import ../rules/vector { Vector }
 
 // How far below its site a name goes, if nothing's in the way.
@@ -16,10 +17,25 @@ fn Patch.overlaps(self, other: Patch) -> Bool {
   apart.x.abs() < reach.x and apart.y.abs() < reach.y
 }
 
+// Looks all round the site, starting from below it, and then further and further out.
 pub fn room_beside(site: Vector, size: Vector, taken: [Patch]) -> Patch {
+  require size.y > 0.0  // The search widens by a share of this.
+
   // A name hides nothing that's taken, and is hidden by none of it.
   claim identical(result.size, size)
   claim every other in taken { not result.overlaps(other) }
 
-  Patch { center: site + Vector(0.0, name_drop), size }
+  var reach = name_drop
+  loop {
+    for step in 0..16 {
+      way = Vector(0.0, 1.0).turned(F64(step) * tau / 16.0)
+
+      // A name is wider than it's tall, so its middle has to be further off at the sides.
+      offset = Vector(way.x * (reach + (size.x - size.y) / 2.0), way.y * reach)
+      room = Patch { center: site + offset, size }
+      if taken.all(other => not room.overlaps(other)) { return room }
+    }
+
+    reach += size.y / 4.0
+  }
 }

@@ -21,7 +21,7 @@ pub fn draw_chart(pen: Pen, marks: [Mark], entries: [Entry]) {
   draw_kick_numbers(pen, marks, entries)
 }
 
-// The bright parts of the chart. These go on last, or she'd hide any that she's still at.
+// The bright parts of the chart. These go on after her, or she'd hide any that she's still at.
 pub fn draw_burns(pen: Pen, marks: [Mark]) {
   burns = places(marks, mark => mark.dose > 0)
   for place in burns { pen.disc(place, 0.95, "#ff8a3d") }
