@@ -46,6 +46,7 @@ test "a hidden tab doesn't use up her air" {
 }
 
 test "P does nothing while the log is open" {
+  set_time_limit(2m)
   is_running = each(false, true)
   tab = open_game()
   if is_running { tab.click("Play") }

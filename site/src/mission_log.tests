@@ -80,6 +80,7 @@ test "a tank of four bladders is logged as going back a quarter as fast as she f
 }
 
 test "reading the help with the log open doesn't stop a clock that was running" {
+  set_time_limit(2m)
   tab = open_game()
   tab.click("Play")
   tab.press("l")

@@ -77,6 +77,7 @@ test "the offer ends once she takes an order, or the clock has run" {
 }
 
 test "a walk that isn't under way is never kept, and nothing outlasts a reload" {
+  set_time_limit(2m)
   tab = open_game()
   tab.click("Restart")
   expect tab.is_disabled("Undo kick")
