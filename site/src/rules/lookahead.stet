@@ -63,7 +63,7 @@ spec fn is_followed_by(before: Walk, after: Walk) -> Bool {
   identical(after, before.advanced())
 }
 
-spec fn is_sheltered(hold: Hold, world: World) -> Bool {
+pub spec fn is_sheltered(hold: Hold, world: World) -> Bool {
   opaque
 
   world.is_behind_a_bladder(hold.position(world))
@@ -211,7 +211,7 @@ proof fn counts_back(hold: Hold, worlds: [World], future: [Walk], from: Int, end
   prove every i in earlier..future.size { identical(future[i].world, worlds[i - earlier]) }
 }
 
-fn in_shade(candidates: [Hold], world: World) -> List<Hold> {
+pub fn in_shade(candidates: [Hold], world: World) -> List<Hold> {
   claim every hold: Hold {
     result.has(hold) == (candidates.has(hold) and is_sheltered(hold, world))
   }
