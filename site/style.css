@@ -22,7 +22,7 @@ body { background: var(--console) }
   grid-template:
     "title stage" auto
     "panel stage" minmax(0, 1fr)
-    "tools advice" auto / 21rem minmax(0, 1fr);
+    "tools advice" auto / clamp(21rem, 100vw - 100dvh, 26rem) minmax(0, 1fr);
   height: 100dvh;
   background: var(--console);
   font-variant-numeric: tabular-nums;
@@ -38,7 +38,8 @@ nav button, .log button:not(.primary) { background: var(--rule) }
 
 .game > canvas { grid-area: stage; width: 100%; height: 100%; contain: size; cursor: crosshair; touch-action: none; user-select: none }
 
-aside { grid-area: panel; display: grid; align-content: start; gap: 1.1rem; padding: 0 1.25rem 1rem; overflow-y: auto }
+aside { grid-area: panel; display: flex; flex-direction: column; gap: 0.7rem; padding: 0 1.25rem 1rem; overflow-y: auto; scroll-padding-top: 9rem; container-type: inline-size }
+aside > * { flex: none }
 aside h2 { font-size: 1.05rem }
 aside h3 { font-size: 0.72rem; font-weight: 600; letter-spacing: 0.14em; text-transform: uppercase }
 .toasts { --toasts-inset: 1rem 1rem auto auto }
@@ -58,12 +59,19 @@ aside h3 { font-size: 0.72rem; font-weight: 600; letter-spacing: 0.14em; text-tr
 .verdict.harmful { color: #ff9c8f }
 .countdown { font-size: 2.6rem; font-weight: 700; line-height: 1.1 }
 
+@container (min-width: 20.5rem) {
+  .forecast:has(.countdown) { grid-template-columns: 1fr auto }
+  .countdown { grid-area: 1 / 2 / 3; align-self: center; font-size: 2.1rem }
+  .verdict { grid-column: 1 / -1 }
+}
+
 .radio { grid-area: advice; display: flex; align-items: center; justify-content: center; gap: 0.75rem; height: 4.5rem; padding: 0 1rem; border-top: 1px solid var(--rule); font-size: 1.05rem; line-height: 1.25 }
 .radio svg { flex: none; color: var(--water); font-size: 1.3rem }
 .radio p { margin: 0 }
 .radio small { display: block; font-size: 0.8rem }
 
-.gauges { display: grid; gap: 0.7rem; margin: 0; padding: 0; list-style: none }
+.gauges { display: grid; grid-template-columns: repeat(auto-fit, minmax(10.75rem, 1fr)); gap: 0.5rem 1rem; margin: 0; padding: 0; list-style: none }
+.vitals { grid-template-columns: 2fr 1fr }
 .gauge { display: grid; grid-template-columns: 1fr auto; gap: 0.2rem 0.5rem; margin: 0 }
 .gauge.dose { --fill: var(--harm) }
 .gauge.air { --fill: var(--water) }
@@ -71,6 +79,24 @@ aside h3 { font-size: 0.72rem; font-weight: 600; letter-spacing: 0.14em; text-tr
 .gauge.done { --fill: var(--safe); color: var(--safe) }
 .bar { grid-column: 1 / -1; height: 0.35rem; overflow: hidden; border-radius: 1rem; background: var(--rule) }
 .bar div { height: 100%; background: var(--fill) }
+
+/* The list of bursts. The countdown stays in sight while it's scrolled. */
+
+aside > .forecast { position: sticky; top: 0; z-index: 1 }
+
+.storm { --background: var(--console); isolation: isolate; font-size: 0.82rem }
+.storm table { width: 100%; table-layout: fixed; font-size: inherit }
+.storm :is(th, td) { height: 2rem; padding: 0 0.3rem; border-color: var(--rule); line-height: 1.15; vertical-align: middle }
+.storm th { height: 1.5rem; font-size: 0.72rem }
+.storm th:first-child { width: 8.6rem }
+.storm th:last-child { width: 4.6rem }
+.storm .when b { display: inline-block; width: 1.25rem; border-radius: 0.3rem; background: var(--rule); line-height: 1.25rem; text-align: center }
+.storm .places { color: var(--work); font-size: 0.75rem }
+.storm .places span { white-space: nowrap }
+.storm .cost { font-weight: 600 }
+.storm .finish { margin: 0; padding: 0.4rem 0.3rem 0; color: var(--safe); font-weight: 600 }
+.storm .harmful { color: #ff9c8f }
+.storm .waiting, .storm tr:has(.over) td { color: var(--muted-foreground); font-weight: 400 }
 
 /* The mission log */
 
@@ -121,11 +147,12 @@ dialog { width: 38rem; max-width: calc(100vw - 1.5rem); border: 1px solid var(--
   .game > header nav span { position: absolute; width: 1px; overflow: hidden; clip-path: inset(50%) }
   h1 { margin: 0; font-size: 0.6rem }
   h1 span { font-size: 1rem }
-  aside { gap: 0.6rem; padding: 0.5rem 0.75rem }
+  aside { gap: 0.6rem; padding: 0.5rem 0.75rem; scroll-padding-top: 5.5rem }
+  aside > .forecast { top: -0.5rem }
   aside hgroup { order: 1 }
   .forecast { gap: 0.1rem 0.5rem; padding: 0.5rem 0.75rem }
   .countdown { font-size: 1.6rem }
-  .gauges { gap: 0.4rem }
+  .gauges { row-gap: 0.4rem }
   .radio { height: 4rem; font-size: 0.85rem }
   .radio small { font-size: 0.7rem }
   .tools { gap: 0; padding: 0.25rem }
@@ -143,5 +170,7 @@ dialog { width: 38rem; max-width: calc(100vw - 1.5rem); border: 1px solid var(--
   }
 
   .forecast:has(.countdown) { grid-template-columns: 1fr auto }
-  .countdown { grid-area: 1 / 2 / 4; align-self: center }
+  .countdown { grid-area: 1 / 2 / 3; align-self: center }
+  .verdict { grid-column: 1 / -1 }
+  .storm td { height: 2.5rem }
 }

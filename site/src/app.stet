@@ -2,11 +2,12 @@
 import icons { Icon }
 import widgets/toasts
 import widgets/tooltips
+import ./burst_list { BurstList }
 import ./commands { Toolbar }
 import ./dialogs { OpenDialog }
 import ./game
 import ./help { Legend }
-import ./instruments { ForecastCard, Gauges, Radio }
+import ./instruments { ForecastCard, Radio, Repairs, Vitals }
 import ./keyboard
 import ./mission_log { MissionLog }
 import ./picker { Medals }
@@ -68,7 +69,9 @@ view Panel() {
       <MissionLog/>
     } else {
       <ForecastCard/>
-      <Gauges/>
+      <Vitals/>
+      <BurstList/>
+      <Repairs/>
       <Medals score={progress.best(game.shift)} par={game.walk.mission.par}/>
       <Legend/>
     }

@@ -33,6 +33,12 @@ pub var replay_position: Int? = none
 // The way that the arrow keys point.
 var heading = Vector {}
 
+// The walk as it was at her latest order, or when it was taken up. The whole storm is foretold from
+// here, and that stays true as the clock runs.
+pub var course = @book.walk
+
+tested claim @course.leads_to(@settled)
+
 // Looking ahead is too slow to do on every frame, so it's done from this copy of the walk. That's
 // renewed at each order, as a burst begins or ends, and as she passes into or out of its shade.
 var settled = @book.walk
@@ -59,7 +65,8 @@ pub live aimed_kick: Vector? = if @aim is some(aim) and aim.length() >= shortest
   none
 }
 
-live intended = if @aimed_kick is some(kick) { @walk.ordered(:kick(kick)) } else { @settled }
+pub live aimed_walk = @aimed_kick.map(kick => @walk.ordered(:kick(kick)))
+pub live intended = @aimed_walk else @settled
 pub live flight = lookahead.flight(@intended)
 pub live shelter = lookahead.shelter(@intended)
 
@@ -80,6 +87,7 @@ pub fn rewind() {
 
 // A walk that's new, or has been brought back, waits for the player.
 fn take_up_walk() {
+  @course = @book.walk
   @settled = @book.walk
   @aim = none
   @is_paused = true
@@ -95,6 +103,7 @@ pub fn give(order: Order) {
     return
   }
 
+  @course = @book.walk
   @settled = @book.walk
   @is_paused = false
 }

@@ -40,6 +40,9 @@ fn Pair.give(edit self, order: Order) {
     :kick(velocity) => {
       drag_by(@tab, velocity / 0.4)
       @expect_true_verdict(course: "With this kick")
+
+      // Time stands still during the aim, while the list of bursts catches up.
+      wait(250ms)
       @tab.pointer_up()
     }
   }

@@ -41,25 +41,29 @@ view Verdict() {
 }
 
 view Countdown(burst: Burst, verb: Str, until: Int) {
-  live bursts = game.walk.mission.forecast.bursts
-  live number = @bursts.count(other => other.start <= burst.start)
+  live forecast = game.walk.mission.forecast
 
-  <h3>"Burst {@number} of {@bursts.size} {verb} in"</h3>
+  <h3>"Burst {@forecast.number_of(burst)} of {@forecast.bursts.size} {verb} in"</h3>
   <p class="countdown" role="timer">"{ticks.as_countdown(until - game.walk.tick())} s"</p>
   <p class="muted">{wording.burst(burst)}</p>
 }
 
-pub view Gauges() {
+pub view Vitals() {
   live air = game.walk.mission.air()
   live air_left = @air - game.walk.tick()
 
-  <ul class="gauges">
+  <ul class="gauges vitals">
     <Gauge kind="dose" name="Dose" part={game.walk.dose} whole={dose_limit}>
       {wording.dose(game.walk.dose)} <span class="muted">" of {dose_limit / 1000}"</span>
     </Gauge>
     <Gauge kind="air" name="Air" part={@air_left} whole={@air}>
       {ticks.as_clock(@air_left.round_up(ticks.per_second))}
     </Gauge>
+  </ul>
+}
+
+pub view Repairs() {
+  <ul class="gauges">
     for i, repair in game.walk.mission.repairs key i {
       left = game.walk.work_left[i]
       <Gauge

@@ -57,3 +57,19 @@ pub fn kick_by(tab: BrowserTab, meters: Vector) {
   drag_by(tab, meters)
   tab.pointer_up()
 }
+
+pub fn open_mission(title: Str) -> BrowserTab {
+  tab = open_game()
+  tab.click("Missions")
+  tab.click(title)
+  wait(250ms)
+  tab
+}
+
+// The first mission on tick 480, with her on that tank and the clock stopped.
+pub fn stop_on_a_tank() -> BrowserTab {
+  tab = open_on_a_tank()
+  tab.press("p")
+  expect text_of(tab, ".countdown") == "12.0 s"
+  tab
+}

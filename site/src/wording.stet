@@ -4,6 +4,7 @@ import ./rules/forecast { Burst }
 import ./rules/lookahead { Fate }
 import ./rules/medals { Medal }
 import ./rules/missions { Shift }
+import ./rules/storm { Finish }
 import ./rules/ticks
 import ./rules/walk { Ending, dose_limit }
 
@@ -30,10 +31,13 @@ fn tenths_shown(microsieverts: Int) -> Int {
 }
 
 pub fn burst(it: Burst) -> Text {
-  seconds = (it.end - it.start) / ticks.per_second
   rate = it.class.dose_per_tick * ticks.per_second / 1000
-  "Class {it.class.letter} at {ticks.as_clock(it.start)} · {seconds} s · {rate} mSv/s"
+  "Class {onset(it)} · {length(it)} · {rate} mSv/s"
 }
+
+pub fn onset(it: Burst) -> Text { "{it.class.letter} at {ticks.as_clock(it.start)}" }
+pub fn length(it: Burst) -> Text { "{(it.end - it.start) / ticks.per_second} s" }
+pub fn finish(it: Finish) -> Text { "{outcome(it.ending)} at {ticks.as_clock(it.tick)}" }
 
 pub fn title(shift: Shift) -> Text { "{Int(shift) + 1}. {shift.title}" }
 

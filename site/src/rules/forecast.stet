@@ -32,6 +32,11 @@ pub fn Forecast.outlook(self, tick: Int) -> Outlook {
   if tick < burst.start { :coming(burst) } else { :raging(burst) }
 }
 
+// The player counts bursts from 1.
+pub fn Forecast.number_of(self, burst: Burst) -> Int {
+  @bursts.count(other => other.start <= burst.start)
+}
+
 // The burst that's forecast begins on the tick that was named, and none begins sooner.
 pub proof fn begins_as_forecast(forecast: Forecast, now: Int) {
   claim if forecast.outlook(now) is :coming(burst) {

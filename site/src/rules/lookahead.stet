@@ -39,6 +39,8 @@ pub data Shelter {
   safe_for: List<List<Hold>>,
   // What she has still to take from it.
   dose: Int,
+  // Whether the walk lasts until it begins.
+  is_met: Bool,
   // How the walk ends, if it does before the burst is over.
   ending: Ending?,
   // The walk on each tick from now to the burst's last, which only the claims below see.
@@ -119,6 +121,10 @@ pub fn shelter(take walk: Walk) -> Shelter? {
     is_outcome(now.dose + ahead.dose, ahead.ending, ahead.future)
   }
 
+  claim if result is some(ahead) {
+    ahead.is_met == goes_on(ahead.future, ahead.burst.start - now.tick())
+  }
+
   burst = match walk.outlook() {
     :coming(next) | :raging(next) => next
     :clear => return none
@@ -126,6 +132,7 @@ pub fn shelter(take walk: Walk) -> Shelter? {
 
   every_hold = holds.all(walk.world)
   var worlds = List<World>(), dose = 0, ending = walk.ending()
+  var is_met = walk.tick() >= burst.start
   spec var future: List<Walk> = [walk]
   if walk.tick() >= burst.start { worlds.push(walk.world) }
   while walk.tick() + 1 < burst.end {
@@ -142,6 +149,7 @@ pub fn shelter(take walk: Walk) -> Shelter? {
     spec future = future + [walk]
     if ending is none {
       dose += walk.exposure()
+      is_met = walk.tick() >= burst.start
       ending = walk.ending()
     }
 
@@ -161,7 +169,7 @@ pub fn shelter(take walk: Walk) -> Shelter? {
     }
   }
 
-  Shelter { burst, world: worlds[0], safe_for, dose, ending, future: proof_only(future) }
+  Shelter { burst, world: worlds[0], safe_for, dose, is_met, ending, future: proof_only(future) }
 }
 
 // Item n has the candidates that are in shade in each of the last n worlds. Going backward means

@@ -13,7 +13,7 @@ pub data Prospect {
   burst: Burst,
   // How the tanks lie as it begins.
   world: World,
-  // The holds that stay in shade for all of it.
+  // The holds that stay in shade for all that's left of it.
   safe: List<Hold>,
   // It's none if her walk ends before the burst begins.
   dose: Int?,

@@ -1,0 +1,80 @@
+// The list that has a row for every burst, and foretells how the walk ends.
+import fields
+import extra/data_table
+import ./foresight
+import ./game
+import ./rules/briefing
+import ./wording
+
+// A row's cells read the rest for themselves, so that the table isn't rebuilt as the clock runs.
+data Row { index: Int }
+Row is fields.Fields
+
+pub view BurstList() {
+  live count = game.walk.mission.forecast.bursts.size
+  live rows = List.filled_by(@count, index => Row { index })
+  live columns = [
+    data_table.column("burst", "Burst", sortable: false, has_data: false),
+    data_table.column("shade", "In shade", sortable: false, cell_class: "wrap", has_data: false),
+    data_table.column("dose", "Dose", sortable: false, numeric: true, has_data: false),
+  ]
+  live table = data_table.table(@rows, row => "{row.index}", @columns)
+
+  <section class="storm" aria-label="The whole storm" aria-busy={foresight.finish is none}>
+    <data_table.Table table={@table} label="Bursts" cards={false}>
+      view cell(row, field) {
+        match field {
+          "burst" => <Title index={row.index}/>
+          "shade" => <Shade index={row.index}/>
+          else => <Dose index={row.index}/>
+        }
+      }
+    </data_table.Table>
+    <Finish/>
+  </section>
+}
+
+view Title(index: Int) {
+  live burst = game.walk.mission.forecast.bursts.get(index)
+
+  if @burst is some(burst) {
+    <span class="when">
+      <b>"{index + 1}"</b>
+      " {wording.onset(burst)} "
+      <span class="muted">"for {wording.length(burst)}"</span>
+    </span>
+  }
+}
+
+view Shade(index: Int) {
+  live report = foresight.reports.get(index)
+  live places = briefing.places(game.walk)
+
+  <span class="places">
+    if @report is some(:foretold(prospect)) {
+      for place in @places key place.name {
+        if prospect.safe.has(place.hold) { <span>{place.name}</span>" " }
+      }
+    }
+  </span>
+}
+
+view Dose(index: Int) {
+  report = foresight.reports.get(index) else return
+
+  match report {
+    :over(dose) => <span class="cost over">{wording.dose(dose)}</span>
+    :waiting => <span class="cost waiting">"Waiting…"</span>
+    :foretold(prospect) => <span class="cost" class.harmful={(prospect.dose else 0) > 0}>
+      {prospect.dose.map(dose => wording.dose(dose)) else "—"}
+    </span>
+  }
+}
+
+view Finish() {
+  if foresight.finish is some(finish) {
+    <p class="finish" class.harmful={finish.ending != :home}>{wording.finish(finish)}</p>
+  } else {
+    <p class="finish waiting">"Waiting for the forecast…"</p>
+  }
+}

@@ -1,0 +1,92 @@
+import test_tabs { BrowserTab, css, wait }
+import ./player { click_on, kick_by, open_game, open_mission, open_on_a_tank, text_of }
+import ./rules/vector { Vector }
+
+with test_tabs
+
+fn doses(tab: BrowserTab) -> Text { text_of(tab, ".storm .cost").replace(" mSv", "") }
+
+// What each row names, with the rows' numbers.
+fn named(tab: BrowserTab) -> Text {
+  var found = List<Text>()
+  for number in 1..=tab.count(css(".storm tbody tr")) {
+    names = tab.texts(css(".storm tbody tr:nth-child({number}) .places span"))
+    if not names.is_empty() { found.push("{number}: {names.join(" ")}") }
+  }
+
+  found.join(", ")
+}
+
+test "with no orders, the doses that were foretold stay the same, and are the ones that are logged" {
+  set_time_limit(4m)
+  tab = open_game()
+  expect tab.texts(css(".when"))
+    == ["1 C at 0:20 for 4 s", "2 C at 0:45 for 4 s", "3 M at 1:12 for 5 s", "4 X at 1:40 for 6 s"]
+
+  tab.press("f")
+  tab.click("Play")
+
+  // These come to 0:00, 0:22, 1:00 and 1:41.
+  for (time, air) in [(0s, "2:00"), (7250ms, "1:39"), (12_750ms, "1:00"), (13_500ms, "0:20")] {
+    wait(time)
+    expect text_of(tab, ".air") == "Air {air}"
+    expect doses(tab) == "24.0 | 24.0 | 33.9 | 18.3" and named(tab) == ""
+    expect text_of(tab, ".finish") == "Too much sun at 1:41"
+  }
+
+  wait(1s)
+  expect tab.texts(css(".entries li")) == [
+    "0:20 Class C burst: 24.0 mSv", "0:45 Class C burst: 24.0 mSv", "1:12 Class M burst: 33.9 mSv",
+    "1:40 Class X burst: 18.3 mSv", "1:41 Too much sun",
+  ]
+}
+
+test "a burst after the walk ends has a dash, and still names its shelter until it's over" {
+  set_time_limit(2m)
+  tab = open_mission("5. The Big One")
+  expect doses(tab) == "23.6 | 36.0 | 40.5 | — | — | — | — | —"
+  expect text_of(tab, ".finish") == "Too much sun at 0:58"
+  expect named(tab) == "1: Coolant, 2: Scrubber, 4: Shutter, 5: Scrubber, 6: Battery"
+  tab.press("f")
+  tab.click("Play")
+  wait(6s)
+  expect doses(tab) == "23.6 | 36.0 | 40.5 | — | — | — | — | —"
+  expect named(tab) == "2: Scrubber, 4: Shutter, 5: Scrubber, 6: Battery"
+}
+
+test "a row can name the airlock and several repairs" {
+  expect named(open_mission("4. Pinwheel")).contains("2: Airlock Beacon Relay")
+}
+
+test "on her way in, the list foretells when she'll be inside, and names no finished repair" {
+  set_time_limit(2m)
+  tab = open_on_a_tank()
+  tab.press("f")
+  kick_by(tab, Vector(9.0, 6.0))
+  wait(1s)
+  click_on(tab, Vector(26.3, 9.6))
+  wait(3250ms)
+  expect text_of(tab, ".gauge.done") == "Antenna Fixed"
+  click_on(tab, Vector(12.0, 17.0))
+  wait(3s)
+  kick_by(tab, Vector(-14.0, -12.0))
+  wait(1500ms)
+  click_on(tab, Vector {})
+  wait(250ms)
+  expect text_of(tab, ".finish") == "Safely inside at 0:36" and not named(tab).contains("Antenna")
+  (first, some(rest)) = doses(tab).cut(' ') else panic("there's only one row")
+  expect rest == "| — | — | —"
+  shown = "0:20 Class C burst: {first} mSv"
+  wait(1250ms)
+  expect tab.texts(css(".entries li")).has(shown)
+  expect tab.texts(css(".entries li")).last() == "0:36 Safely inside"
+}
+
+test "after an order, the next burst is foretold at once, and the others say that they're waiting" {
+  tab = open_game()
+  click_on(tab, Vector(6.0, 0.0))
+  expect doses(tab) == "0.0 | Waiting… | Waiting… | Waiting…"
+  expect text_of(tab, ".finish") == "Waiting for the forecast…"
+  wait(250ms)
+  expect tab.count(css(".storm .waiting")) == 0
+}

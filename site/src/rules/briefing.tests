@@ -1,0 +1,29 @@
+import ./fixtures { practice }
+import ./lookahead { shelter }
+import ./storm { foretell }
+
+test "a repair is only a place to name until it's finished" {
+  var played = Walk(practice()).ordered(:crawl(:rung(2)))
+  expect places(played).map(place => place.name) == ["Airlock", "Valve"]
+  for _ in 0..200 { played.advance() }
+  expect places(played) == [Place { name: "Airlock", hold: :rung(0) }]
+}
+
+// The first burst costs 4.5 mSv, and the second ends her walk. The look ahead may be an old one.
+test "a burst's dose reads the same before it, on each tick of it and after it" {
+  var book = Logbook(practice()), from = book.walk
+  (is_renewed, bursts) = (each(false, true), book.walk.mission.forecast.bursts)
+  storm = foretell(from)
+  for tick in 0..=140 {
+    if is_renewed or from.outlook() != book.walk.outlook() { from = book.walk }
+    ahead = shelter(from)
+    doses = bursts.map(burst => match report(burst, book, from, ahead, storm) {
+      :over(dose) => (true, some(dose))
+      :foretold(prospect) => (false, prospect.dose)
+      :waiting => panic("the storm was given")
+    })
+
+    expect doses == [(tick >= 130, some(4500)), (false, some(95_500))]
+    book.advance()
+  }
+}
