@@ -7,6 +7,8 @@
   --safe: #5ff0c8;
   --harm: #ff6b5a;
   --work: #ffc94d;
+  --gain: #ffffff;
+  --loss: #ff6b5a;
   --water: #56b8f0;
   --console: #090d1b;
   --raised: #121a30;
@@ -92,7 +94,10 @@ aside > .forecast { position: sticky; top: 0; z-index: 1 }
 .storm th:last-child { width: 4.6rem }
 .storm .when b { display: inline-block; width: 1.25rem; border-radius: 0.3rem; background: var(--rule); line-height: 1.25rem; text-align: center }
 .storm .places { color: var(--work); font-size: 0.75rem }
-.storm .places span { white-space: nowrap }
+.storm :is(.place, .change) { white-space: nowrap }
+.storm .change { margin-right: 0.2rem; color: var(--muted-foreground); font-size: 0.82rem }
+.storm .gained { color: var(--gain); font-weight: 700; text-decoration: none }
+.storm .lost { color: var(--loss) }
 .storm .cost { font-weight: 600 }
 .storm .finish { margin: 0; padding: 0.4rem 0.3rem 0; color: var(--safe); font-weight: 600 }
 .storm .harmful { color: #ff9c8f }

@@ -51,9 +51,21 @@ view Shade(index: Int) {
   live places = briefing.places(game.walk)
 
   <span class="places">
-    if @report is some(:foretold(prospect)) {
+    if @report is some(:foretold(prospect, change)) {
+      if change is some(cost) {
+        <span class="change">
+          <b class.gained={not cost.gained.is_empty()}>"+{cost.gained.size}"</b>" "
+          <b class.lost={not cost.lost.is_empty()}>"−{cost.lost.size}"</b>
+        </span>" "
+      }
       for place in @places key place.name {
-        if prospect.safe.has(place.hold) { <span>{place.name}</span>" " }
+        if change?.gained.has(place.hold) == true {
+          <ins class="place gained">"+{place.name}"</ins>" "
+        } else if change?.lost.has(place.hold) == true {
+          <del class="place lost">"−{place.name}"</del>" "
+        } else if prospect.safe.has(place.hold) {
+          <span class="place">{place.name}</span>" "
+        }
       }
     }
   </span>
@@ -65,7 +77,7 @@ view Dose(index: Int) {
   match report {
     :over(dose) => <span class="cost over">{wording.dose(dose)}</span>
     :waiting => <span class="cost waiting">"Waiting…"</span>
-    :foretold(prospect) => <span class="cost" class.harmful={(prospect.dose else 0) > 0}>
+    :foretold(prospect, _) => <span class="cost" class.harmful={(prospect.dose else 0) > 0}>
       {prospect.dose.map(dose => wording.dose(dose)) else "—"}
     </span>
   }

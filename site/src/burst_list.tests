@@ -1,5 +1,8 @@
 import test_tabs { BrowserTab, css, wait }
-import ./player { click_on, kick_by, open_game, open_mission, open_on_a_tank, text_of }
+import ./player {
+  aim_for_the_airlock, click_on, drag_by, kick_by, open_game, open_mission, open_on_a_tank,
+  stop_on_a_tank, text_of,
+}
 import ./rules/vector { Vector }
 
 with test_tabs
@@ -10,7 +13,7 @@ fn doses(tab: BrowserTab) -> Text { text_of(tab, ".storm .cost").replace(" mSv",
 fn named(tab: BrowserTab) -> Text {
   var found = List<Text>()
   for number in 1..=tab.count(css(".storm tbody tr")) {
-    names = tab.texts(css(".storm tbody tr:nth-child({number}) .places span"))
+    names = tab.texts(css(".storm tbody tr:nth-child({number}) .place"))
     if not names.is_empty() { found.push("{number}: {names.join(" ")}") }
   }
 
@@ -89,4 +92,83 @@ test "after an order, the next burst is foretold at once, and the others say tha
   expect text_of(tab, ".finish") == "Waiting for the forecast…"
   wait(250ms)
   expect tab.count(css(".storm .waiting")) == 0
+}
+
+fn expect_unaimed_figures(tab: BrowserTab) {
+  expect doses(tab) == "0.0 | 24.0 | 45.0 | 0.0" and named(tab) == ""
+  expect text_of(tab, ".finish") == "Out of air at 2:00" and text_of(tab, ".change") == ""
+}
+
+fn expect_kicked_figures(tab: BrowserTab) {
+  expect doses(tab) == "24.0 | 24.0 | 45.0 | 7.0"
+  expect text_of(tab, ".finish") == "Too much sun at 1:40"
+}
+
+test "an aim shows what the kick gains and loses in every burst, until it's lowered" {
+  set_time_limit(2m)
+  tab = stop_on_a_tank()
+  expect_unaimed_figures(tab)
+  aim_for_the_airlock(tab)
+  expect text_of(tab, ".change") == "+4 −5 | +24 −2 | +5 −1 | +6 −5" and named(tab) == "2: +Airlock"
+  expect_kicked_figures(tab)
+  tab.press("escape")
+  expect_unaimed_figures(tab)
+}
+
+test "making the kick gives just the figures that its aim showed" {
+  set_time_limit(2m)
+  tab = stop_on_a_tank()
+  aim_for_the_airlock(tab)
+  tab.press("k")
+  expect_kicked_figures(tab)
+  expect text_of(tab, ".change") == "" and named(tab) == "2: Airlock"
+  tab.press("f")
+  wait(32s)
+  expect tab.texts(css(".entries .exposed, .entries li:last-child")) == [
+    "0:20 Class C burst: 24.0 mSv", "0:45 Class C burst: 24.0 mSv", "1:12 Class M burst: 45.0 mSv",
+    "1:40 Class X burst: 7.0 mSv", "1:40 Too much sun",
+  ]
+}
+
+test "a kick that loses her has no doses, and still has its gains and losses" {
+  set_time_limit(2m)
+  tab = stop_on_a_tank()
+  drag_by(tab, Vector(-10.0, -20.0))
+  expect doses(tab).starts_with("— | Waiting…")
+  wait(250ms)
+  expect text_of(tab, ".finish") == "Drifted away at 0:15" and doses(tab) == "— | — | — | —"
+  expect tab.count(css(".change")) == 4
+}
+
+// The aim moves on before the worker is asked, while it's at work, and after it has answered.
+test "the later rows never show an older aim's figures" {
+  set_time_limit(2m)
+  tab = stop_on_a_tank()
+  for key in ["k", "right", "right", "up", "up", "up"] { tab.press(key) }
+  wait(each(20ms, 45ms, 100ms))
+  tab.press("up")
+  for _ in 0..30 {
+    if doses(tab) == "24.0 | Waiting… | Waiting… | Waiting…" {
+      expect text_of(tab, ".change") == "+4 −5" and tab.is_visible("Waiting for the forecast…")
+    } else {
+      expect text_of(tab, ".change") == "+4 −5 | +24 −2 | +5 −1 | +6 −5"
+    }
+
+    wait(5ms)
+  }
+
+  expect_kicked_figures(tab)
+}
+
+// She's scrambling for the kick of the aim above, so lowering this aim would leave that one.
+test "an aim is measured against a kick that's already ordered, and names the place that it loses" {
+  set_time_limit(2m)
+  tab = stop_on_a_tank()
+  aim_for_the_airlock(tab)
+  tab.press("k")
+  aim_for_the_airlock(tab)
+  expect text_of(tab, ".change") == "+0 −0 | +0 −0 | +0 −0 | +0 −0" and named(tab) == "2: Airlock"
+  drag_by(tab, Vector(-10.0, -20.0))
+  wait(250ms)
+  expect named(tab).contains("2: −Airlock")
 }

@@ -1,22 +1,36 @@
 // Foretells the whole storm, in a worker, so that aiming and play never wait for it.
 import worker
 import ./game
-import ./rules/briefing
+import ./rules/briefing { Report }
+import ./rules/forecast { Burst }
 import ./rules/storm { Storm, foretell }
 import ./rules/walk { Walk }
 
 // A storm is only ever found by the walk that it was foretold from, so an old one can't show.
 var storms = List<Storm>()
 
-live wanted = game.aimed_walk else game.course
-live storm = storm_from(@wanted)
+live unaimed_storm = storm_from(game.course)
+live storm = if game.aimed_walk is some(aimed) { storm_from(aimed) } else { @unaimed_storm }
+
+// The walk to foretell from next. An aim needs both storms, to compare them.
+live wanted: Walk? = if @unaimed_storm is none {
+  game.course
+} else if @storm is none {
+  game.aimed_walk
+} else {
+  none
+}
 
 pub live finish = @storm?.finish
 
 // There's one for each of the mission's bursts.
-pub live reports = game.walk.mission.forecast.bursts.map(
-  burst => briefing.report(burst, game.book, game.intended, game.shelter, @storm)
-)
+pub live reports = game.walk.mission.forecast.bursts.map(burst => report_on(burst))
+
+fn report_on(burst: Burst) -> Report {
+  unaimed = briefing.report(burst, game.book, game.settled, game.unaimed_shelter, @unaimed_storm)
+  aimed = game.aimed_walk else return unaimed
+  briefing.report(burst, game.book, aimed, game.shelter, @storm).against(unaimed)
+}
 
 fn storm_from(origin: Walk) -> Storm? { @storms.first_where(it => it.origin == origin) }
 
@@ -24,8 +38,8 @@ fn storm_from(origin: Walk) -> Storm? { @storms.first_where(it => it.origin == o
 // begun while the aim is still moving.
 task keep_up {
   loop {
-    await until @storm is none
-    origin = @wanted
+    await until @wanted is not none
+    origin = @wanted else continue
     await sleep(40ms)
     if origin != @wanted { continue }
 

@@ -41,7 +41,7 @@ tested claim @course.leads_to(@settled)
 
 // Looking ahead is too slow to do on every frame, so it's done from this copy of the walk. That's
 // renewed at each order, as a burst begins or ends, and as she passes into or out of its shade.
-var settled = @book.walk
+pub var settled = @book.walk
 
 // Whatever the player has done, it leads to the present walk and looks ahead to the same burst.
 tested claim @settled.leads_to(@book.walk) and @settled.outlook() == @book.walk.outlook()
@@ -66,9 +66,9 @@ pub live aimed_kick: Vector? = if @aim is some(aim) and aim.length() >= shortest
 }
 
 pub live aimed_walk = @aimed_kick.map(kick => @walk.ordered(:kick(kick)))
-pub live intended = @aimed_walk else @settled
-pub live flight = lookahead.flight(@intended)
-pub live shelter = lookahead.shelter(@intended)
+pub live flight = lookahead.flight(@aimed_walk else @settled)
+pub live unaimed_shelter = lookahead.shelter(@settled)
+pub live shelter = if @aimed_walk is some(aimed) { lookahead.shelter(aimed) } else { @unaimed_shelter }
 
 // During a burst, the green holds are the ones that looking ahead from this very tick would find.
 tested claim if @aim is none and @walk.outlook() is :raging(_) {

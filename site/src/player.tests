@@ -73,3 +73,9 @@ pub fn stop_on_a_tank() -> BrowserTab {
   expect text_of(tab, ".countdown") == "12.0 s"
   tab
 }
+
+// From that tank, this aims a kick that puts the airlock in shade for the second burst.
+pub fn aim_for_the_airlock(tab: BrowserTab) {
+  for key in ["k", "right", "right", "up", "up", "up", "up"] { tab.press(key) }
+  wait(250ms)
+}

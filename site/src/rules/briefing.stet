@@ -6,7 +6,11 @@ import ./lookahead { Shelter }
 import ./storm { Prospect, Storm }
 import ./walk { Walk }
 
-pub type Report = over(dose: Int) | waiting | foretold(Prospect)
+// The safe holds that a kick gains and loses in one burst.
+pub data Change { gained: List<Hold>, lost: List<Hold> }
+
+// It only has a change while a kick is being aimed.
+pub type Report = over(dose: Int) | waiting | foretold(Prospect, Change?)
 
 // The airlock, or a repair.
 pub data Place { name: Text, hold: Hold }
@@ -31,14 +35,38 @@ pub fn report(burst: Burst, book: Logbook, from: Walk, shelter: Shelter?, storm:
   if shelter is some(ahead) and ahead.burst == burst {
     // The clock may have run since then, so some of that dose may already be in the log.
     dose = book.dose_from(burst) + from.dose + ahead.dose - now.dose
-    return :foretold(Prospect {
+    prospect = Prospect {
       burst,
       world: ahead.world,
       safe: ahead.safe_holds(now.tick()),
       dose: if ahead.is_met { dose } else { none },
-    })
+    }
+
+    return :foretold(prospect, none)
   }
 
   later = storm else return :waiting
-  :foretold(later.prospects.first_where(it => it.burst == burst) else panic("a burst was missed"))
+  found = later.prospects.first_where(it => it.burst == burst) else panic("a burst was missed")
+  :foretold(found, none)
+}
+
+// Adds what the kick changes, to the report on a burst with a kick that's being aimed.
+pub fn Report.against(self, unaimed: Report) -> Report {
+  claim (result is :waiting)
+    == (self is :waiting or (self is :foretold(_, _) and unaimed is not :foretold(_, _)))
+  claim if self is :foretold(kicked, _) and unaimed is :foretold(unkicked, _) {
+    result is :foretold(prospect, some(change))
+      and identical(prospect, kicked)
+      and every hold: Hold {
+        change.gained.has(hold) == (kicked.safe.has(hold) and not unkicked.safe.has(hold))
+          and change.lost.has(hold) == (unkicked.safe.has(hold) and not kicked.safe.has(hold))
+      }
+  }
+
+  :foretold(kicked, _) = self else return self
+  :foretold(unkicked, _) = unaimed else return :waiting
+  :foretold(kicked, Change {
+    gained: kicked.safe.filter(hold => not unkicked.safe.has(hold)),
+    lost: unkicked.safe.filter(hold => not kicked.safe.has(hold)),
+  })
 }

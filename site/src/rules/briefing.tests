@@ -19,7 +19,7 @@ test "a burst's dose reads the same before it, on each tick of it and after it" 
     ahead = shelter(from)
     doses = bursts.map(burst => match report(burst, book, from, ahead, storm) {
       :over(dose) => (true, some(dose))
-      :foretold(prospect) => (false, prospect.dose)
+      :foretold(prospect, _) => (false, prospect.dose)
       :waiting => panic("the storm was given")
     })
 
