@@ -7,6 +7,7 @@
   --safe: #5ff0c8;
   --harm: #ff6b5a;
   --work: #ffc94d;
+  --picked: #d79bff;
   --gain: #ffffff;
   --loss: #ff6b5a;
   --water: #56b8f0;
@@ -93,6 +94,10 @@ aside > .forecast { position: sticky; top: 0; z-index: 1 }
 .storm th:first-child { width: 8.6rem }
 .storm th:last-child { width: 4.6rem }
 .storm .when b { display: inline-block; width: 1.25rem; border-radius: 0.3rem; background: var(--rule); line-height: 1.25rem; text-align: center }
+.storm .when { font-size: inherit; white-space: nowrap }
+.storm .when.next b { background: var(--safe); color: var(--console) }
+.storm .when[aria-pressed="true"] b { background: var(--picked); color: var(--console) }
+.storm tr:has([aria-pressed="true"]) { --row-background: #33214d }
 .storm .places { color: var(--work); font-size: 0.75rem }
 .storm :is(.place, .change) { white-space: nowrap }
 .storm .change { margin-right: 0.2rem; color: var(--muted-foreground); font-size: 0.82rem }

@@ -3,6 +3,7 @@ import fields
 import extra/data_table
 import ./foresight
 import ./game
+import ./pointer
 import ./rules/briefing
 import ./wording
 
@@ -34,16 +35,27 @@ pub view BurstList() {
   </section>
 }
 
+// Its button covers the whole row. A browser makes no click of a second finger's tap, so that's
+// heard as the finger lifts, which lets a burst be picked in the middle of a drag.
 view Title(index: Int) {
-  live burst = game.walk.mission.forecast.bursts.get(index)
+  live listed = game.walk.mission.forecast.bursts.get(index)
+  live is_over = foresight.reports.get(index) is some(:over(_))
+  live is_next = @listed is some(burst) and burst == game.shelter?.burst
 
-  if @burst is some(burst) {
-    <span class="when">
-      <b>"{index + 1}"</b>
-      " {wording.onset(burst)} "
-      <span class="muted">"for {wording.length(burst)}"</span>
-    </span>
-  }
+  burst = @listed else return
+
+  <button
+    class="plain row-link when"
+    class.next={@is_next}
+    aria-pressed={game.picked == burst}
+    disabled={@is_over}
+    on.click={if not pointer.has_finger_down { game.pick(burst) }}
+    on.pointerup={if pointer.has_finger_down { game.pick(burst) }}
+  >
+    <b>"{index + 1}"</b>
+    " {wording.onset(burst)} "
+    <span class="muted">"for {wording.length(burst)}"</span>
+  </button>
 }
 
 view Shade(index: Int) {

@@ -2,6 +2,7 @@
 import widgets/toasts
 import ./progress
 import ./rules/astronaut { Order, Refusal, within_her_strength }
+import ./rules/forecast { Burst }
 import ./rules/lookahead
 import ./rules/medals { Score }
 import ./rules/missions { Shift }
@@ -17,6 +18,7 @@ const shortest_aim = 1.0
 var session = Session(progress.first_unfinished())
 pub live shift = @session.present.shift
 pub live book = @session.present.book
+pub live picked = @session.picked
 
 // A walk starts paused, and any order sets it going.
 pub var is_paused = true
@@ -73,6 +75,12 @@ pub live shelter = if @aimed_walk is some(aimed) { lookahead.shelter(aimed) } el
 // During a burst, the green holds are the ones that looking ahead from this very tick would find.
 tested claim if @aim is none and @walk.outlook() is :raging(_) {
   @shelter?.safe_holds(@walk.tick()) == lookahead.shelter(@walk)?.safe_holds(@walk.tick())
+}
+
+tested claim if @picked is some(burst) { @walk.mission.forecast.is_later(burst, @walk.tick()) }
+
+pub fn pick(burst: Burst) {
+  if not @shows_log { @session.pick(burst) }
 }
 
 pub fn start(chosen: Shift) {

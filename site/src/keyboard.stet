@@ -1,4 +1,5 @@
-// The arrow keys crawl, or adjust a kick that's being aimed. The other keys are commands.
+// The arrow keys crawl, or adjust a kick that's being aimed. A number picks a burst, and the other
+// keys are commands.
 import math { tau }
 import widgets/shortcuts
 import ./commands
@@ -12,6 +13,11 @@ const speed_per_press = 0.25
 var listener = shortcuts.Listener()
 var held_arrows: List<Vector> = []
 
+live burst_keys = game.walk.mission.forecast.bursts.map(burst => {
+  number = game.walk.mission.forecast.number_of(burst)
+  shortcuts.Command { id: burst, label: "Pick burst {number}", keys: "{number}" }
+})
+
 table direction_of(key: Str) -> Vector? {
   "ArrowLeft"  => Vector { x: -1.0 }
   "ArrowRight" => Vector { x: 1.0 }
@@ -23,6 +29,11 @@ table direction_of(key: Str) -> Vector? {
 pub fn press(event: KeyEvent) {
   if @listener.press(event, commands.all()) is some(command) {
     if not event.repeat { commands.run(command) }
+    return
+  }
+
+  if @listener.press(event, @burst_keys) is some(burst) {
+    if not event.repeat { game.pick(burst) }
     return
   }
 

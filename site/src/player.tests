@@ -79,3 +79,8 @@ pub fn aim_for_the_airlock(tab: BrowserTab) {
   for key in ["k", "right", "right", "up", "up", "up", "up"] { tab.press(key) }
   wait(250ms)
 }
+
+// The number of the burst whose row is picked, or "" if none is.
+pub fn picked(tab: BrowserTab) -> Text { text_of(tab, ".when[aria-pressed=true] b") }
+
+pub fn row(number: Int) -> Text { css(".storm tbody tr:nth-child({number})") }

@@ -1,5 +1,6 @@
-// The mouse, or a finger, on the canvas. A click crawls, and a drag aims a kick.
+// The mouse, or a finger, on the canvas. A click crawls or picks a burst, and a drag aims a kick.
 import ./drawing/camera { Camera }
+import ./drawing/dial
 import ./game
 import ./rules/vector { Vector }
 
@@ -9,12 +10,14 @@ const click_tolerance = 14.0
 // The speed of a kick, for each meter of the picture that's dragged across.
 const speed_per_meter = 0.4
 
-data Press { id: Int, pixel: Vector, is_drag: Bool = false }
+data Press { id: Int, pixel: Vector, is_finger: Bool, is_drag: Bool = false }
 
 var held: Press? = none
 
 // The place on board that the mouse is resting over.
 pub var hover: Vector? = none
+
+pub live has_finger_down = @held?.is_finger else false
 
 fn camera_of(event: PointerEvent) -> Camera { Camera { width: event.width, height: event.height } }
 
@@ -22,7 +25,7 @@ pub fn press(event: PointerEvent) {
   if @held is some(first) and first.id != event.id { return }
   cancel()
   if event.button == 0 {
-    @held = Press { id: event.id, pixel: Vector(event.x, event.y) }
+    @held = Press { id: event.id, pixel: Vector(event.x, event.y), is_finger: event.touch }
   }
 }
 
@@ -43,10 +46,13 @@ pub fn release(event: PointerEvent) {
   pressed = @held else return
   if event.id != pressed.id { return }
   @held = none
+  place = camera_of(event).place_at(event.x, event.y)
   if pressed.is_drag {
     game.kick()
-  } else if game.walk.hold_near(camera_of(event).place_at(event.x, event.y)) is some(hold) {
+  } else if game.walk.hold_near(place) is some(hold) {
     game.give(:crawl(hold))
+  } else if dial.burst_near(game.walk, place) is some(burst) {
+    game.pick(burst)
   }
 }
 

@@ -9,6 +9,9 @@ import ./pen { Pen, danger }
 
 const hub = Vector {}
 
+// A click that's this near to an arc means its burst. That takes in its letter.
+const arc_reach = 4.0
+
 pub fn draw(pen: Pen, walk: Walk) {
   (now, end) = (sun_angle(walk, walk.tick()), sun_angle(walk, walk.mission.air()))
   pen.ring(hub, edge, "rgb(170 190 240 / 0.15)", 0.12)
@@ -27,6 +30,18 @@ pub fn draw(pen: Pen, walk: Walk) {
 }
 
 fn sun_angle(walk: Walk, tick: Int) -> F64 { pi - walk.world.station.angle_at(tick) }
+
+// The burst that someone means by pointing at a place on board.
+pub fn burst_near(walk: Walk, place: Vector) -> Burst? {
+  nearest = try walk.mission.forecast.bursts.min_by(burst => distance_to_arc(walk, burst, place))
+  if distance_to_arc(walk, nearest, place) <= arc_reach { nearest } else { none }
+}
+
+fn distance_to_arc(walk: Walk, burst: Burst, place: Vector) -> F64 {
+  (from, to) = (sun_angle(walk, burst.start), sun_angle(walk, burst.end))
+  (middle, half) = ((from + to) / 2.0, (to - from) / 2.0)
+  Vector.polar(edge, middle + place.turned(-middle).angle().clamp(-half, half)).distance_to(place)
+}
 
 fn draw_burst(pen: Pen, walk: Walk, burst: Burst) {
   (from, to) = (sun_angle(walk, burst.start), sun_angle(walk, burst.end))

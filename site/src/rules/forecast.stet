@@ -32,6 +32,16 @@ pub fn Forecast.outlook(self, tick: Int) -> Outlook {
   if tick < burst.start { :coming(burst) } else { :raging(burst) }
 }
 
+// Whether another burst has still to end before this one begins.
+pub fn Forecast.is_later(self, burst: Burst, tick: Int) -> Bool {
+  claim result == match @outlook(tick) {
+    :coming(next) | :raging(next) => next.end < burst.start
+    :clear => false
+  }
+
+  @bursts.any(other => tick < other.end < burst.start)
+}
+
 // The player counts bursts from 1.
 pub fn Forecast.number_of(self, burst: Burst) -> Int {
   @bursts.count(other => other.start <= burst.start)

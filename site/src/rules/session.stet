@@ -1,5 +1,6 @@
-// The walk that's being played, and what can be undone.
+// The walk that's being played, what can be undone, and the burst that's being looked at.
 import ./astronaut { Order, Refusal }
+import ./forecast { Burst }
 import ./logbook { Logbook }
 import ./missions { Shift }
 
@@ -37,6 +38,8 @@ pub type Session {
   pub readonly present: Attempt,
   // The walk that was left by starting over, for as long as it can be brought back.
   left: Attempt? = none,
+  // A burst after the present or next one, whose shelter the player has asked to see.
+  pub readonly picked: Burst? = none,
 }
   claim if @left is some(left) { left.is_under_way and not @present.is_under_way }
   claim misses_no_kick(@present.before_kicks, @present.book)
@@ -53,20 +56,42 @@ spec fn Session.real_walk(self) -> Attempt? {
 pub fn Session.new(shift: Shift) -> Session { Session { present: Attempt(shift) } }
 
 pub fn Session.start_over(edit self, shift: Shift) {
-  claim @present.shift == shift and not @present.is_under_way
+  claim @present.shift == shift and not @present.is_under_way and @picked is none
 
   // Starting over never loses a walk, however many times it's done.
   claim identical(@real_walk(), old @real_walk())
 
   if @present.is_under_way { @left = @present }
   @present = Attempt(shift)
+  @picked = none
+}
+
+fn Session.is_later(self, burst: Burst) -> Bool {
+  @present.book.walk.mission.forecast.is_later(burst, @present.book.walk.tick())
+}
+
+pub fn Session.pick(edit self, burst: Burst) {
+  // Looking changes nothing: not the walk, its log, or what can be undone.
+  claim identical(self, Session { ..old self, picked: @picked })
+
+  claim @picked
+    == if @present.book.walk.tick() >= burst.end {
+      old @picked
+    } else if @is_later(burst) and old @picked != burst {
+      some(burst)
+    } else {
+      none
+    }
+
+  if @present.book.walk.tick() >= burst.end { return }
+  @picked = if @is_later(burst) and @picked != burst { burst } else { none }
 }
 
 pub fn Session.obey(edit self, order: Order) -> Refusal? {
   // The page plays through here, so the walk's own claims only cover it if this is all it does.
   claim identical(@present.book.walk, (old @present.book.walk).ordered(order))
   claim if result is none { @present.is_under_way } else { identical(self, old self) }
-  claim @present.shift == old @present.shift
+  claim @present.shift == old @present.shift and @picked == old @picked
 
   // Each kick that she's ordered to make puts the logbook by, just as it was.
   spec was = old @present
@@ -91,9 +116,13 @@ pub fn Session.advance(edit self) {
 
   claim identical(@present, Attempt { ..old @present, book: @present.book, is_under_way: true })
 
+  // A pick lasts until its burst becomes the next.
+  claim @picked == if old @picked is some(burst) and @is_later(burst) { some(burst) } else { none }
+
   @present.book.advance()
   @present.is_under_way = true
   @left = none
+  if @picked is some(burst) and not @is_later(burst) { @picked = none }
 }
 
 pub fn Session.can_undo_restart(self) -> Bool { @left is not none }
@@ -127,8 +156,12 @@ pub fn Session.undo(edit self) {
     })
   }
 
+  // A pick lasts through taking back a kick, and not through bringing back a walk.
+  claim @picked == if old @left is none { old @picked } else { none }
+
   if @left.take() is some(walk) {
     @present = walk
+    @picked = none
   } else if @present.latest_kick() is some(index) {
     @present.book = @present.before_kicks[index]
     @present.before_kicks.truncate(index)

@@ -88,3 +88,18 @@ test "a kick that replaced another is taken back by itself" {
   expect_as_told([:kick_west, :blink, :kick_east, :linger, :undo, :linger, :undo, :undo])
   expect_as_told([:kick_west, :blink, :kick_west, :blink, :crawl, :start_over(true), :undo, :undo])
 }
+
+test "a pick that has become the next burst doesn't come back when a kick is undone" {
+  var session = Session(:first_push)
+  bursts = session.present.book.walk.mission.forecast.bursts
+  expect session.obey(:crawl(:handle(0, 1))) is none
+  for _ in 0..480 { session.advance() }
+  session.pick(bursts[1])
+  expect session.obey(:kick(Vector(3.6, 2.4))) is none
+  for _ in 480..1439 { session.advance() }
+  expect session.picked == bursts[1]
+  session.advance()
+  expect session.picked is none
+  session.undo()
+  expect session.present.book.walk.tick() == 480 and session.picked is none
+}
