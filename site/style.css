@@ -7,9 +7,8 @@
   --safe: #5ff0c8;
   --harm: #ff6b5a;
   --work: #ffc94d;
-  --picked: #d79bff;
-  --gain: #ffffff;
-  --loss: #ff6b5a;
+  --picked: #c77dff;
+  --chalk: #eef3ff;
   --water: #56b8f0;
   --console: #090d1b;
   --raised: #121a30;
@@ -87,9 +86,12 @@ aside h3 { font-size: 0.72rem; font-weight: 600; letter-spacing: 0.14em; text-tr
 
 aside > .forecast { position: sticky; top: 0; z-index: 1 }
 
-.storm { --background: var(--console); isolation: isolate; font-size: 0.82rem }
+.storm { isolation: isolate; font-size: 0.82rem }
 .storm table { width: 100%; table-layout: fixed; font-size: inherit }
 .storm :is(th, td) { height: 2rem; padding: 0 0.3rem; border-color: var(--rule); line-height: 1.15; vertical-align: middle }
+.storm :is(thead, th) { background: var(--console) }
+.storm tbody tr { --row-background: var(--console) }
+.storm tbody tr:has(.when:enabled):hover { --row-background: var(--raised) }
 .storm th { height: 1.5rem; font-size: 0.72rem }
 .storm th:first-child { width: 8.6rem }
 .storm th:last-child { width: 4.6rem }
@@ -97,12 +99,12 @@ aside > .forecast { position: sticky; top: 0; z-index: 1 }
 .storm .when { font-size: inherit; white-space: nowrap }
 .storm .when.next b { background: var(--safe); color: var(--console) }
 .storm .when[aria-pressed="true"] b { background: var(--picked); color: var(--console) }
-.storm tr:has([aria-pressed="true"]) { --row-background: #33214d }
+.storm tbody tr:has(.when[aria-pressed="true"]:enabled):is(*, :hover) { --row-background: #33214d }
 .storm .places { color: var(--work); font-size: 0.75rem }
 .storm :is(.place, .change) { white-space: nowrap }
 .storm .change { margin-right: 0.2rem; color: var(--muted-foreground); font-size: 0.82rem }
-.storm .gained { color: var(--gain); font-weight: 700; text-decoration: none }
-.storm .lost { color: var(--loss) }
+.storm .gained { color: var(--chalk); font-weight: 700; text-decoration: none }
+.storm .lost { color: var(--harm) }
 .storm .cost { font-weight: 600 }
 .storm .finish { margin: 0; padding: 0.4rem 0.3rem 0; color: var(--safe); font-weight: 600 }
 .storm .harmful { color: #ff9c8f }

@@ -26,6 +26,13 @@ pub live finish = @storm?.finish
 // There's one for each of the mission's bursts.
 pub live reports = game.walk.mission.forecast.bursts.map(burst => report_on(burst))
 
+// The picture shows the picked burst, or else the present or next one.
+pub live pictured: Report? = if game.picked is some(burst) {
+  report_on(burst)
+} else {
+  game.shelter.map(next => report_on(next.burst))
+}
+
 fn report_on(burst: Burst) -> Report {
   unaimed = briefing.report(burst, game.book, game.settled, game.unaimed_shelter, @unaimed_storm)
   aimed = game.aimed_walk else return unaimed

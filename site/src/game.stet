@@ -70,7 +70,12 @@ pub live aimed_kick: Vector? = if @aim is some(aim) and aim.length() >= shortest
 pub live aimed_walk = @aimed_kick.map(kick => @walk.ordered(:kick(kick)))
 pub live flight = lookahead.flight(@aimed_walk else @settled)
 pub live unaimed_shelter = lookahead.shelter(@settled)
-pub live shelter = if @aimed_walk is some(aimed) { lookahead.shelter(aimed) } else { @unaimed_shelter }
+
+pub live shelter = if @aimed_walk is some(aimed) {
+  lookahead.shelter(aimed)
+} else {
+  @unaimed_shelter
+}
 
 // During a burst, the green holds are the ones that looking ahead from this very tick would find.
 tested claim if @aim is none and @walk.outlook() is :raging(_) {

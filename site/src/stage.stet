@@ -1,12 +1,27 @@
 // The canvas.
 import browser
+import ./drawing/dial
 import ./drawing/guides
-import ./drawing/pen { Pen }
+import ./drawing/pen { Pen, picked, safe }
 import ./drawing/scene
 import ./drawing/sites
 import ./drawing/trail
+import ./foresight
 import ./game
 import ./pointer
+
+// What the picture says about the picked burst.
+live caption: List<Text> = if game.picked is some(burst) and not game.shows_log {
+  [
+    "Burst {game.walk.mission.forecast.number_of(burst)} picked",
+    match foresight.pictured {
+      some(:foretold(prospect, _)) => prospect.safe.size.with_noun("handhold")
+      else => "Waiting…"
+    },
+  ]
+} else {
+  []
+}
 
 fn paint(canvas: HTMLCanvasElement) {
   loop {
@@ -35,11 +50,16 @@ fn draw_play(pen: Pen) {
   scene.draw_surroundings(pen, walk)
   sites.draw_names(pen, walk)
   trail.draw_wake(pen, game.book.marks)
-  if game.shelter is some(shelter) {
-    if walk.tick() < shelter.burst.start { guides.draw_coming_tanks(pen, shelter.world) }
-    guides.draw_safe_holds(pen, shelter, walk.world)
+  dial.draw_numbers(pen, walk, game.picked)
+  guides.draw_caption(pen, @caption)
+  if foresight.pictured is some(:foretold(prospect, change)) {
+    color = if game.picked is none { safe } else { picked }
+    if walk.tick() < prospect.burst.start { guides.draw_coming_tanks(pen, prospect.world, color) }
+    if game.picked is not none { guides.draw_picked_holds(pen, prospect.safe, walk.world) }
+    if change is some(cost) { guides.draw_change(pen, cost, walk.world) }
   }
 
+  if game.shelter is some(shelter) { guides.draw_safe_holds(pen, shelter, walk.world) }
   if game.flight is some(flight) { guides.draw_flight(pen, flight, walk.tick()) }
   if game.aimed_kick is some(kick) {
     guides.draw_pushes(pen, walk, kick)
@@ -55,7 +75,7 @@ fn draw_play(pen: Pen) {
 pub view Stage() {
   <canvas
     role="img"
-    aria-label="The station, its water tanks and their shadows"
+    aria-label="The station, its water tanks and their shadows{@caption.map(line => ". {line}").join("")}"
     on.mount={await paint(element)}
     on.pointerdown={pointer.press(event)}
     on.pointermove={pointer.move(event)}

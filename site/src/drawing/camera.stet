@@ -2,7 +2,7 @@
 import ../rules/vector { Vector }
 
 // How many meters show across the canvas's shorter side.
-const meters_across = 90.0
+pub const meters_across = 90.0
 
 // The canvas's size, in CSS pixels.
 pub data Camera { width: F64, height: F64 }

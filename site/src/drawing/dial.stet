@@ -5,11 +5,11 @@ import math { pi }
 import ../rules/forecast { Burst }
 import ../rules/vector { Vector }
 import ../rules/walk { Walk, edge }
-import ./pen { Pen, danger }
+import ./pen { Pen, chalk, danger, picked }
 
 const hub = Vector {}
 
-// A click that's this near to an arc means its burst. That takes in its letter.
+// A click that's this near to an arc means its burst. That takes in its letter and its number.
 const arc_reach = 4.0
 
 pub fn draw(pen: Pen, walk: Walk) {
@@ -46,12 +46,26 @@ fn distance_to_arc(walk: Walk, burst: Burst, place: Vector) -> F64 {
 fn draw_burst(pen: Pen, walk: Walk, burst: Burst) {
   (from, to) = (sun_angle(walk, burst.start), sun_angle(walk, burst.end))
   color = if walk.tick() < burst.end { danger } else { "#8a7f99" }
-
-  // Round ends would make the burst look longer than it is.
-  pen.context.line_cap = :butt
-  pen.ring(hub, edge, color, F64(burst.class.dose_per_tick) / 160.0, from: from, to: to)
-  pen.context.line_cap = :round
+  draw_arc(pen, from, to, color, F64(burst.class.dose_per_tick) / 160.0)
   pen.label(burst.class.letter, Vector.polar(edge + 2.6, (from + to) / 2.0), color)
+}
+
+// Round ends would make the burst look longer than it is.
+fn draw_arc(pen: Pen, from: F64, to: F64, color: Str, width: F64) {
+  pen.context.line_cap = :butt
+  pen.ring(hub, edge, color, width, from: from, to: to)
+  pen.context.line_cap = :round
+}
+
+// Each arc that's not over has its burst's number beside its letter, and the picked one stands out.
+pub fn draw_numbers(pen: Pen, walk: Walk, picked_burst: Burst?) {
+  for index, burst in walk.mission.forecast.bursts {
+    if walk.tick() >= burst.end { continue }
+    (from, to) = (sun_angle(walk, burst.start), sun_angle(walk, burst.end))
+    color = if burst == picked_burst { picked } else { chalk }
+    if burst == picked_burst { draw_arc(pen, from, to, picked, 2.2) }
+    pen.label("{index + 1}", Vector.polar(edge + 2.6, (from + to) / 2.0 - 0.06), color)
+  }
 }
 
 fn draw_sun(pen: Pen, center: Vector, is_flaring: Bool) {

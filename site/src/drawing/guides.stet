@@ -1,27 +1,63 @@
 // What her visor adds to the view: her route, her flight and the shelter to come.
+import browser
+import math { pi }
+import ../rules/briefing { Change }
 import ../rules/holds { Hold }
 import ../rules/lookahead { Flight, Shelter }
 import ../rules/vector { Vector }
 import ../rules/walk { Walk }
 import ../rules/world { World }
+import ./camera { meters_across }
 import ./hardware
-import ./pen { Pen, chalk, danger, safe }
+import ./pen { Pen, chalk, danger, picked, safe }
 import ./scene { in_suns_frame }
 import ./sky
 
 fn place_of(hold: Hold, world: World) -> Vector { world.on_board(hold.position(world)) }
 
-// Outlines of the tanks where the coming burst will find them, and the shadows that they'll cast.
-pub fn draw_coming_tanks(pen: Pen, then: World) {
+// Outlines of the tanks where a burst will find them, and the shadows that they'll cast.
+pub fn draw_coming_tanks(pen: Pen, then: World, color: Str) {
   in_suns_frame(pen, then, () => {
-    sky.draw_shadows(pen, then.water(), "rgb(95 240 200 / 0.07)")
+    pen.context.global_alpha = 0.07
+    sky.draw_shadows(pen, then.water(), color)
+    pen.context.global_alpha = 0.7
     pen.dashed(
       () => for tank in then.tanks {
         hardware.trace_cage(pen, tank)
-        pen.stroke("rgb(95 240 200 / 0.7)", 0.14)
+        pen.stroke(color, 0.14)
       }
     )
   })
+}
+
+// These marks are wider than a green dot, which goes on top, so a hold can show them all.
+pub fn draw_picked_holds(pen: Pen, safe_holds: [Hold], now: World) {
+  diamond = List.filled_by(5, corner => Vector.polar(1.2, F64(corner) * pi / 2.0))
+  for hold in safe_holds {
+    center = place_of(hold, now)
+    pen.line(diamond.map(corner => center + corner), picked, max(0.22, 1.2 * pen.pixel))
+  }
+}
+
+// A hold that a kick gains gets a ring, and one that it loses is crossed out.
+pub fn draw_change(pen: Pen, change: Change, now: World) {
+  width = max(0.26, 1.4 * pen.pixel)
+  for hold in change.gained { pen.ring(place_of(hold, now), 0.62, chalk, width) }
+  for hold in change.lost {
+    center = place_of(hold, now)
+    for arm in [Vector(0.8, 0.8), Vector(0.8, -0.8)] {
+      pen.line([center - arm, center + arm], danger, width)
+    }
+  }
+}
+
+// It goes in the corner, which is outside the dial on any screen.
+pub fn draw_caption(pen: Pen, lines: [Text]) {
+  for index, words in lines {
+    size = pen.label_size(words)
+    margin = Vector(1.0 + size.x / 2.0, 1.0 + size.y * (F64(index) + 0.5))
+    pen.label(words, margin - Vector(meters_across, meters_across) / 2.0, picked)
+  }
 }
 
 pub fn draw_safe_holds(pen: Pen, shelter: Shelter, now: World) {

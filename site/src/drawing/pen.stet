@@ -7,6 +7,7 @@ import ./camera { Camera }
 // Colors that mean something. style.css uses the same ones.
 pub const safe = "#5ff0c8"
 pub const danger = "#ff6b5a"
+pub const picked = "#c77dff"
 pub const work = "#ffc94d"
 pub const chalk = "#eef3ff"
 pub const night = "#04060e"

@@ -1,0 +1,149 @@
+// The marks on the handholds, read back from the picture and compared with a plain model of shade.
+import math
+import test_tabs { BrowserTab, TestColor, css, wait }
+import ./player { aim_for_the_airlock, color_of, open_mission, picked, row, stop_on_a_tank }
+import ./rules/fixtures { clearance }
+import ./rules/holds
+import ./rules/missions { Shift }
+import ./rules/vector { Vector }
+import ./rules/walk { Walk }
+
+with test_tabs
+
+// Where the holds are now that will be in shade for all of a burst.
+fn safe_places(now: Walk, number: Int) -> List<Vector> {
+  burst = now.mission.forecast.bursts[number - 1]
+  var played = copy now, safe = holds.all(now.world)
+  for tick in burst.start..burst.end {
+    while played.tick() < tick { played.advance() }
+    safe.retain(hold => clearance(played.world.tanks, hold.position(played.world)) < 0.0)
+  }
+
+  safe.map(hold => now.world.on_board(hold.position(now.world)))
+}
+
+type Mark = dot | diamond | ring | cross
+
+// A dot's halo can tint the marks that are under it.
+fn Mark.has_color(self, color: TestColor) -> Bool {
+  match self {
+    :dot => color.r < 120 and color.g > 220
+    :diamond => color.b > 200 and color.r > color.g
+    :ring => min(color.r, color.g) > 190 and color.b > 225
+    :cross => color.r > 190 and color.b < 130 and color.g < 150
+  }
+}
+
+// Another hold's marks may cross this one, so two of its four sides will do.
+fn Mark.shows_at(self, tab: BrowserTab, place: Vector) -> Bool {
+  reach = match self {
+    :dot => Vector {}
+    :diamond => Vector(0.6, 0.6)
+    :ring => Vector(0.62, 0.0)
+    :cross => Vector(0.55, 0.55)
+  }
+
+  sides = [reach, reach.quarter_turned(), reach * -1.0, reach.quarter_turned() * -1.0]
+  sides.count(side => @has_color(color_of(tab, place + side))) >= 2
+}
+
+// This leaves out the holds that she or an aim's arrows hide, and those that lie on each other.
+fn Mark.expect_just_at(self, tab: BrowserTab, now: Walk, expected: [Vector]) {
+  places = holds.all(now.world).map(hold => now.world.on_board(hold.position(now.world)))
+  clear = places.filter(place => {
+    place.distance_to(now.her_place()) > 3.0
+      and places.count(it => it.distance_to(place) < 1.6) == 1
+  })
+
+  expect expected.is_empty() or clear.any(place => expected.has(place))
+  for place in clear {
+    expect (self, place, @shows_at(tab, place)) == (self, place, expected.has(place))
+  }
+}
+
+fn without(places: [Vector], others: [Vector]) -> List<Vector> {
+  places.filter(place => not others.has(place))
+}
+
+fn caption(tab: BrowserTab) -> Text { tab.name_of(css("canvas")).cut_text(". ").1 else "" }
+
+// She's on the tank, before and after the order that `aim_for_the_airlock` would give.
+fn walks_on_a_tank() -> (Walk, Walk) {
+  var walk = Walk(Shift.first_push.mission())
+  walk = walk.ordered(:crawl(walk.hold_near(Vector(17.0, 0.0)) else panic("there's no tank there")))
+  for _ in 0..480 { walk.advance() }
+  outward = walk.her_place() - walk.world.on_board(walk.world.tanks[0].body.position)
+  (walk, walk.ordered(:kick(Vector.polar(4.0, outward.angle() + math.tau / 36.0))))
+}
+
+test "an aim marks the holds gained and lost, for the picked burst or else the next" {
+  set_time_limit(4m)
+  number = each(1, 2)
+  tab = stop_on_a_tank()
+  tab.resize(1400, 1000)
+  aim_for_the_airlock(tab)
+  tab.press("{number}")
+  wait(250ms)
+  (unaimed, aimed) = walks_on_a_tank()
+  (had, has) = (safe_places(unaimed, number), safe_places(aimed, number))
+  Mark.ring.expect_just_at(tab, aimed, without(has, had))
+  Mark.cross.expect_just_at(tab, aimed, without(had, has))
+  Mark.diamond.expect_just_at(tab, aimed, if number == 2 { has } else { [] })
+
+  greens = safe_places(aimed, 1)
+  expect greens.size == 41
+    and caption(tab) == if number == 2 { "Burst 2 picked. 53 handholds" } else { "" }
+  Mark.dot.expect_just_at(tab, aimed, greens)
+}
+
+test "the holds that were marked for a burst turn green when it becomes the next" {
+  set_time_limit(4m)
+  tab = stop_on_a_tank()
+  tab.resize(1400, 1000)
+  aim_for_the_airlock(tab)
+  for key in ["2", "k"] { tab.press(key) }
+  wait(16s)
+  var walk = walks_on_a_tank().1
+  while walk.tick() < 1440 { walk.advance() }
+  greens = safe_places(walk, 2)
+  expect greens.size == 53 and caption(tab) == ""
+  Mark.dot.expect_just_at(tab, walk, greens)
+  Mark.diamond.expect_just_at(tab, walk, [])
+}
+
+test "a picked burst has no marks from an older aim while it's waiting" {
+  set_time_limit(4m)
+  tab = stop_on_a_tank()
+  tab.set_frame_rate(60)
+  aim_for_the_airlock(tab)
+  tab.press("2")
+  wait(250ms)
+  expect Mark.diamond.shows_at(tab, Vector(0.0, -4.0))
+  tab.press("up")
+  wait(35ms)
+  expect caption(tab) == "Burst 2 picked. Waiting…"
+  Mark.diamond.expect_just_at(tab, walks_on_a_tank().0, [])
+}
+
+test "on a phone, every row can be tapped with the countdown and the station in sight" {
+  set_time_limit(4m)
+  tab = open_mission("5. The Big One")
+  tab.resize(390, 844, pixel_ratio: 2.0)
+  for number in [8, 1, 7, 2, 6, 3, 5, 4] {
+    tab.tap(row(number))
+    expect picked(tab) == if number == 1 { "" } else { "{number}" }
+    (canvas, countdown) = (tab.bounding_box(css("canvas")), tab.bounding_box(css(".countdown")))
+    (panel, tapped) = (tab.bounding_box(css("aside")), tab.bounding_box(row(number)))
+    expect canvas.y >= 0.0 and canvas.y + canvas.height <= panel.y <= countdown.y
+    expect tapped.height >= 40.0 and not tapped.overlaps(countdown)
+  }
+
+  expect not tab.overflows_horizontally(css("html, aside, .storm td"))
+  wait(250ms)
+  walk = Walk(Shift.big_one.mission())
+  (marked, greens) = (safe_places(walk, 4), safe_places(walk, 1))
+  expect marked.size == 48 and greens.size == 37 and marked.any(place => greens.has(place))
+  expect caption(tab) == "Burst 4 picked. 48 handholds"
+  Mark.diamond.expect_just_at(tab, walk, marked)
+  Mark.dot.expect_just_at(tab, walk, greens)
+}
