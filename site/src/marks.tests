@@ -1,7 +1,9 @@
 // The marks on the handholds, read back from the picture and compared with a plain model of shade.
 import math
 import test_tabs { BrowserTab, TestColor, css, wait }
-import ./player { aim_for_the_airlock, color_of, open_mission, picked, row, stop_on_a_tank }
+import ./player {
+  aim_for_the_airlock, color_of, open_game, open_mission, picked, row, stop_on_a_tank,
+}
 import ./rules/fixtures { clearance }
 import ./rules/holds
 import ./rules/missions { Shift }
@@ -146,4 +148,36 @@ test "on a phone, every row can be tapped with the countdown and the station in 
   expect caption(tab) == "Burst 4 picked. 48 handholds"
   Mark.diamond.expect_just_at(tab, walk, marked)
   Mark.dot.expect_just_at(tab, walk, greens)
+}
+
+// By how many meters each place on board will be out of the shade, as a burst begins.
+fn margins_at(places: [Vector], number: Int) -> List<F64> {
+  mission = Shift.first_push.mission()
+  var world = copy mission.start
+  while world.tick < mission.forecast.bursts[number - 1].start { world.advance() }
+  places.map(place => clearance(world.tanks, place.turned(world.angle())))
+}
+
+// A band only tints the sky, so this compares the picture before and after a pick.
+test "the bands are for the picked burst alone, and stop at the dial" {
+  set_time_limit(4m)
+  tab = open_game()
+
+  // Both circles lie in open sky.
+  radius = each(37.0, 44.5)
+  places = List.filled_by(90, step => Vector.polar(radius, math.tau * F64(step) / 90.0))
+  before = places.map(place => color_of(tab, place))
+  tab.press("3")
+  wait(250ms)
+  (next, later) = (margins_at(places, 1), margins_at(places, 3))
+  expect next.any(margin => margin < -1.0) and later.any(margin => margin < -1.0)
+  for i, place in places {
+    if min(next[i].abs(), later[i].abs()) < 1.0 { continue }
+    now = color_of(tab, place)
+    if radius > 40.0 or min(next[i], later[i]) > 0.0 {
+      expect (place, now) == (place, before[i])
+    } else {
+      expect (now.g < before[i].g) == (next[i] < 0.0) and (now.r > before[i].r) == (later[i] < 0.0)
+    }
+  }
 }

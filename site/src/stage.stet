@@ -48,13 +48,15 @@ fn draw_log(pen: Pen) {
 fn draw_play(pen: Pen) {
   walk = game.walk
   scene.draw_surroundings(pen, walk)
+  if foresight.pictured is some(:foretold(prospect, _)) and walk.tick() < prospect.burst.start {
+    guides.draw_coming_tanks(pen, prospect.world, if game.picked is none { safe } else { picked })
+  }
+
   sites.draw_names(pen, walk)
   trail.draw_wake(pen, game.book.marks)
   dial.draw_numbers(pen, walk, game.picked)
   guides.draw_caption(pen, @caption)
   if foresight.pictured is some(:foretold(prospect, change)) {
-    color = if game.picked is none { safe } else { picked }
-    if walk.tick() < prospect.burst.start { guides.draw_coming_tanks(pen, prospect.world, color) }
     if game.picked is not none { guides.draw_picked_holds(pen, prospect.safe, walk.world) }
     if change is some(cost) { guides.draw_change(pen, cost, walk.world) }
   }

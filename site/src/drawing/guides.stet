@@ -1,5 +1,4 @@
 // What her visor adds to the view: her route, her flight and the shelter to come.
-import browser
 import math { pi }
 import ../rules/briefing { Change }
 import ../rules/holds { Hold }
@@ -7,24 +6,22 @@ import ../rules/lookahead { Flight, Shelter }
 import ../rules/vector { Vector }
 import ../rules/walk { Walk }
 import ../rules/world { World }
+import ./bands
 import ./camera { meters_across }
 import ./hardware
 import ./pen { Pen, chalk, danger, picked, safe }
 import ./scene { in_suns_frame }
-import ./sky
 
 fn place_of(hold: Hold, world: World) -> Vector { world.on_board(hold.position(world)) }
 
 // Outlines of the tanks where a burst will find them, and the shadows that they'll cast.
 pub fn draw_coming_tanks(pen: Pen, then: World, color: Str) {
   in_suns_frame(pen, then, () => {
-    pen.context.global_alpha = 0.07
-    sky.draw_shadows(pen, then.water(), color)
-    pen.context.global_alpha = 0.7
+    bands.draw(pen, then.tanks, color)
     pen.dashed(
       () => for tank in then.tanks {
         hardware.trace_cage(pen, tank)
-        pen.stroke(color, 0.14)
+        pen.stroke(color, max(0.14, 0.9 * pen.pixel))
       }
     )
   })
