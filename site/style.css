@@ -85,6 +85,7 @@ aside h3 { font-size: 0.72rem; font-weight: 600; letter-spacing: 0.14em; text-tr
 /* The list of bursts. The countdown stays in sight while it's scrolled. */
 
 aside > .forecast { position: sticky; top: 0; z-index: 1 }
+aside > .forecast:not(.raging) { box-shadow: -0.75rem 0 var(--console), 0.75rem 0 var(--console) }
 
 .storm { isolation: isolate; font-size: 0.82rem }
 .storm table { width: 100%; table-layout: fixed; font-size: inherit }
@@ -146,10 +147,22 @@ dialog { width: 38rem; max-width: calc(100vw - 1.5rem); border: 1px solid var(--
 
 .legend { display: grid; gap: 0.35rem; margin: 0; padding: 0.9rem 0 0; border-top: 1px solid var(--rule); color: var(--muted-foreground); font-size: 0.8rem }
 .legend li { display: flex; align-items: center; gap: 0.6rem; margin: 0 }
-.legend li::before { width: 1.1rem; height: 0.55rem; content: "" }
-.legend .flare::before { background: var(--harm) }
-.legend .shadow::before { outline: 1px solid #66739a; background: black }
-.legend .shelter::before { border-radius: 1rem; background: var(--safe) }
+.legend li::before { flex: none; box-sizing: border-box; width: 1.2rem; height: 0.7rem; font-size: 1rem; font-weight: 700; line-height: 0.7rem; text-align: center; content: "" }
+.legend :is(.mark-shelter, .mark-picked, .mark-gained, .mark-goal)::before { width: 0.7rem; margin-inline: 0.25rem; border-radius: 1rem }
+.legend .mark-flare::before { background: var(--harm) }
+.legend .mark-shadow::before { outline: 1px solid #66739a; background: black }
+.legend .mark-shelter::before { background: var(--safe) }
+.legend .mark-picked::before { border: 2px solid var(--picked); border-radius: 0; rotate: 45deg }
+.legend .mark-outline::before { border: 1px dashed var(--safe); border-radius: 1rem }
+.legend .mark-band::before { border-block: 1px solid var(--safe); background: #5ff0c822 }
+.legend .mark-gained::before { border: 2px solid var(--chalk) }
+.legend .mark-lost::before { color: var(--harm); content: "✕" / "" }
+.legend .mark-pushes::before { color: var(--chalk); content: "↔" / "" }
+.legend .mark-flight::before { height: 0; border-top: 2px dashed var(--chalk) }
+.legend .mark-route::before { height: 0.25rem; border-radius: 1rem; background: #eef3ff66 }
+.legend .mark-goal::before { border: 2px solid var(--work) }
+.legend .mark-burn::before { height: 0.25rem; border-radius: 1rem; background: #fff3b0 }
+.help .legend { margin-bottom: 1rem }
 
 /* A small screen has room for little but the station. */
 @media (max-width: 50rem), (max-height: 32rem) {
@@ -185,4 +198,6 @@ dialog { width: 38rem; max-width: calc(100vw - 1.5rem); border: 1px solid var(--
   .countdown { grid-area: 1 / 2 / 3; align-self: center }
   .verdict { grid-column: 1 / -1 }
   .storm td { height: 2.5rem }
+  .storm th { height: 1.2rem }
+  aside { row-gap: 0.4rem }
 }

@@ -60,7 +60,8 @@ view Masthead() {
 }
 
 view Panel() {
-  <aside>
+  // The key starts the log at its top, however far the list of bursts was scrolled.
+  <aside key={game.shows_log}>
     <hgroup>
       <h2>{wording.title(game.shift)}</h2>
       <p class="briefing">{game.shift.briefing}</p>

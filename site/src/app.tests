@@ -91,3 +91,22 @@ test "random use never breaks the page" {
   set_time_limit(3m)
   open_game().run_random_steps(60)
 }
+
+test "the legend and the help both explain every mark" {
+  tab = open_game()
+  legend = text_of(tab, "aside .legend li")
+  for word in ["arc", "shadow", "Green", "diamonds", "dashed tank", "band", "ringed", "crossed"] {
+    expect legend.contains(word)
+  }
+
+  tab.click("How to play")
+  expect text_of(tab, ".help .legend li") == legend
+}
+
+test "on a phone, the log opens at its top after the list has been scrolled" {
+  tab = open_game()
+  tab.resize(360, 680)
+  tab.scroll_by(css("aside"), 0.0, 300.0)
+  tab.press("l")
+  expect tab.bounding_box(css(".log")).y >= tab.bounding_box(css("aside")).y
+}
