@@ -92,7 +92,7 @@ aside > .forecast:not(.raging) { box-shadow: -0.75rem 0 var(--console), 0.75rem 
 .storm :is(th, td) { height: 2rem; padding: 0 0.3rem; border-color: var(--rule); line-height: 1.15; vertical-align: middle }
 .storm :is(thead, th) { background: var(--console) }
 .storm tbody tr { --row-background: var(--console) }
-.storm tbody tr:has(.when:enabled):hover { --row-background: var(--raised) }
+.storm tbody tr:has([aria-pressed="false"]:enabled):hover { --row-background: var(--raised) }
 .storm th { height: 1.5rem; font-size: 0.72rem }
 .storm th:first-child { width: 8.6rem }
 .storm th:last-child { width: 4.6rem }
@@ -100,7 +100,7 @@ aside > .forecast:not(.raging) { box-shadow: -0.75rem 0 var(--console), 0.75rem 
 .storm .when { font-size: inherit; white-space: nowrap }
 .storm .when.next b { background: var(--safe); color: var(--console) }
 .storm .when[aria-pressed="true"] b { background: var(--picked); color: var(--console) }
-.storm tbody tr:has(.when[aria-pressed="true"]:enabled):is(*, :hover) { --row-background: #33214d }
+.storm tbody tr:has([aria-pressed="true"]) { --row-background: #33214d }
 .storm .places { color: var(--work); font-size: 0.75rem }
 .storm :is(.place, .change) { white-space: nowrap }
 .storm .change { margin-right: 0.2rem; color: var(--muted-foreground); font-size: 0.82rem }
