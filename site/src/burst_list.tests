@@ -172,3 +172,15 @@ test "an aim is measured against a kick that's already ordered, and names the pl
   wait(250ms)
   expect named(tab).contains("2: −Airlock")
 }
+
+test "after the all clear, every row is over and the last line still foretells the end" {
+  set_time_limit(2m)
+  tab = stop_on_a_tank()
+  for key in ["f", "p"] { tab.press(key) }
+  wait(33s)
+  expect text_of(tab, ".countdown") == "All clear" and tab.count(css(".cost.over")) == 4
+  expect_unaimed_figures(tab)
+  drag_by(tab, Vector(0.0, -20.0))
+  wait(250ms)
+  expect text_of(tab, ".change") == "" and tab.count(css(".storm .waiting")) == 0
+}

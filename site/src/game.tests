@@ -5,6 +5,8 @@ import ./player { bright, click_on, color_of, drag_by, open_game, point_to, text
 import ./rules/clean_runs { clean_run }
 import ./rules/fixtures { clearance }
 import ./rules/holds { Hold }
+import ./rules/logbook { Logbook }
+import ./rules/ticks
 import ./rules/walk { Walk }
 
 with test_tabs
@@ -155,6 +157,61 @@ test "the greens and the verdict stay true through kicks off several tanks, a la
   wait(250ms)
   pair.expect_true_greens()
   pair.expect_true_verdict()
+}
+
+// A plain model of the list's rows, which plays on from a logbook to the end of the storm.
+data Lived { doses: List<Text> = [], safe: List<List<Hold>> = [], finish: Text }
+
+fn live_through(take log: Logbook) -> Lived {
+  var played = copy log.walk
+  now = played.tick()
+  while log.walk.ending() is none { log.advance() }
+  outcome = wording.outcome(log.walk.ending() else panic("the walk goes on"))
+  var lived = Lived { finish: "{outcome} at {ticks.as_clock(log.walk.tick())}" }
+  for burst in log.walk.mission.forecast.bursts {
+    is_logged = log.entries.any(entry => entry.event == :burst_began(burst))
+    lived.doses.push(if is_logged { wording.dose(log.dose_from(burst)) } else { "—" })
+    if burst.end <= now { continue }
+    var safe = holds.all(played.world)
+    for tick in max(now, burst.start)..burst.end {
+      while played.tick() < tick { played.advance() }
+      safe.retain(hold => played.world.is_shaded(hold.position(played.world)))
+    }
+
+    lived.safe.push(safe)
+  }
+
+  lived
+}
+
+// One of these kicks is aimed in the middle of a burst, and one after it.
+test "all through a winning walk, the list says what a plain model lives through" {
+  set_time_limit(4m)
+  var pair = open_pair(:first_push), log = Logbook(Shift.first_push.mission())
+  for (tick, order) in clean_run(:first_push) {
+    pair.play_to(tick)
+    while log.walk.tick() < tick { log.advance() }
+    unaimed = live_through(log)
+    expect text_of(pair.tab, ".cost, .finish") == (unaimed.doses + [unaimed.finish]).join(" | ")
+    expect log.obey(order) is none
+    :kick(velocity) = order else {
+      pair.give(order)
+      continue
+    }
+
+    drag_by(pair.tab, velocity / 0.4)
+    wait(250ms)
+    aimed = live_through(log)
+    changes = List.filled_by(aimed.safe.size, i => {
+      (had, has) = (unaimed.safe[i], aimed.safe[i])
+      "+{has.count(hold => not had.has(hold))} −{had.count(hold => not has.has(hold))}"
+    })
+
+    expect text_of(pair.tab, ".change") == changes.join(" | ")
+    expect text_of(pair.tab, ".cost, .finish") == (aimed.doses + [aimed.finish]).join(" | ")
+    pair.tab.pointer_up()
+    pair.model = log.walk
+  }
 }
 
 // The slips come while she's crawling, scrambling, flying and in the first burst.

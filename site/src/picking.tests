@@ -136,3 +136,13 @@ test "the same orders on the same ticks give the same log, whatever is picked" {
   expect unseen.contains("0:27 outside") and unseen.contains("Kick 1")
   expect log_after_looking(2) == unseen
 }
+
+test "the keys still work once the row that has the focus is over" {
+  set_time_limit(2m)
+  tab = open_game()
+  for key in ["f", "p"] { tab.press(key) }
+  tab.click(row(1))
+  wait(8250ms)
+  tab.press("3")
+  expect text_of(tab, ".forecast h3") == "Burst 2 of 4 begins in" and picked(tab) == "3"
+}
