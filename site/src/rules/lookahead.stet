@@ -53,7 +53,7 @@ pub fn Shelter.safe_holds(self, tick: Int) -> [Hold] {
 }
 
 // Whether these are the walk and its next ticks, with no more orders.
-spec fn plays_on_from(future: [Walk], walk: Walk) -> Bool {
+pub spec fn plays_on_from(future: [Walk], walk: Walk) -> Bool {
   future.size > 0
     and identical(future[0], walk)
     and every i in 1..future.size { is_followed_by(future[i - 1], future[i]) }
@@ -140,6 +140,7 @@ pub fn shelter(take walk: Walk) -> Shelter? {
     invariant identical(future[future.size - 1], walk)
     invariant worlds.size == max(0, walk.tick() + 1 - max(now.tick(), burst.start))
     invariant (ending is none) == goes_on(future, future.size)
+    invariant is_met == (walk.tick() >= burst.start and goes_on(future, burst.start - now.tick()))
 
     // The prover finds these two by itself, but they say what the loop is gathering.
     invariant is_last_stretch(worlds, future, walk.tick() + 1)
