@@ -97,9 +97,6 @@ pub fn foretell(origin: Walk) -> Storm {
 
   bursts = origin.mission.forecast.bursts
   for index, burst in bursts {
-    invariant identical(rehearsal.origin, origin)
-    invariant rehearsal.prospects.map(prospect => prospect.burst)
-      == bursts[..index].filter(it => it.start > origin.tick())
     invariant every later in bursts[index..] {
       later.start <= origin.tick() or rehearsal.walk.tick() < later.start
     }
@@ -107,10 +104,7 @@ pub fn foretell(origin: Walk) -> Storm {
     if burst.start > origin.tick() { rehearsal.sit_out(burst) }
   }
 
-  spec found = rehearsal.prospects
   loop {
-    invariant identical(rehearsal.origin, origin) and identical(rehearsal.prospects, found)
-
     if rehearsal.finish is some(finish) {
       return Storm { origin, prospects: rehearsal.prospects, finish, future: rehearsal.future }
     }
@@ -157,19 +151,12 @@ fn Rehearsal.sit_out(edit self, burst: Burst) {
   claim identical(@origin, old @origin) and @walk.tick() == burst.end - 1
   claim @prospects.map(it => it.burst) == old @prospects.map(it => it.burst) + [burst]
 
-  while @walk.tick() + 1 < burst.start {
-    invariant identical(@origin, old @origin) and identical(@prospects, old @prospects)
-    invariant @walk.tick() < burst.start
-
-    @advance()
-  }
+  while @walk.tick() + 1 < burst.start { @advance() }
 
   dose_before = @walk.dose
   var found = Prospect { burst, world: @walk.world, safe: holds.all(@origin.world), dose: none }
   for tick in burst.start..burst.end {
-    invariant identical(@origin, old @origin) and identical(@prospects, old @prospects)
     invariant @walk.tick() == tick - 1 and found.burst == burst
-    invariant every then in @future { then.tick() != burst.start - 1 or then.dose == dose_before }
     invariant found.has_true_shelter(@origin, @future)
     invariant found.has_true_dose(@future, @finish?.tick else @walk.tick())
 
