@@ -98,18 +98,28 @@ aside > .forecast:not(.raging) { box-shadow: -0.75rem 0 var(--console), 0.75rem 
 .storm th:last-child { width: 4.6rem }
 .storm .when b { display: inline-block; width: 1.25rem; border-radius: 0.3rem; background: var(--rule); line-height: 1.25rem; text-align: center }
 .storm .when { font-size: inherit; white-space: nowrap }
+.storm .when:disabled { color: inherit; opacity: 1 }
 .storm .when.next b { background: var(--safe); color: var(--console) }
 .storm .when[aria-pressed="true"] b { background: var(--picked); color: var(--console) }
 .storm tbody tr:has([aria-pressed="true"]) { --row-background: #33214d }
 .storm .places { color: var(--work); font-size: 0.75rem }
 .storm :is(.place, .change) { white-space: nowrap }
-.storm .change { margin-right: 0.2rem; color: var(--muted-foreground); font-size: 0.82rem }
+.storm :is(.place, .change):not(:last-child) { margin-right: 0.3rem }
+.storm .change { color: var(--muted-foreground); font-size: 0.82rem }
 .storm .gained { color: var(--chalk); font-weight: 700; text-decoration: none }
 .storm .lost { color: var(--harm) }
 .storm .cost { font-weight: 600 }
 .storm .finish { margin: 0; padding: 0.4rem 0.3rem 0; color: var(--safe); font-weight: 600 }
 .storm .harmful { color: #ff9c8f }
 .storm .waiting, .storm tr:has(.over) td { color: var(--muted-foreground); font-weight: 400 }
+
+/* In a narrow panel a burst's length goes under its start, to leave room for the names. */
+@container (width < 20.5rem) {
+  .storm td { height: 2.25rem }
+  .storm th:first-child { width: 6.2rem }
+  .storm .when b { float: left; margin: 0.3rem 0.3rem 0.3rem 0 }
+  .storm .when .muted { display: block }
+}
 
 /* The mission log */
 
@@ -172,7 +182,7 @@ dialog { width: 38rem; max-width: calc(100vw - 1.5rem); border: 1px solid var(--
   .game > header nav span { position: absolute; width: 1px; overflow: hidden; clip-path: inset(50%) }
   h1 { margin: 0; font-size: 0.6rem }
   h1 span { font-size: 1rem }
-  aside { gap: 0.6rem; padding: 0.5rem 0.75rem; scroll-padding-top: 5.5rem }
+  aside { gap: 0.6rem; padding: 0.5rem 0.75rem; scroll-padding-top: 6.5rem }
   aside > .forecast { top: -0.5rem }
   aside hgroup { order: 1 }
   .forecast { gap: 0.1rem 0.5rem; padding: 0.5rem 0.75rem }
