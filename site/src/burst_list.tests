@@ -20,7 +20,7 @@ fn named(tab: BrowserTab) -> Text {
   found.join(", ")
 }
 
-test "with no orders, the doses that were foretold stay the same, and are the ones that are logged" {
+test "with no orders, the foretold doses stay the same, and are the ones that are logged" {
   set_time_limit(4m)
   tab = open_game()
   expect tab.texts(css(".when"))
@@ -109,7 +109,8 @@ test "an aim shows what the kick gains and loses in every burst, until it's lowe
   tab = stop_on_a_tank()
   expect_unaimed_figures(tab)
   aim_for_the_airlock(tab)
-  expect text_of(tab, ".change") == "+4 −5 | +24 −2 | +5 −1 | +6 −5" and named(tab) == "2: +Airlock"
+  expect text_of(tab, ".change") == "+4 −5 | +24 −2 | +5 −1 | +6 −5"
+  expect named(tab) == "2: +Airlock"
   expect_kicked_figures(tab)
   tab.press("escape")
   expect_unaimed_figures(tab)
@@ -161,7 +162,7 @@ test "the later rows never show an older aim's figures" {
 }
 
 // She's scrambling for the kick of the aim above, so lowering this aim would leave that one.
-test "an aim is measured against a kick that's already ordered, and names the place that it loses" {
+test "an aim is measured against a kick that's already ordered, and names a place that it loses" {
   set_time_limit(2m)
   tab = stop_on_a_tank()
   aim_for_the_airlock(tab)

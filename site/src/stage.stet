@@ -75,9 +75,11 @@ fn draw_play(pen: Pen) {
 }
 
 pub view Stage() {
+  live description: List<Text> = ["The station, its water tanks and their shadows"] + @caption
+
   <canvas
     role="img"
-    aria-label="The station, its water tanks and their shadows{@caption.map(line => ". {line}").join("")}"
+    aria-label={@description.join(". ")}
     on.mount={await paint(element)}
     on.pointerdown={pointer.press(event)}
     on.pointermove={pointer.move(event)}

@@ -1,4 +1,5 @@
 // What her visor adds to the view: her route, her flight and the shelter to come.
+import browser
 import math { pi }
 import ../rules/briefing { Change }
 import ../rules/holds { Hold }
@@ -18,6 +19,9 @@ fn place_of(hold: Hold, world: World) -> Vector { world.on_board(hold.position(w
 pub fn draw_coming_tanks(pen: Pen, then: World, color: Str) {
   in_suns_frame(pen, then, () => {
     bands.draw(pen, then.tanks, color)
+
+    // At full strength, a dash that crossed a hold could be taken for its green dot.
+    pen.context.global_alpha = 0.7
     pen.dashed(
       () => for tank in then.tanks {
         hardware.trace_cage(pen, tank)
