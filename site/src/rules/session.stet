@@ -125,6 +125,20 @@ pub fn Session.advance(edit self) {
   if @picked is some(burst) and not @is_later(burst) { @picked = none }
 }
 
+// The burst whose end a wait would jump to. There's none after the all clear.
+pub fn Session.awaited(self) -> Burst? {
+  match @present.book.walk.outlook() {
+    :coming(next) | :raging(next) => @picked else next
+    :clear => none
+  }
+}
+
+// Runs the clock until that burst is over, or the walk is.
+pub fn Session.wait_out(edit self) {
+  burst = @awaited() else return
+  while @present.book.walk.tick() < burst.end and @present.book.walk.ending() is none { @advance() }
+}
+
 pub fn Session.can_undo_restart(self) -> Bool { @left is not none }
 
 pub fn Session.can_undo(self) -> Bool {

@@ -1,4 +1,6 @@
+import ./clean_runs { clean_run }
 import ./vector { Vector }
+import ./walk { Ending }
 
 // A plain model, which keeps only what the player did, and plays it all again to find the walk.
 type Act = give(Order) | wait(Int)
@@ -25,7 +27,7 @@ fn Story.retold(self) -> Retold {
   Retold { book, latest_kick: if ordered is none { made } else { ordered } }
 }
 
-type Step = kick_east | kick_west | crawl | blink | linger | start_over(Bool) | undo
+type Step = kick_east | kick_west | crawl | blink | linger | wait_out | start_over(Bool) | undo
 type Steps = List<Step> where it.size <= 12
 
 fn expect_as_told(steps: [Step]) {
@@ -50,6 +52,13 @@ fn expect_as_told(steps: [Step]) {
         ticks = if step == :blink { 1 } else { 150 }
         for _ in 0..ticks { session.advance() }
         story.acts.push(:wait(ticks))
+      }
+      :wait_out => {
+        session.wait_out()
+        walk = story.retold().book.walk
+        if walk.mission.forecast.bursts.first_where(it => it.end > walk.tick()) is some(burst) {
+          story.acts.push(:wait(burst.end - walk.tick()))
+        }
       }
       :start_over(is_another) => {
         shift: Shift = if is_another { :broken_wheel } else { story.shift }
@@ -102,4 +111,64 @@ test "a pick that has become the next burst doesn't come back when a kick is und
   expect session.picked is none
   session.undo()
   expect session.present.book.walk.tick() == 480 and session.picked is none
+}
+
+// She's on the tank, which shades her from the first and last bursts but not the two between.
+fn on_the_tank() -> Session {
+  var session = Session(:first_push)
+  hold = session.present.book.walk.hold_near(Vector(17.0, 0.0)) else panic("there's no tank there")
+  expect session.obey(:crawl(hold)) is none
+  for _ in 0..480 { session.advance() }
+  session
+}
+
+test "each wait goes on to the end of a burst, and costs a dose only in the open" {
+  var session = on_the_tank()
+
+  // The last wait comes after the all clear.
+  for (tick, dose) in [(1440, 0), (2940, 24_000), (4620, 69_000), (6360, 69_000), (6360, 69_000)] {
+    session.wait_out()
+    expect (session.present.book.walk.tick(), session.present.book.walk.dose) == (tick, dose)
+  }
+
+  expect session.awaited() is none
+}
+
+test "a wait on a burst's last tick is one tick long" {
+  var session = on_the_tank()
+  for _ in 480..1439 { session.advance() }
+  session.wait_out()
+  expect session.present.book.walk.tick() == 1440
+}
+
+// She stays at the airlock, and is foretold to last until 0:58, in the third burst.
+test "a wait for a picked burst stops where the sun ends her walk" {
+  var session = Session(:big_one)
+  session.pick(session.present.book.walk.mission.forecast.bursts[7])
+  session.wait_out()
+  walk = session.present.book.walk
+  expect walk.ending() == Ending.overdosed and walk.tick() == 3480 and walk.dose == 100_050
+}
+
+test "from any order of a winning walk, waiting for any burst is just like watching" {
+  set_time_limit(2m)
+  shift = each(Shift.all)
+  var session = Session(shift)
+  bursts = session.present.book.walk.mission.forecast.bursts
+  for index, (tick, order) in clean_run(shift) {
+    while session.present.book.walk.tick() < tick { session.advance() }
+    expect session.obey(order) is none
+    left = bursts.filter(burst => burst.end > tick)
+    chosen = left[index % left.size]
+    var jumped = copy session
+    jumped.pick(chosen)
+    var watched = copy jumped
+    jumped.wait_out()
+    for _ in tick..chosen.end {
+      if watched.present.book.walk.ending() is none { watched.advance() }
+    }
+
+    is_the_same = jumped == watched
+    expect is_the_same
+  }
 }
