@@ -46,7 +46,7 @@ aside h2 { font-size: 1.05rem }
 aside h3 { font-size: 0.72rem; font-weight: 600; letter-spacing: 0.14em; text-transform: uppercase }
 .toasts { --toasts-inset: 1rem 1rem auto auto }
 
-.tools { grid-area: tools; display: grid; grid-template-columns: 1fr 1fr 1.4fr 1fr 1fr; gap: 0.25rem; padding: 0.5rem; border-top: 1px solid var(--rule) }
+.tools { grid-area: tools; display: grid; grid-template-columns: 1fr 1fr 1.4fr 1.65fr 1.1fr 1fr; gap: 0.1rem; padding: 0.5rem; border-top: 1px solid var(--rule) }
 .tools button { flex-direction: column; gap: 0.2rem; height: auto; padding: 0.45rem 0; font-size: 0.72rem; white-space: nowrap }
 .tools svg { width: 1.1rem; height: 1.1rem }
 .tools [aria-pressed="true"] { background: var(--rule); color: var(--water) }

@@ -10,6 +10,7 @@ pub table Command | label: Str                     | keys: Str {
   cancel          | "Stop aiming"                  | "escape"
   pause           | "Pause or play"                | "p"
   hurry           | "Fast forward"                 | "f"
+  wait_out        | "Jump to the end of the burst" | "w"
   rewind          | "Undo a kick or a restart"     | "z"
   restart         | "Start over"                   | "r"
   log             | "Mission log"                  | "l"
@@ -24,6 +25,7 @@ fn is_enabled(command: Command) -> Bool {
   match command {
     :pause => not game.shows_log
     :hurry | :log => game.ending is none
+    :wait_out => game.can_wait_out
     :rewind => game.can_rewind
     :kick | :cancel | :restart => true
   }
@@ -36,6 +38,7 @@ pub fn run(command: Command) {
     :cancel => game.lower_aim()
     :pause => game.toggle_pause()
     :hurry => game.toggle_hurry()
+    :wait_out => game.wait_out()
     :rewind => game.rewind()
     :log => game.toggle_log()
     :restart => start_over(game.shift)
@@ -61,6 +64,7 @@ pub view Toolbar() {
     <Tool command={:hurry} aria-pressed={game.is_hurried}>
       <Icon name={icons.fast_forward}/>"Faster"
     </Tool>
+    <Tool command={:wait_out}><Icon name={icons.skip_forward}/>"Wait it out"</Tool>
     <Tool command={:rewind}>
       <Icon name={icons.undo_2}/>
       if game.can_undo_restart { "Undo restart" } else { "Undo kick" }

@@ -94,7 +94,7 @@ test "a key does just what its button does, and nothing when that's disabled" {
 
   // Every button is tried as the walk stands, and then in a drawn order.
   var dice = random.new(each(1, 2))
-  buttons: List<Command> = [:log, :pause, :hurry, :rewind, :restart]
+  buttons: List<Command> = [:log, :pause, :hurry, :wait_out, :rewind, :restart]
   commands = buttons + List.filled_by(20, _ => buttons[dice.below(buttons.size)])
   by_buttons = shown_after(commands, is_over, false)
   for index, shown in shown_after(commands, is_over, true) { expect shown == by_buttons[index] }

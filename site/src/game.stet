@@ -58,6 +58,7 @@ pub live replayed = if @replay_position is some(position) and position < @book.s
   @walk
 }
 
+pub live can_wait_out = not @shows_log and @session.awaited() is not none
 pub live can_rewind = @session.can_undo()
 pub live can_undo_restart = @session.can_undo_restart()
 
@@ -182,6 +183,15 @@ pub fn pause() {
 pub fn toggle_pause() { @is_paused = not @is_paused }
 pub fn toggle_hurry() { @is_hurried = not @is_hurried }
 
+// This goes round `advance`, which would let a held key steer her, and would play every sound.
+pub fn wait_out() {
+  @session.wait_out()
+  @settled = @walk
+  @aim = none
+  @is_paused = true
+  record_any_score()
+}
+
 task keep_time {
   run while not @is_paused and @aim is none and not @shows_log
 
@@ -210,5 +220,9 @@ fn advance() {
     @settled = @walk
   }
 
+  record_any_score()
+}
+
+fn record_any_score() {
   if Score.of(@walk) is some(score) { progress.record(@shift, score) }
 }

@@ -22,6 +22,12 @@ pub view Help() {
         "The sun flares when it reaches a red arc of the dial, and only a tank's shadow is safe. "
         "Green handholds stay in shade for all that's left of the present or next burst, even while a later one is picked."
       </dd>
+      <dt>"Wait"</dt>
+      <dd>
+        "Wait it out, or W, jumps to the end of the present or next burst, or of the one you've picked, and stops the clock. "
+        "She carries on with her last order, and any aim is lowered. It uses air and time. "
+        "It costs no dose in shade, but in the open she takes what the list foretells, so look there first."
+      </dd>
       <dt>"Plan"</dt>
       <dd>
         "The list foretells each burst, if she's given no more orders: her dose, and which of the airlock and the unfinished repairs stay in shade. "
