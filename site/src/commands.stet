@@ -64,7 +64,13 @@ pub view Toolbar() {
     <Tool command={:hurry} aria-pressed={game.is_hurried}>
       <Icon name={icons.fast_forward}/>"Faster"
     </Tool>
-    <Tool command={:wait_out}><Icon name={icons.skip_forward}/>"Wait it out"</Tool>
+    // A browser makes no click of a second finger's tap, and the first may be holding an aim.
+    <Tool
+      command={:wait_out}
+      on.pointerup={if event.touch and pointer.has_finger_down { run(:wait_out) }}
+    >
+      <Icon name={icons.skip_forward}/>"Wait it out"
+    </Tool>
     <Tool command={:rewind}>
       <Icon name={icons.undo_2}/>
       if game.can_undo_restart { "Undo restart" } else { "Undo kick" }

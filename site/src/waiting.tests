@@ -75,6 +75,18 @@ test "a jump lowers an aim without kicking, even if the drag is let go afterward
   expect_first_burst_waited_out(tab)
 }
 
+test "a second finger can tap the button during a drag, and lifting the first makes no kick" {
+  set_time_limit(2m)
+  tab = stop_on_a_tank()
+  tab.finger_down(css("canvas"), 100.0, 100.0)
+  tab.finger_move(css("canvas"), 160.0, 140.0)
+  expect tab.has_text(css(".verdict"), "With this kick")
+  tab.finger_down("Wait it out", 20.0, 20.0, finger: 2)
+  tab.finger_up(finger: 2)
+  tab.finger_up()
+  expect_first_burst_waited_out(tab)
+}
+
 test "a held arrow key neither steers her through a jump nor starts the clock after it" {
   set_time_limit(2m)
   tab = open_game()
