@@ -181,3 +181,26 @@ test "the bands are for the picked burst alone, and stop at the dial" {
     }
   }
 }
+
+// The columns in which a name has ink, near a line through the middle of its letters.
+fn inked_columns(tab: BrowserTab, middle: Vector, is_ink: fn(TestColor) -> Bool) -> List<F64> {
+  List.filled_by(61, step => middle.x + F64(step - 30) * 0.2).filter(x => {
+    [-0.25, 0.0, 0.4].any(down => is_ink(color_of(tab, Vector(x, middle.y + down))))
+  })
+}
+
+test "the whole of “Airlock” can be read, beside the marks on the hub's handholds" {
+  set_time_limit(4m)
+  tab = stop_on_a_tank()
+  tab.resize(390, 844, pixel_ratio: 2.0)
+  aim_for_the_airlock(tab)
+  tab.press("2")
+  wait(250ms)
+  expect Mark.diamond.shows_at(tab, Vector(0.0, 4.0)) and Mark.ring.shows_at(tab, Vector(0.0, 4.0))
+
+  // The word is 8.8 m long at this size, and under 8 m without its first or last letter.
+  inked = inked_columns(tab, Vector(-6.4, 3.9), color => 110 < color.r < color.g < color.b < 220)
+    .filter(x => x < -1.5)
+  expect inked.size > 0 and inked[inked.size - 1] - inked[0] > 8.0
+  for i in 1..inked.size { expect inked[i] - inked[i - 1] < 1.1 }
+}

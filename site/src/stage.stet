@@ -52,7 +52,6 @@ fn draw_play(pen: Pen) {
     guides.draw_coming_tanks(pen, prospect.world, if game.picked is none { safe } else { picked })
   }
 
-  sites.draw_names(pen, walk)
   trail.draw_wake(pen, game.book.marks)
   dial.draw_numbers(pen, walk, game.picked)
   guides.draw_caption(pen, @caption)
@@ -72,6 +71,9 @@ fn draw_play(pen: Pen) {
   if walk.tick() == 0 { guides.draw_name_tag(pen, walk.her_place()) }
   if pointer.hover is some(place) { guides.draw_cursor(pen, walk, place) }
   scene.draw_astronaut(pen, walk)
+
+  // The names go on last, so that nothing which passes by can cover one.
+  sites.draw_names_clear_of(pen, walk, guides.taken_by(walk))
 }
 
 pub view Stage() {

@@ -1,19 +1,36 @@
 // What her visor adds to the view: her route, her flight and the shelter to come.
 import browser
-import math { pi }
+import math { pi, tau }
 import ../rules/briefing { Change }
 import ../rules/holds { Hold }
 import ../rules/lookahead { Flight, Shelter }
 import ../rules/vector { Vector }
-import ../rules/walk { Walk }
+import ../rules/walk { Walk, edge }
 import ../rules/world { World }
 import ./bands
 import ./camera { meters_across }
 import ./hardware
+import ./layout { Patch }
 import ./pen { Pen, chalk, danger, picked, safe }
 import ./scene { in_suns_frame }
 
+const name_tag_offset = Vector(-4.8, -4.8)
+
+const dial_patches: List<Patch> =
+  List.filled_by(72, step => Patch.square(Vector.polar(edge, F64(step) * tau / 72.0), 2.4))
+
 fn place_of(hold: Hold, world: World) -> Vector { world.on_board(hold.position(world)) }
+
+// What a place's name keeps clear of. Every hold has room for its widest mark, whether or not that
+// shows, so that picking a burst moves no name.
+pub fn taken_by(walk: Walk) -> List<Patch> {
+  var taken = holds.all(walk.world).map(hold => Patch.square(place_of(hold, walk.world), 2.7))
+  if walk.tick() == 0 {
+    taken.push(Patch.square(walk.her_place() + name_tag_offset, 5.0))
+  }
+
+  taken + dial_patches
+}
 
 // Outlines of the tanks where a burst will find them, and the shadows that they'll cast.
 pub fn draw_coming_tanks(pen: Pen, then: World, color: Str) {
@@ -71,7 +88,7 @@ pub fn draw_safe_holds(pen: Pen, shelter: Shelter, now: World) {
 // Points her out, for a player who has just arrived.
 pub fn draw_name_tag(pen: Pen, place: Vector) {
   pen.line([place + Vector(-1.8, -1.8), place + Vector(-3.6, -3.6)], chalk, 0.15)
-  pen.label("You", place + Vector(-4.8, -4.8), chalk)
+  pen.label("You", place + name_tag_offset, chalk)
 }
 
 pub fn draw_route(pen: Pen, walk: Walk) {

@@ -1,9 +1,9 @@
-// Finds room on the chart for a name. Sizes are in meters.
+// Finds room in the picture for a name. Sizes are in meters.
 import math { tau }
 import ../rules/vector { Vector }
 
 // How far below its site a name goes, if nothing's in the way.
-pub const name_drop = 3.6
+const name_drop = 3.6
 
 // A rectangle of the picture.
 pub data Patch { center: Vector, size: Vector }

@@ -25,7 +25,7 @@ test "wherever she's exposed, a name keeps clear of it and near its site" (wande
   expect distance_from(room, Vector {}) < 9.0
 }
 
-fn distance_from(patch: Patch, point: Vector) -> F64 {
+pub fn distance_from(patch: Patch, point: Vector) -> F64 {
   (low, high) = (patch.center - patch.size / 2.0, patch.center + patch.size / 2.0)
   point.distance_to(Vector(point.x.clamp(low.x, high.x), point.y.clamp(low.y, high.y)))
 }

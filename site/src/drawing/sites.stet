@@ -2,7 +2,7 @@
 import math { pi, tau }
 import ../rules/vector { Vector }
 import ../rules/walk { Walk }
-import ./layout { Patch, name_drop }
+import ./layout { Patch }
 import ./pen { Pen, safe, work }
 
 data Name { words: Text, site: Vector, color: Text }
@@ -17,21 +17,24 @@ pub fn draw(pen: Pen, walk: Walk) {
   }
 }
 
-pub fn draw_names(pen: Pen, walk: Walk) {
-  for name in names(walk) {
-    pen.label(name.words, name.site + Vector(0.0, name_drop), name.color)
+pub fn draw_names_clear_of(pen: Pen, walk: Walk, take taken: List<Patch>) {
+  for (name, room) in laid_out(names(walk), taken, words => pen.label_size(words)) {
+    pen.label(name.words, room.center, name.color)
   }
 }
 
-// On the chart, each name moves aside for whatever is taken, for the sites and for the other names.
-pub fn draw_names_clear_of(pen: Pen, walk: Walk, take taken: List<Patch>) {
-  all_names = names(walk)
+// Each name moves aside for whatever is taken, for the sites and for the other names.
+fn laid_out(
+  all_names: [Name],
+  take taken: List<Patch>,
+  size_of: fn(Str) -> Vector,
+) -> List<(Name, Patch)> {
   taken += all_names.map(name => Patch.square(name.site, 4.6))
-  for name in all_names {
-    room = layout.room_beside(name.site, pen.label_size(name.words), taken)
-    pen.label(name.words, room.center, name.color)
+  all_names.map(name => {
+    room = layout.room_beside(name.site, size_of(name.words), taken)
     taken.push(room)
-  }
+    (name, room)
+  })
 }
 
 fn names(walk: Walk) -> List<Name> {
