@@ -8,6 +8,7 @@
   --harm: #ff6b5a;
   --work: #ffc94d;
   --picked: #c77dff;
+  --suit: #ff8a3d;
   --chalk: #eef3ff;
   --water: #56b8f0;
   --console: #090d1b;
@@ -169,6 +170,7 @@ dialog { width: 38rem; max-width: calc(100vw - 1.5rem); border: 1px solid var(--
 .legend .mark-lost::before { color: var(--harm); content: "✕" / "" }
 .legend .mark-pushes::before { color: var(--chalk); content: "↔" / "" }
 .legend .mark-flight::before { height: 0; border-top: 2px dashed var(--chalk) }
+.legend .mark-landing::before { width: 0.7rem; height: 1rem; margin-inline: 0.25rem; background: linear-gradient(90deg, var(--chalk) 2px, var(--suit) 0); clip-path: polygon(0 0, 2px 0, 100% 30%, 2px 60%, 2px 100%, 0 100%) }
 .legend .mark-route::before { height: 0.25rem; border-radius: 1rem; background: #eef3ff66 }
 .legend .mark-goal::before { border: 2px solid var(--work) }
 .legend .mark-burn::before { height: 0.25rem; border-radius: 1rem; background: #fff3b0 }

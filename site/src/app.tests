@@ -95,7 +95,9 @@ test "random use never breaks the page" {
 test "the legend and the help both explain every mark" {
   tab = open_game()
   legend = text_of(tab, "aside .legend li")
-  for word in ["arc", "shadow", "Green", "diamonds", "dashed tank", "band", "ringed", "crossed"] {
+  for word in [
+    "arc", "shadow", "Green", "diamonds", "dashed tank", "band", "ringed", "crossed", "flag",
+  ] {
     expect legend.contains(word)
   }
 

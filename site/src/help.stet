@@ -57,6 +57,7 @@ table Mark | meaning: Str {
   lost     | "It loses one that's crossed out."
   pushes   | "Arrows are its pushes: white on her, blue on the tank."
   flight   | "A dashed line is her flight, in red if she won't land."
+  landing  | "An orange flag stands where she'll land."
   route    | "A pale line is her route. A wide ring is where a click would send her, in red if she can't go."
   goal     | "Yellow marks a repair, and then the airlock."
   burn     | "Her trail is bright where she was exposed."

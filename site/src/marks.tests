@@ -6,6 +6,7 @@ import ./player {
 }
 import ./rules/fixtures { clearance }
 import ./rules/holds
+import ./rules/lookahead
 import ./rules/missions { Shift }
 import ./rules/vector { Vector }
 import ./rules/walk { Walk }
@@ -203,4 +204,25 @@ test "the whole of “Airlock” can be read, beside the marks on the hub's hand
     .filter(x => x < -1.5)
   expect inked.size > 0 and inked[inked.size - 1] - inked[0] > 8.0
   for i in 1..inked.size { expect inked[i] - inked[i - 1] < 1.1 }
+}
+
+test "a flag stands where she'll land, with no ring like a gained handhold's" {
+  set_time_limit(4m)
+  tab = stop_on_a_tank()
+  tab.resize(390, 844, pixel_ratio: 2.0)
+  aim_for_the_airlock(tab)
+  tab.press("2")
+  wait(250ms)
+  foot = lookahead.flight(walks_on_a_tank().1)?.path.last() else panic("she makes no flight")
+  orange = TestColor { r: 255, g: 138, b: 61, a: 255 }
+  expect color_of(tab, foot + Vector(1.0, -3.0)) == orange
+  for radius in [0.8, 1.1] {
+    for way in [Vector(1.0, 0.0), Vector(0.0, 1.0), Vector(-1.0, 0.0)] {
+      expect not Mark.ring.has_color(color_of(tab, foot + way * radius))
+    }
+  }
+
+  tab.press("escape")
+  wait(250ms)
+  expect color_of(tab, foot + Vector(1.0, -3.0)) != orange
 }

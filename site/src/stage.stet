@@ -73,7 +73,7 @@ fn draw_play(pen: Pen) {
   scene.draw_astronaut(pen, walk)
 
   // The names go on last, so that nothing which passes by can cover one.
-  sites.draw_names_clear_of(pen, walk, guides.taken_by(walk))
+  sites.draw_names_clear_of(pen, walk, guides.taken_by(walk, game.flight))
 }
 
 pub view Stage() {

@@ -1,7 +1,7 @@
 // The astronaut, who is drawn larger than life so that she's easy to find.
 import ../rules/vector { Vector }
 import ../rules/walk { Walk }
-import ./pen { Pen, chalk, night }
+import ./pen { Pen, chalk, night, suit }
 
 // She's drawn in the sun's frame, with her head toward positive x before she's turned.
 pub fn draw(pen: Pen, walk: Walk) {
@@ -19,7 +19,7 @@ pub fn draw(pen: Pen, walk: Walk) {
     // A dark outline goes first, so that she shows against a truss or a tank.
     draw_suit(pen, stride, spread, night, 0.3)
     draw_suit(pen, stride, spread, chalk, 0.0)
-    pen.line([Vector(-0.25, 0.0), Vector(0.15, 0.0)], "#ff8a3d", 0.6)
+    pen.line([Vector(-0.25, 0.0), Vector(0.15, 0.0)], suit, 0.6)
     pen.line([Vector(1.15, -0.15), Vector(1.15, 0.15)], "#27314f", 0.5)
   })
 }

@@ -11,7 +11,7 @@ import ./bands
 import ./camera { meters_across }
 import ./hardware
 import ./layout { Patch }
-import ./pen { Pen, chalk, danger, picked, safe }
+import ./pen { Pen, chalk, danger, night, picked, safe, suit }
 import ./scene { in_suns_frame }
 
 const name_tag_offset = Vector(-4.8, -4.8)
@@ -23,10 +23,14 @@ fn place_of(hold: Hold, world: World) -> Vector { world.on_board(hold.position(w
 
 // What a place's name keeps clear of. Every hold has room for its widest mark, whether or not that
 // shows, so that picking a burst moves no name.
-pub fn taken_by(walk: Walk) -> List<Patch> {
+pub fn taken_by(walk: Walk, flight: Flight?) -> List<Patch> {
   var taken = holds.all(walk.world).map(hold => Patch.square(place_of(hold, walk.world), 2.7))
   if walk.tick() == 0 {
     taken.push(Patch.square(walk.her_place() + name_tag_offset, 5.0))
+  }
+
+  if flight is some(flown) and flown.landing is :catches(_) and flown.path.last() is some(foot) {
+    taken.push(Patch { center: foot + Vector(1.3, -1.9), size: Vector(3.6, 4.8) })
   }
 
   taken + dial_patches
@@ -112,8 +116,17 @@ pub fn draw_flight(pen: Pen, flight: Flight, tick: Int) {
 
   // The dashes are laid from the far end, so that they stay put as she flies.
   pen.dashed(() => pen.line(ahead.reversed(), color, 0.25))
-  pen.ring(end, 1.1, color, 0.25)
+  if flight.landing is :catches(_) { draw_flag(pen, end) } else { pen.ring(end, 1.1, color, 0.25) }
   pen.disc(end, 0.45, color)
+}
+
+// It stands where she'll land. A dark outline goes first, so that it shows among the other marks.
+fn draw_flag(pen: Pen, foot: Vector) {
+  top = foot + Vector(0.0, -4.0)
+  pen.line([foot, top], night, 0.8)
+  pen.line([top, top + Vector(2.8, 1.0), top + Vector(0.0, 2.0)], night, 0.5)
+  pen.fill(suit)
+  pen.line([foot, top], chalk, 0.35)
 }
 
 // The two pushes of a kick, as arrows of the same length.

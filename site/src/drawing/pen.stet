@@ -9,6 +9,7 @@ pub const safe = "#5ff0c8"
 pub const danger = "#ff6b5a"
 pub const picked = "#c77dff"
 pub const work = "#ffc94d"
+pub const suit = "#ff8a3d"
 pub const chalk = "#eef3ff"
 pub const night = "#04060e"
 

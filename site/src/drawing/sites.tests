@@ -1,5 +1,6 @@
 import ../rules/clean_runs { clean_run }
 import ../rules/holds
+import ../rules/lookahead
 import ../rules/missions { Shift }
 import ./guides
 import ./layout { distance_from }
@@ -7,13 +8,19 @@ import ./layout { distance_from }
 // A diamond, which is the widest mark, reaches 1.3 m from its hold, and the dial is 40 m out.
 fn expect_clear_names(walk: Walk, scale: F64) {
   letter = Vector(7.0, 14.0) * scale
-  named = laid_out(names(walk), guides.taken_by(walk), words => {
+  flight = lookahead.flight(walk)
+  named = laid_out(names(walk), guides.taken_by(walk, flight), words => {
     Vector(letter.x * F64(words.size), letter.y)
   })
 
   places = holds.all(walk.world).map(hold => walk.world.on_board(hold.position(walk.world)))
   for (name, room) in named {
     expect places.all(place => distance_from(room, place) > 1.3)
+    if flight?.path.last() is some(foot) {
+      flag = [foot, foot + Vector(0.0, -4.0), foot + Vector(2.8, -3.0)]
+      expect flag.all(corner => distance_from(room, corner) > 0.2)
+    }
+
     expect distance_from(room, name.site) < 10.0
     expect Vector(room.center.x.abs(), room.center.y.abs()).distance_to(room.size / -2.0) < 40.0
   }
