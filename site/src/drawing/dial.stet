@@ -5,6 +5,7 @@ import math { pi }
 import ../rules/forecast { Burst }
 import ../rules/vector { Vector }
 import ../rules/walk { Walk, edge }
+import ./layout { Patch }
 import ./pen { Pen, chalk, danger, picked }
 
 const hub = Vector {}
@@ -41,6 +42,18 @@ fn distance_to_arc(walk: Walk, burst: Burst, place: Vector) -> F64 {
   (from, to) = (sun_angle(walk, burst.start), sun_angle(walk, burst.end))
   (middle, half) = ((from + to) / 2.0, (to - from) / 2.0)
   Vector.polar(edge, middle + place.turned(-middle).angle().clamp(-half, half)).distance_to(place)
+}
+
+// The room that the arcs take, with their letters and numbers.
+pub fn taken_by(walk: Walk) -> List<Patch> {
+  var taken = List<Patch>()
+  for burst in walk.mission.forecast.bursts {
+    for tick in burst.start..=burst.end by 60 {
+      taken.push(Patch.square(Vector.polar(edge + 1.5, sun_angle(walk, tick)), 5.0))
+    }
+  }
+
+  taken
 }
 
 fn draw_burst(pen: Pen, walk: Walk, burst: Burst) {

@@ -1,14 +1,15 @@
 // What her visor adds to the view: her route, her flight and the shelter to come.
 import browser
-import math { pi, tau }
+import math { pi }
 import ../rules/briefing { Change }
 import ../rules/holds { Hold }
 import ../rules/lookahead { Flight, Shelter }
 import ../rules/vector { Vector }
-import ../rules/walk { Walk, edge }
+import ../rules/walk { Walk }
 import ../rules/world { World }
 import ./bands
 import ./camera { meters_across }
+import ./dial
 import ./hardware
 import ./layout { Patch }
 import ./pen { Pen, chalk, danger, night, picked, safe, suit }
@@ -16,8 +17,10 @@ import ./scene { in_suns_frame }
 
 const name_tag_offset = Vector(-4.8, -4.8)
 
-const dial_patches: List<Patch> =
-  List.filled_by(72, step => Patch.square(Vector.polar(edge, F64(step) * tau / 72.0), 2.4))
+// All round the square that every screen shows.
+const out_of_sight: List<Patch> = List.filled_by(4, side => {
+  Patch.square(Vector.polar(meters_across, F64(side) * pi / 2.0), meters_across)
+})
 
 fn place_of(hold: Hold, world: World) -> Vector { world.on_board(hold.position(world)) }
 
@@ -33,7 +36,7 @@ pub fn taken_by(walk: Walk, flight: Flight?) -> List<Patch> {
     taken.push(Patch { center: foot + Vector(1.3, -1.9), size: Vector(3.6, 4.8) })
   }
 
-  taken + dial_patches
+  taken + dial.taken_by(walk) + out_of_sight
 }
 
 // Outlines of the tanks where a burst will find them, and the shadows that they'll cast.

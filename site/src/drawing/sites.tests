@@ -2,10 +2,12 @@ import ../rules/clean_runs { clean_run }
 import ../rules/holds
 import ../rules/lookahead
 import ../rules/missions { Shift }
+import ./dial
 import ./guides
 import ./layout { distance_from }
 
-// A diamond, which is the widest mark, reaches 1.3 m from its hold, and the dial is 40 m out.
+// A diamond, which is the widest mark, reaches 1.3 m from its hold, and the picture 45 m from the
+// hub.
 fn expect_clear_names(walk: Walk, scale: F64) {
   letter = Vector(7.0, 14.0) * scale
   flight = lookahead.flight(walk)
@@ -21,15 +23,16 @@ fn expect_clear_names(walk: Walk, scale: F64) {
       expect flag.all(corner => distance_from(room, corner) > 0.2)
     }
 
-    expect distance_from(room, name.site) < 10.0
-    expect Vector(room.center.x.abs(), room.center.y.abs()).distance_to(room.size / -2.0) < 40.0
+    expect distance_from(room, name.site) < 9.0 and dial.burst_near(walk, room.center) is none
+    expect room.center.x.abs() + room.size.x / 2.0 <= 45.0
+    expect room.center.y.abs() + room.size.y / 2.0 <= 45.0
   }
 }
 
-// The scales are those of a desktop and a phone.
+// The scales are those of a desktop, a phone and the smallest phone.
 test "all through a winning walk, each name is near its place and clear of every mark" {
   set_time_limit(2m)
-  (shift, scale) = (each(Shift.all), each(0.115, 0.21))
+  (shift, scale) = (each(Shift.all), each(0.115, 0.21, 0.275))
   var walk = Walk(shift.mission())
   for (tick, order) in clean_run(shift) {
     while walk.tick() < tick {
