@@ -47,7 +47,7 @@ aside h2 { font-size: 1.05rem }
 aside h3 { font-size: 0.72rem; font-weight: 600; letter-spacing: 0.14em; text-transform: uppercase }
 .toasts { --toasts-inset: 1rem 1rem auto auto }
 
-.tools { grid-area: tools; display: grid; grid-template-columns: 1fr 1fr 1.4fr 1.65fr 1.1fr 1fr; gap: 0.1rem; padding: 0.5rem; border-top: 1px solid var(--rule) }
+.tools { grid-area: tools; display: grid; grid-template-columns: 1fr 1fr 1.42fr 1.72fr 1.12fr 1fr; gap: 0.1rem; padding: 0.5rem; border-top: 1px solid var(--rule) }
 .tools button { flex-direction: column; gap: 0.2rem; height: auto; padding: 0.45rem 0; font-size: 0.72rem; white-space: nowrap }
 .tools svg { width: 1.1rem; height: 1.1rem }
 .tools [aria-pressed="true"] { background: var(--rule); color: var(--water) }
@@ -193,6 +193,7 @@ dialog { width: 38rem; max-width: calc(100vw - 1.5rem); border: 1px solid var(--
   .radio { height: 4rem; font-size: 0.85rem }
   .radio small { font-size: 0.7rem }
   .tools { gap: 0; padding: 0.25rem }
+  .tools button { font-size: 0.66rem }
   .missions canvas { width: 4rem; height: 4rem }
 }
 
@@ -212,4 +213,5 @@ dialog { width: 38rem; max-width: calc(100vw - 1.5rem); border: 1px solid var(--
   .storm td { height: 2.5rem }
   .storm th { height: 1.2rem }
   aside { row-gap: 0.4rem }
+  .tools button { font-size: 0.72rem }
 }
