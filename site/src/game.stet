@@ -185,6 +185,10 @@ pub fn toggle_hurry() { @is_hurried = not @is_hurried }
 
 // This goes round `advance`, which would let a held key steer her, and would play every sound.
 pub fn wait_out() {
+  claim never uses Session.obey
+  claim never uses sound.play_tick
+  claim never uses sound.play_event
+
   @session.wait_out()
   @settled = @walk
   @aim = none

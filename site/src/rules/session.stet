@@ -125,18 +125,79 @@ pub fn Session.advance(edit self) {
   if @picked is some(burst) and not @is_later(burst) { @picked = none }
 }
 
+fn Session.tick(self) -> Int { @present.book.walk.tick() }
+
 // The burst whose end a wait would jump to. There's none after the all clear.
 pub fn Session.awaited(self) -> Burst? {
+  spec walk = @present.book.walk
+  spec next = walk.mission.forecast.bursts.first_where(burst => walk.tick() < burst.end)
+  claim result == if next is not none and @picked is not none { @picked } else { next }
+
   match @present.book.walk.outlook() {
-    :coming(next) | :raging(next) => @picked else next
+    :coming(burst) | :raging(burst) => @picked else burst
     :clear => none
   }
 }
 
+// The session after the clock has run this many ticks, with no orders.
+spec fn Session.watched(self, ticks: Int) -> Session {
+  opaque
+
+  if ticks <= 0 { self } else { @watched(ticks - 1).advanced() }
+}
+
+fn Session.advanced(take self) -> Session {
+  @advance()
+  self
+}
+
+proof fn watches_one_more(first: Session, ticks: Int) {
+  require ticks >= 0
+  claim identical(first.watched(0), first)
+  claim identical(first.watched(ticks + 1), first.watched(ticks).advanced())
+}
+
 // Runs the clock until that burst is over, or the walk is.
 pub fn Session.wait_out(edit self) {
+  spec was = old self
+  spec start = was.tick()
+
+  // The walk, its log, its path, its replay and what can be undone are just as if it was watched.
+  claim @tick() >= start and identical(self, was.watched(@tick() - start))
+
+  // It stops on the tick that the burst is over, or sooner just if the walk ends.
+  claim if was.awaited() is some(burst) and start < burst.end {
+    @tick() == burst.end or (@tick() < burst.end and @present.book.walk.ending() is not none)
+  } else {
+    @tick() == start
+  }
+
+  // It makes no kick that she wasn't already scrambling to make, and adds none to take back.
+  claim @present.book.kicks_begun() == was.present.book.kicks_begun()
+  claim identical(@present.before_kicks, was.present.before_kicks)
+
+  // It costs no dose if the sun doesn't reach her on the way.
+  claim @present.book.walk.dose == was.present.book.walk.dose
+    or any n in 1..=@tick() - start { was.watched(n).present.book.walk.exposure() > 0 }
+
+  proof watches_one_more(was, 0)
   burst = @awaited() else return
-  while @present.book.walk.tick() < burst.end and @present.book.walk.ending() is none { @advance() }
+  while @tick() < burst.end and @present.book.walk.ending() is none {
+    invariant start <= @tick() <= max(start, burst.end)
+    invariant identical(self, was.watched(@tick() - start))
+    invariant @present.book.kicks_begun() == was.present.book.kicks_begun()
+    invariant identical(@present.before_kicks, was.present.before_kicks)
+    invariant @present.book.walk.dose == was.present.book.walk.dose
+      or any n in 1..=@tick() - start { was.watched(n).present.book.walk.exposure() > 0 }
+
+    proof watches_one_more(was, @tick() - start)
+    spec before = self
+    @advance()
+    prove identical(self, before.advanced()) and @tick() == before.tick() + 1
+    prove identical(self, was.watched(@tick() - start))
+    prove @present.book.walk.dose == before.present.book.walk.dose
+      or @present.book.walk.exposure() > 0
+  }
 }
 
 pub fn Session.can_undo_restart(self) -> Bool { @left is not none }
