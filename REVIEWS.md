@@ -48,3 +48,64 @@ Places are meters from the hub, with x to the right and y down. "On the tank" me
    well off the button before it lifts.
 5. **The arrow keys do nothing if the clock was stopped during her last step.** Open First Push, tap
    Left, press P at once, and hold Right. She stays put until Play is pressed or a hold is clicked.
+
+## 2027-01-08, a second review, of 0e986f6
+
+The code is the same as in the review above, so its bug and its questions still stand.
+
+### What was tried
+
+- The built page in Chromium, at 15 phone and tablet sizes, upright and sideways, including the
+  smaller windows that a browser's own bars leave.
+- Keys with the focus on a button, a row or the replay, with Caps Lock, and from other keyboards. A
+  drag that ends off the picture, a right click during one, blocked storage, and the Back button.
+- These held: two tabs that both won kept the better score, and a finished walk came back with its
+  replay. In 50 random walks at 390 by 844, every name on the log's chart was in sight and nearest
+  to its own place. The arrow keys could reach every neighboring handhold, sampled each 10 s in all
+  five missions. The list caught up within a third of a second in The Big One.
+- Not tried: a real phone, another browser, a screen reader, or how it sounds.
+
+### Three bugs
+
+**1. After a click on a toolbar button, Escape doesn't stop an aim, so the next K kicks.**
+
+- Input: in a window of 1280 by 800, open First Push, click (17, 0), and click Wait it out with the
+  mouse. Press K, look at the aim for a second, and press Escape. Then press K to aim afresh. It
+  makes no difference if the mouse has left the button.
+- Right answer: Escape lowers the aim, and K raises a new one with the clock still stopped at
+  21.0 s. How to play gives Escape as "Stop aiming", and that's what happens if W is pressed in
+  place of the click.
+- What it did: the first K also brought up the button's tooltip, and the aim was still up after
+  Escape. The next K made the kick that had been called off, and started the clock. Z can take it
+  back. Escape is missed in the same way after a click on Pause or Faster, or after the mouse has
+  come to rest on a button during an aim. A second Escape works.
+
+**2. On a short phone, the countdown hides the dose, the air and the list of bursts.**
+
+- Input: open any mission in a window of 375 by 553, which is about what a browser's bars leave of
+  a phone of 375 by 667. Scroll the panel under the radio.
+- Right answer: the gauges, each burst's row and the last line can be scrolled into view and read.
+  The owner asked for the list to be easy to read on a phone too, and How to play says to look
+  there before waiting a burst out.
+- What it did: the countdown's card stays put and takes 73 of the panel's 89 pixels. Nothing else
+  shows at first, and the rest can only be scrolled through a slit of 16 pixels, where one row is
+  40. The slit is 19 pixels at 360 by 560, and 23 at 320 by 568.
+
+**3. On a small phone that's held sideways, a name can label the wrong place.**
+
+- Input: open The Big One in a window of 667 by 331, or of 568 by 320.
+- Right answer: "Scrubber" is beside its repair at (-28, 0). README.md says that a name stays near
+  its place, and the list of bursts tells her where to shelter by those names.
+- What it did: "Scrubber" was at (-6, -17), just under the Battery's ring. That's 13 m from the
+  Battery and 28 m from the Scrubber, whose ring had no name beside it. At 740 by 280, First Push
+  has "Antenna" right under "Airlock", 29 m from the antenna. At 568 by 270, The Big One has
+  "Airlock" against the Coolant's ring, and "Coolant" above the Shutter's. The names' width depends
+  on the system's font, so the sizes may differ a little elsewhere.
+
+### For the owner to decide
+
+1. **Notices cover the station on a phone, and take its taps.** At 390 by 844, open First Push and
+   tap the antenna three times. Three copies of "No handholds lead there" hide the top half of the
+   picture for about 3 s, and a tap on the tank under them, at (-3, -16), gives no order.
+2. **The letter keys need a Latin keyboard.** On a Russian one the K key does nothing, and no button
+   stands in for it, so she can't be made to kick without a mouse or a finger.
