@@ -1,5 +1,5 @@
 // What a player does and sees, for the page's tests.
-import test_tabs { BrowserTab, TestColor, css, open_tab, wait }
+import test_tabs { BoundingBox, BrowserTab, TestColor, css, open_tab, wait }
 import ./rules/vector { Vector }
 
 // The color of her path where she was exposed.
@@ -84,3 +84,33 @@ pub fn aim_for_the_airlock(tab: BrowserTab) {
 pub fn picked(tab: BrowserTab) -> Text { text_of(tab, ".when[aria-pressed=true] b") }
 
 pub fn row(number: Int) -> Text { css(".storm tbody tr:nth-child({number})") }
+
+pub type Hand = mouse | finger
+
+// Clicks or taps a pixel of the window, whatever is there.
+pub fn Hand.click_at(self, tab: BrowserTab, pixel: Vector) {
+  top = css(if tab.is_visible(css("dialog")) { "dialog" } else { "main" })
+  box = tab.bounding_box(top)
+  (x, y) = (pixel.x - box.x, pixel.y - box.y)
+  match self {
+    :mouse => {
+      tab.point_at(top, x, y)
+      tab.pointer_down()
+      tab.pointer_up()
+    }
+    :finger => {
+      tab.finger_down(top, x, y)
+      tab.finger_up()
+    }
+  }
+}
+
+pub fn middle_of(box: BoundingBox) -> Vector {
+  Vector(box.x + box.width / 2.0, box.y + box.height / 2.0)
+}
+
+// The pixel of the window that shows a place on board.
+pub fn window_pixel_of(tab: BrowserTab, place: Vector) -> Vector {
+  box = tab.bounding_box(css("main > canvas"))
+  middle_of(box) + place * (min(box.width, box.height) / 90.0)
+}
