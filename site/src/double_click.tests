@@ -55,3 +55,52 @@ test "closing a dialog by a double click gives her no order" {
   expect not tab.is_visible(css("dialog"))
   expect text_of(tab, ".countdown") == "20.0 s"
 }
+
+// All that the page says, once the list has caught up.
+fn shown(tab: BrowserTab) -> Text {
+  wait(250ms)
+  tab.screen()
+}
+
+// A spot on each kind of thing that a dialog can cover: buttons, rows, handholds and arcs.
+fn spots_that_act(tab: BrowserTab) -> List<Vector> {
+  boxes = tab.bounding_boxes(css("nav button, .tools button, .storm tbody tr:nth-child(2)"))
+  places = [
+    Vector {},
+    Vector(0.0, -6.0),
+    Vector(17.0, 0.0),
+    Vector(31.0, -25.0),
+    Vector(-29.0, 27.5),
+  ]
+  boxes.map(middle_of) + places.map(place => window_pixel_of(tab, place))
+}
+
+test "whatever a click that closes a dialog uncovers, a second click changes nothing" {
+  set_time_limit(4m)
+  (width, height, hand) = each((390, 844, Hand.finger), (667, 375, :finger), (1100, 630, :mouse))
+  tab = open_game()
+  tab.resize(width, height)
+  tab.press("w")
+  spots = spots_that_act(tab)
+  var closings = 0
+  for opener in ["Missions", "How to play"] {
+    tab.click(opener)
+    close = middle_of(tab.bounding_box("Close"))
+    for spot in [close] + spots {
+      if not tab.is_visible(css("dialog")) { tab.press_in(opener, "enter") }
+      hand.click_at(tab, spot)
+      if tab.is_visible(css("dialog")) { continue }
+      closings += 1
+      after_one = shown(tab)
+      hand.click_at(tab, spot + Vector(3.0, -4.0))
+      expect (opener, spot, shown(tab)) == (opener, spot, after_one)
+      if tab.is_visible("Undo restart") { tab.press("z") }
+      expect text_of(tab, "aside h2, .countdown") == "1. First Push | 21.0 s"
+      wait(250ms)
+    }
+
+    if tab.is_visible(css("dialog")) { tab.press("escape") }
+  }
+
+  expect closings >= 10
+}
