@@ -5,6 +5,7 @@ import widgets/tooltips
 import ./burst_list { BurstList }
 import ./commands { Toolbar }
 import ./dialogs { OpenDialog }
+import ./double_click
 import ./game
 import ./help { Legend }
 import ./instruments { ForecastCard, Radio, Repairs, Vitals }
@@ -25,7 +26,7 @@ claim never uses game.give except [commands.run, keyboard.press, pointer.release
 claim never uses game.start except [commands.start_over]
 
 view Page() {
-  <main class="game dark" on.keydown={keyboard.press(event)} on.keyup={keyboard.release(event)}>
+  <main class="game dark" on.keydown={keyboard.press(event)} on.keyup={keyboard.release(event)} on.pointerdown={double_click.press(event)}>
     <Masthead/>
     <Stage/>
     <Radio/>

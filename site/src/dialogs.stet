@@ -2,6 +2,7 @@
 import icons { Icon }
 import widgets/dialog
 import ./commands
+import ./double_click
 import ./game
 import ./help { Help }
 import ./picker { MissionList }
@@ -21,7 +22,8 @@ pub fn open(chosen: Topic) {
 pub view OpenDialog() {
   shown = @topic else return
 
-  <dialog.Dialog aria-label={shown.title} on.close={@topic = none}>
+  // Whatever click closes it, the next would land on the game.
+  <dialog.Dialog aria-label={shown.title} on.close={@topic = none} on.click={if @topic is none { double_click.act_once(event) }}>
     <div class="row">
       <h2>{shown.title}</h2>
       <button class="ghost icon end" aria-label="Close" on.click={@topic = none}>

@@ -56,10 +56,11 @@ test "closing a dialog by a double click gives her no order" {
   expect text_of(tab, ".countdown") == "20.0 s"
 }
 
-// All that the page says, once the list has caught up.
+// All that the game says, and what's pressed or has the focus, once the list has caught up.
 fn shown(tab: BrowserTab) -> Text {
   wait(250ms)
-  tab.screen()
+  parts = "aside, .radio, .tools, .toasts, dialog, [aria-pressed=true], button:focus"
+  text_of(tab, parts)
 }
 
 // A spot on each kind of thing that a dialog can cover: buttons, rows, handholds and arcs.

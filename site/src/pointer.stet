@@ -1,4 +1,5 @@
 // The mouse, or a finger, on the canvas. A click crawls or picks a burst, and a drag aims a kick.
+import ./double_click
 import ./drawing/camera { Camera }
 import ./drawing/dial
 import ./game
@@ -22,6 +23,7 @@ pub live has_finger_down = @held?.is_finger else false
 fn camera_of(event: PointerEvent) -> Camera { Camera { width: event.width, height: event.height } }
 
 pub fn press(event: PointerEvent) {
+  if double_click.is_repeat(event) { return }
   if @held is some(first) and first.id != event.id { return }
   cancel()
   if event.button == 0 {
