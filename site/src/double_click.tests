@@ -105,3 +105,42 @@ test "whatever a click that closes a dialog uncovers, a second click changes not
 
   expect closings >= 10
 }
+
+// She has kicked off the tank and waited out the first burst, and then the walk was started over.
+fn restart_after_a_kick() -> BrowserTab {
+  tab = stop_on_a_tank()
+  tab.press("k")
+  for _ in 0..10 { tab.press("right") }
+  for key in ["k", "w", "r"] { tab.press(key) }
+  tab
+}
+
+test "a double click on Undo restart keeps the walk's kick, and a click a second later undoes it" {
+  set_time_limit(2m)
+  tab = restart_after_a_kick()
+  tab.double_click("Undo restart")
+  expect text_of(tab, ".countdown") == "21.0 s"
+  tab.press("l")
+  expect tab.has_text(css(".entries"), "0:09 Kick 1: 3.0 m/s, tank 1.0 m/s back")
+  tab.press("l")
+  wait(1s)
+  tab.click("Undo kick")
+  tab.press("k")
+  expect text_of(tab, ".countdown") == "12.0 s" and tab.has_text(css(".verdict"), "With this kick")
+}
+
+fn readings(tab: BrowserTab) -> Text { text_of(tab, ".countdown, .vitals .gauge") }
+
+// From the tank, after waiting out one burst and two.
+const after_one_wait = "21.0 s | Dose 0.0 mSv of 100 | Air 1:36"
+const after_two_waits = "23.0 s | Dose 24.0 mSv of 100 | Air 1:11"
+
+test "a double click on Wait it out skips one burst, and a click a second later skips another" {
+  set_time_limit(2m)
+  tab = stop_on_a_tank()
+  tab.double_click("Wait it out")
+  expect readings(tab) == after_one_wait
+  wait(1s)
+  tab.click("Wait it out")
+  expect readings(tab) == after_two_waits
+}
