@@ -144,3 +144,84 @@ test "a double click on Wait it out skips one burst, and a click a second later 
   tab.click("Wait it out")
   expect readings(tab) == after_two_waits
 }
+
+// Takes steps such as "click 300 tap" on a button, where a number is a wait in milliseconds. "slip"
+// is a tap that lands a little off, and "aside" is a click at the button's other end.
+fn work_button(tab: BrowserTab, key: Str, steps: Str) {
+  button = css(".tools [data-tip-keys={key.upper_ascii()}]")
+  spot = middle_of(tab.bounding_box(button)) - Vector(15.0, 0.0)
+  for step in steps.words() {
+    match step {
+      "click" => Hand.mouse.click_at(tab, spot)
+      "aside" => Hand.mouse.click_at(tab, spot + Vector(30.0, 0.0))
+      "tap" => Hand.finger.click_at(tab, spot)
+      "slip" => Hand.finger.click_at(tab, spot + Vector(15.0, -12.0))
+      "key" => tab.press(key)
+      "enter" => tab.press_in(button, "enter")
+      else => wait(1ms * (step.to_int() else panic("there's no such step")))
+    }
+  }
+}
+
+const acting_once = [
+  "click click",
+  "click 500 click",
+  "tap 250 tap",
+  "tap 150 slip",
+  "click 200 click 200 click",
+]
+
+const acting_twice = [
+  "click 501 click", "tap 501 tap", "click 300 click 300 click", "click 501 click 300 click",
+  "click aside", "key key", "enter enter", "click key", "key click", "enter click",
+  "click click enter", "click key click",
+]
+
+test "at any rhythm, only a quick click on the same spot counts as part of the first" {
+  set_time_limit(4m)
+  key = each("w", "z")
+  (once, twice) = if key == "w" { ("21.0 s", "23.0 s") } else { ("21.0 s", "12.0 s") }
+  tab = stop_on_a_tank()
+  for steps in acting_once[..] + acting_twice {
+    if text_of(tab, ".countdown") == "12.0 s" {
+      for step in ["k", "k", "w"] { tab.press(step) }
+    }
+
+    tab.press("r")
+    wait(750ms)
+    work_button(tab, key, steps)
+    expected = if acting_once.has(steps) { once } else { twice }
+    expect (steps, text_of(tab, ".countdown")) == (steps, expected)
+  }
+}
+
+test "every quick click counts on the other buttons, and on Undo kick when it already read that" {
+  set_time_limit(2m)
+  tab = stop_on_a_tank()
+  for button in ["Play", "Faster", "Log", "Sound"] {
+    tab.focus(button)
+    before = shown(tab)
+    tab.double_click(button)
+    expect shown(tab) == before
+  }
+
+  // She kicks across to another tank, and then kicks off that.
+  tab.press("k")
+  for _ in 0..10 { tab.press("right") }
+  for key in ["k", "w", "k", "k"] { tab.press(key) }
+  tab.double_click("Undo kick")
+  expect text_of(tab, ".countdown") == "12.0 s" and tab.is_disabled("Undo kick")
+}
+
+test "a tap on Wait it out repeats one that a second finger made during a drag" {
+  set_time_limit(2m)
+  tab = stop_on_a_tank()
+  tab.finger_down(css("canvas"), 100.0, 100.0)
+  tab.finger_move(css("canvas"), 160.0, 140.0)
+  tab.finger_down("Wait it out", 20.0, 20.0, finger: 2)
+  tab.finger_up(finger: 2)
+  tab.finger_up()
+  tab.finger_down("Wait it out", 20.0, 20.0)
+  tab.finger_up()
+  expect readings(tab) == after_one_wait
+}
