@@ -1,6 +1,7 @@
 // What the toolbar's buttons and the keyboard's shortcuts do.
 import icons { Icon }
 import widgets/shortcuts
+import ./double_click
 import ./game
 import ./pointer
 import ./rules/missions { Shift }
@@ -55,6 +56,15 @@ pub fn start_over(shift: Shift) {
   pointer.cancel()
 }
 
+// A second click on these would skip another burst, or go on to take back a kick.
+fn click(command: Command, event: PointerEvent) {
+  if command == :wait_out or (command == :rewind and game.can_undo_restart) {
+    double_click.act_once(event)
+  }
+
+  run(command)
+}
+
 pub view Toolbar() {
   <footer class="tools">
     <Tool command={:pause}>
@@ -67,7 +77,7 @@ pub view Toolbar() {
     // A browser makes no click of a second finger's tap, and the first may be holding an aim.
     <Tool
       command={:wait_out}
-      on.pointerup={if event.touch and pointer.has_finger_down { run(:wait_out) }}
+      on.pointerup={if event.touch and pointer.has_finger_down { click(:wait_out, event) }}
     >
       <Icon name={icons.skip_forward}/>"Wait it out"
     </Tool>
@@ -89,7 +99,7 @@ view Tool(command: Command, children: view(), ...button) {
     data-tip-keys={command.keys.upper_ascii()}
     data-tip-side="top"
     disabled={not is_enabled(command)}
-    on.click={run(command)}
+    on.click={click(command, event)}
     ...
   >
     children()

@@ -80,7 +80,8 @@ fn shown_after(commands: [Command], is_over: Bool, uses_keys: Bool) -> List<Text
       tab.click(button_of(command))
     }
 
-    wait(250ms)
+    // Any sooner, another click on these two would be part of a double click.
+    wait(if command is :wait_out | :rewind { 750ms } else { 250ms })
     shown.push(text_of(tab, "aside, .radio, .tools") + text_of(tab, ".tools [aria-pressed=true]"))
   }
 

@@ -121,7 +121,7 @@ test "a double click on Undo restart keeps the walk's kick, and a click a second
   tab.double_click("Undo restart")
   expect text_of(tab, ".countdown") == "21.0 s"
   tab.press("l")
-  expect tab.has_text(css(".entries"), "0:09 Kick 1: 3.0 m/s, tank 1.0 m/s back")
+  expect tab.texts(css(".entries li")).has("0:09 Kick 1: 3.0 m/s, tank 1.0 m/s back")
   tab.press("l")
   wait(1s)
   tab.click("Undo kick")

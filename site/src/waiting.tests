@@ -191,6 +191,7 @@ test "in the open, a jump costs her the dose that was foretold" {
   for dose in ["0.0", "24.0", "69.0", "69.0"] {
     tab.click("Wait it out")
     expect text_of(tab, ".dose") == "Dose {dose} mSv of 100" and text_of(tab, ".cost") == foretold
+    wait(750ms)
   }
 
   // The keys still work, though the button that has the focus is now disabled.
