@@ -1,5 +1,6 @@
-import test_tabs { BrowserTab, css, wait }
-import ./player { click_on, drag_by, open_game, open_on_a_tank, point_to, text_of }
+import test_tabs { BrowserTab, css, role, wait }
+import ./player { click_on, drag_by, open_game, open_on_a_tank, point_to, stop_on_a_tank, text_of }
+import ./rules/vector { Vector }
 
 with test_tabs
 
@@ -69,4 +70,34 @@ test "letting go of two arrow keys doesn't start a clock that has been stopped" 
   tab.key_up("down")
   wait(2s)
   expect text_of(tab, ".countdown") == "20.0 s"
+}
+
+test "after a click on Wait it out, Escape lowers an aim and K only raises another" {
+  set_time_limit(2m)
+  tab = open_game()
+  tab.resize(1280, 800)
+  click_on(tab, Vector(17.0, 0.0))
+  tab.click("Wait it out")
+  tab.press("k")
+  wait(1s)
+  tab.press("escape")
+  expect text_of(tab, ".verdict") == "As things stand, she takes 24.0 mSv."
+  tab.press("k")
+  wait(2s)
+  expect text_of(tab, ".verdict") == "With this kick, she takes 24.0 mSv."
+  expect text_of(tab, ".countdown") == "21.0 s" and tab.is_visible("Play")
+  tab.press("l")
+  expect text_of(tab, ".totals") == "0:24 outside · 0.0 mSv · 0 kicks"
+}
+
+test "one Escape lowers an aim while the mouse rests on a button" {
+  set_time_limit(2m)
+  tab = stop_on_a_tank()
+  tab.press("k")
+  tab.hover("Faster")
+  wait(2s)
+  expect tab.is_visible(role(:tooltip))
+  tab.press("escape")
+  expect text_of(tab, ".countdown, .verdict") == "12.0 s | As things stand, she's safe."
+  expect not tab.is_visible(role(:tooltip))
 }
