@@ -101,3 +101,52 @@ test "one Escape lowers an aim while the mouse rests on a button" {
   expect text_of(tab, ".countdown, .verdict") == "12.0 s | As things stand, she's safe."
   expect not tab.is_visible(role(:tooltip))
 }
+
+const controls = [
+  "Missions",
+  "How to play",
+  "Sound",
+  "Play",
+  "Faster",
+  "Wait it out",
+  "Restart",
+  "Log",
+  "2 C at 0:45 for 4 s",
+]
+
+test "wherever the mouse and the focus are, she never makes a kick that Escape called off" {
+  set_time_limit(4m)
+  way = each("keys, mouse", "keys, focus", "drag, focus")
+  tab = stop_on_a_tank()
+  for control in controls {
+    if way == "drag, focus" { drag_by(tab, Vector(9.0, 6.0)) } else { tab.press("k") }
+    if way == "keys, mouse" { tab.hover(control) } else { tab.focus(control) }
+    wait(500ms)
+    expect tab.has_text(css(".verdict"), "With this kick")
+    tab.press("escape")
+    if way == "drag, focus" { tab.pointer_up() }
+    expect (control, text_of(tab, ".verdict")) == (control, "As things stand, she's safe.")
+    expect tab.is_disabled("Undo kick")
+  }
+}
+
+test "with a dialog open, one Escape closes that, and the next lowers the aim" {
+  set_time_limit(2m)
+
+  // The dialog opens before the tooltip is due, or after.
+  rest = each(100ms, 500ms)
+  tab = stop_on_a_tank()
+  tab.press("k")
+  for opener in ["Missions", "How to play"] {
+    tab.hover("Faster")
+    wait(rest)
+    tab.press_in(opener, "enter")
+    wait(500ms)
+    tab.press("escape")
+    expect not tab.is_visible(css("dialog")) and tab.has_text(css(".verdict"), "With this kick")
+    tab.hover(css("canvas"))
+  }
+
+  tab.press("escape")
+  expect text_of(tab, ".verdict") == "As things stand, she's safe."
+}
