@@ -13,6 +13,7 @@ pub table Topic | title: Str {
 }
 
 var topic: Topic? = none
+pub live is_open = @topic is not none
 
 pub fn open(chosen: Topic) {
   game.pause()

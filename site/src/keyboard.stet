@@ -1,8 +1,10 @@
 // The arrow keys crawl, or adjust a kick that's being aimed. A number picks a burst, and the other
 // keys are commands.
+import browser
 import math { tau }
 import widgets/shortcuts
 import ./commands
+import ./dialogs
 import ./game
 import ./pointer
 import ./rules/vector { Vector }
@@ -61,6 +63,18 @@ fn steer() {
   var heading = Vector {}
   for arrow in @held_arrows { heading += arrow }
   game.set_heading(heading)
+}
+
+// A tooltip that's showing keeps Escape from `press`, so this hears it first.
+task stop_aiming_on_escape {
+  window.on_keydown(
+    event => if event.key == "Escape" and not event.repeat and not dialogs.is_open {
+      commands.run(:cancel)
+    },
+    capture: true,
+  )
+
+  await until false
 }
 
 // A key or a button that's let go in another window is never reported.
