@@ -1,6 +1,7 @@
 // What can be seen and read in a small window.
 import test_tabs { BoundingBox, BrowserTab, css, wait }
-import ./player { open_mission, picked, row, text_of }
+import ./player { click_on, open_mission, picked, row, text_of }
+import ./rules/vector { Vector }
 
 with test_tabs
 
@@ -66,4 +67,37 @@ test "the radio's words aren't cut off on a small phone that's held sideways" {
   tab = open_mission("5. The Big One")
   tab.resize(568, 270)
   expect is_inside(tab.bounding_box(css(".radio p")), tab.bounding_box(css(".radio")))
+}
+
+// The smallest windows, some common ones, and both sides of each size at which the layout changes.
+const upright = ([320, 375, 430, 553, 800], [553, 600, 640, 641, 700, 844])
+const sideways = ([568, 640, 667, 740, 800, 801, 1000], [270, 331, 400, 512, 513])
+
+fn sizes_of(widths: [Int], heights: [Int]) -> List<(Int, Int)> {
+  widths.flat_map(width => heights.map(height => (width, height)))
+}
+
+test "at every size, the tallest row fits under the countdown and the radio's words fit" {
+  set_time_limit(4m)
+  tab = open_mission("5. The Big One")
+
+  // The radio says the most after a restart. An aim makes for the tallest rows and verdict.
+  if each("restarted", "aiming") == "restarted" {
+    for key in ["w", "r"] { tab.press(key) }
+  } else {
+    click_on(tab, Vector(-10.6, 10.6))
+    for key in ["w", "k"] { tab.press(key) }
+    expect tab.has_text(css(".verdict"), "With this kick")
+  }
+
+  wait(500ms)
+  for (width, height) in sizes_of(upright.0, upright.1) + sizes_of(sideways.0, sideways.1) {
+    tab.resize(width, height)
+    expect_game_in_sight(tab, width, height)
+    [panel, card, ..] = tab.bounding_boxes(css("aside, .forecast")) else panic("there's no panel")
+    tallest =
+      tab.bounding_boxes(css(".vitals, .storm tbody tr, .finish")).map(it => it.height).max()
+    expect (width, height, (tallest else 0.0) <= panel.height - card.height)
+      == (width, height, true)
+  }
 }
