@@ -68,10 +68,16 @@ aside h3 { font-size: 0.72rem; font-weight: 600; letter-spacing: 0.14em; text-tr
   .verdict { grid-column: 1 / -1 }
 }
 
-.radio { grid-area: advice; display: flex; align-items: center; justify-content: center; gap: 0.75rem; height: 4.5rem; padding: 0 1rem; border-top: 1px solid var(--rule); font-size: 1.05rem; line-height: 1.25 }
+.radio { grid-area: advice; display: flex; align-items: center; justify-content: center; gap: 0.75rem; min-height: 4.5rem; padding: 0 1rem; border-top: 1px solid var(--rule); font-size: 1.05rem; line-height: 1.25; container: radio / inline-size }
 .radio svg { flex: none; color: var(--water); font-size: 1.3rem }
 .radio p { margin: 0 }
 .radio small { display: block; font-size: 0.8rem }
+
+/* Its longest words have to fit, or the picture would change size as they come and go. */
+@container radio (width < 19rem) {
+  .radio svg { display: none }
+  .radio p { font-size: 0.8rem; line-height: 1.2 }
+}
 
 .gauges { display: grid; grid-template-columns: repeat(auto-fit, minmax(10.75rem, 1fr)); gap: 0.5rem 1rem; margin: 0; padding: 0; list-style: none }
 .vitals { grid-template-columns: 2fr 1fr }
@@ -190,20 +196,21 @@ dialog { width: 38rem; max-width: calc(100vw - 1.5rem); border: 1px solid var(--
   .forecast { gap: 0.1rem 0.5rem; padding: 0.5rem 0.75rem }
   .countdown { font-size: 1.6rem }
   .gauges { row-gap: 0.4rem }
-  .radio { height: 4rem; font-size: 0.85rem }
+  .radio { min-height: 4rem; font-size: 0.85rem }
   .radio small { font-size: 0.7rem }
   .tools { gap: 0; padding: 0.25rem }
   .tools button { font-size: 0.66rem }
   .missions canvas { width: 4rem; height: 4rem }
 }
 
+/* The picture gives way before the panel does, which keeps room for a row under the countdown. */
 @media (max-width: 50rem) and (orientation: portrait) {
   .game {
     grid-template:
       "title" auto
-      "stage" min(100vw, 52dvh)
+      "stage" minmax(0, min(100vw, 52dvh))
       "advice" auto
-      "panel" minmax(0, 1fr)
+      "panel" minmax(8rem, 1fr)
       "tools" auto / minmax(0, 1fr);
   }
 
@@ -214,4 +221,13 @@ dialog { width: 38rem; max-width: calc(100vw - 1.5rem); border: 1px solid var(--
   .storm th { height: 1.2rem }
   aside { row-gap: 0.4rem }
   .tools button { font-size: 0.72rem }
+}
+
+/* In a short panel the countdown's card is slimmer, since the rest has to scroll under it. */
+@media (max-height: 20rem), (max-width: 50rem) and (max-height: 40rem) and (orientation: portrait) {
+  aside { padding-top: 0; scroll-padding-top: 3.5rem }
+  aside > .forecast { top: 0; grid-template-columns: 1fr auto; row-gap: 0; padding: 0.25rem 0.5rem; font-size: 0.75rem; line-height: 1.25 }
+  aside > .forecast h3 { letter-spacing: 0.08em; line-height: inherit }
+  .countdown { grid-area: 1 / 2 / 3; align-self: center; font-size: 1.25rem }
+  .verdict { grid-column: 1 / -1 }
 }
