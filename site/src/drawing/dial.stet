@@ -60,7 +60,23 @@ fn draw_burst(pen: Pen, walk: Walk, burst: Burst) {
   (from, to) = (sun_angle(walk, burst.start), sun_angle(walk, burst.end))
   color = if walk.tick() < burst.end { danger } else { "#8a7f99" }
   draw_arc(pen, from, to, color, F64(burst.class.dose_per_tick) / 160.0)
-  pen.label(burst.class.letter, Vector.polar(edge + 2.6, (from + to) / 2.0), color)
+  pen.label(
+    burst.class.letter,
+    tag_of(walk, burst, words => pen.label_size(words)).letter.center,
+    color,
+  )
+}
+
+// Where an arc's class letter and its number go.
+data Tag { letter: Patch, number: Patch }
+
+fn tag_of(walk: Walk, burst: Burst, size_of: fn(Str) -> Vector) -> Tag {
+  middle = (sun_angle(walk, burst.start) + sun_angle(walk, burst.end)) / 2.0
+  number = "{walk.mission.forecast.number_of(burst)}"
+  Tag {
+    letter: Patch { center: Vector.polar(edge + 2.6, middle), size: size_of(burst.class.letter) },
+    number: Patch { center: Vector.polar(edge + 2.6, middle - 0.06), size: size_of(number) },
+  }
 }
 
 // Round ends would make the burst look longer than it is.
@@ -77,7 +93,11 @@ pub fn draw_numbers(pen: Pen, walk: Walk, picked_burst: Burst?) {
     (from, to) = (sun_angle(walk, burst.start), sun_angle(walk, burst.end))
     color = if burst == picked_burst { picked } else { chalk }
     if burst == picked_burst { draw_arc(pen, from, to, picked, 2.2) }
-    pen.label("{index + 1}", Vector.polar(edge + 2.6, (from + to) / 2.0 - 0.06), color)
+    pen.label(
+      "{index + 1}",
+      tag_of(walk, burst, words => pen.label_size(words)).number.center,
+      color,
+    )
   }
 }
 

@@ -12,7 +12,7 @@ pub fn Patch.square(center: Vector, side: F64) -> Patch {
   Patch { center, size: Vector(side, side) }
 }
 
-fn Patch.overlaps(self, other: Patch) -> Bool {
+pub fn Patch.overlaps(self, other: Patch) -> Bool {
   (apart, reach) = (other.center - @center, (@size + other.size) / 2.0)
   apart.x.abs() < reach.x and apart.y.abs() < reach.y
 }

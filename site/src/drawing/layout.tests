@@ -1,3 +1,5 @@
+import ./camera { Camera }
+
 // Names are this big on a desktop and on a phone.
 const sizes = [Vector(7.9, 1.6), Vector(14.5, 3.5)]
 
@@ -28,4 +30,10 @@ test "wherever she's exposed, a name keeps clear of it and near its site" (wande
 pub fn distance_from(patch: Patch, point: Vector) -> F64 {
   (low, high) = (patch.center - patch.size / 2.0, patch.center + patch.size / 2.0)
   point.distance_to(Vector(point.x.clamp(low.x, high.x), point.y.clamp(low.y, high.y)))
+}
+
+// About the room that a label takes in a wide font, on a canvas of this size.
+pub fn size_on(canvas: Camera, words: Str) -> Vector {
+  width = if words.size == 1 { 14.0 } else { 3.0 + 7.0 * F64(words.size) }
+  Vector(width, 14.0) * max(0.115, 0.9 / canvas.pixels_per_meter())
 }
