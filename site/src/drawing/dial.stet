@@ -71,6 +71,8 @@ fn draw_burst(pen: Pen, walk: Walk, burst: Burst) {
 data Tag { letter: Patch, number: Patch }
 
 fn tag_of(walk: Walk, burst: Burst, size_of: fn(Str) -> Vector) -> Tag {
+  claim not result.number.overlaps(result.letter)
+
   middle = (sun_angle(walk, burst.start) + sun_angle(walk, burst.end)) / 2.0
   number = "{walk.mission.forecast.number_of(burst)}"
   Tag {

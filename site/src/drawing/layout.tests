@@ -37,3 +37,12 @@ pub fn size_on(canvas: Camera, words: Str) -> Vector {
   width = if words.size == 1 { 14.0 } else { 3.0 + 7.0 * F64(words.size) }
   Vector(width, 14.0) * max(0.115, 0.9 / canvas.pixels_per_meter())
 }
+
+// The canvases of windows from 568 by 270 and 320 by 553, up to a desktop's.
+pub const canvases = [
+  Camera { width: 280.0, height: 206.0 }, Camera { width: 452.0, height: 216.0 },
+  Camera { width: 280.0, height: 256.0 }, Camera { width: 379.0, height: 267.0 },
+  Camera { width: 280.0, height: 448.0 }, Camera { width: 320.0, height: 255.0 },
+  Camera { width: 320.0, height: 320.0 }, Camera { width: 390.0, height: 390.0 },
+  Camera { width: 864.0, height: 728.0 },
+]
