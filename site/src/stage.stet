@@ -37,6 +37,7 @@ fn draw_log(pen: Pen) {
   walk = game.replayed
   marks = game.book.marks[..walk.tick() + 1]
   scene.draw_surroundings(pen, walk)
+  dial.draw_letters(pen, walk)
   trail.draw_chart(pen, marks, game.book.entries)
   scene.draw_astronaut(pen, walk)
   trail.draw_burns(pen, marks)
@@ -54,6 +55,7 @@ fn draw_play(pen: Pen) {
 
   trail.draw_wake(pen, game.book.marks)
   dial.draw_numbers(pen, walk, game.picked)
+  dial.draw_letters(pen, walk)
   guides.draw_caption(pen, @caption)
   if foresight.pictured is some(:foretold(prospect, change)) {
     if game.picked is not none { guides.draw_picked_holds(pen, prospect.safe, walk.world) }

@@ -56,28 +56,43 @@ pub fn taken_by(walk: Walk) -> List<Patch> {
   taken
 }
 
+fn color_of(walk: Walk, burst: Burst) -> Str {
+  if walk.tick() < burst.end { danger } else { "#8a7f99" }
+}
+
 fn draw_burst(pen: Pen, walk: Walk, burst: Burst) {
   (from, to) = (sun_angle(walk, burst.start), sun_angle(walk, burst.end))
-  color = if walk.tick() < burst.end { danger } else { "#8a7f99" }
-  draw_arc(pen, from, to, color, F64(burst.class.dose_per_tick) / 160.0)
-  pen.label(
-    burst.class.letter,
-    tag_of(walk, burst, words => pen.label_size(words)).letter.center,
-    color,
-  )
+  draw_arc(pen, from, to, color_of(walk, burst), F64(burst.class.dose_per_tick) / 160.0)
 }
 
 // Where an arc's class letter and its number go.
 data Tag { letter: Patch, number: Patch }
 
+// Words take more meters on a small screen, so there the two slide apart along the dial.
 fn tag_of(walk: Walk, burst: Burst, size_of: fn(Str) -> Vector) -> Tag {
   claim not result.number.overlaps(result.letter)
 
   middle = (sun_angle(walk, burst.start) + sun_angle(walk, burst.end)) / 2.0
-  number = "{walk.mission.forecast.number_of(burst)}"
-  Tag {
-    letter: Patch { center: Vector.polar(edge + 2.6, middle), size: size_of(burst.class.letter) },
-    number: Patch { center: Vector.polar(edge + 2.6, middle - 0.06), size: size_of(number) },
+  (center, onward) = (Vector.polar(edge + 2.6, middle), Vector.polar(1.0, middle).quarter_turned())
+  var letter = Patch { center, size: size_of(burst.class.letter) }
+  var number = Patch {
+    center: center - onward * 2.55,
+    size: size_of("{walk.mission.forecast.number_of(burst)}"),
+  }
+
+  while number.overlaps(letter) {
+    letter.center += onward * 0.1
+    number.center -= onward * 0.1
+  }
+
+  Tag { letter, number }
+}
+
+// These go on after the sun and the picked arc, which would hide them.
+pub fn draw_letters(pen: Pen, walk: Walk) {
+  for burst in walk.mission.forecast.bursts {
+    tag = tag_of(walk, burst, words => pen.label_size(words))
+    pen.label(burst.class.letter, tag.letter.center, color_of(walk, burst))
   }
 }
 
@@ -95,11 +110,8 @@ pub fn draw_numbers(pen: Pen, walk: Walk, picked_burst: Burst?) {
     (from, to) = (sun_angle(walk, burst.start), sun_angle(walk, burst.end))
     color = if burst == picked_burst { picked } else { chalk }
     if burst == picked_burst { draw_arc(pen, from, to, picked, 2.2) }
-    pen.label(
-      "{index + 1}",
-      tag_of(walk, burst, words => pen.label_size(words)).number.center,
-      color,
-    )
+    tag = tag_of(walk, burst, words => pen.label_size(words))
+    pen.label("{index + 1}", tag.number.center, color)
   }
 }
 
