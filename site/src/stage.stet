@@ -56,7 +56,7 @@ fn draw_play(pen: Pen) {
   trail.draw_wake(pen, game.book.marks)
   dial.draw_numbers(pen, walk, game.picked)
   dial.draw_letters(pen, walk)
-  guides.draw_caption(pen, @caption)
+  guides.draw_caption(pen, walk, @caption)
   if foresight.pictured is some(:foretold(prospect, change)) {
     if game.picked is not none { guides.draw_picked_holds(pen, prospect.safe, walk.world) }
     if change is some(cost) { guides.draw_change(pen, cost, walk.world) }
@@ -75,7 +75,7 @@ fn draw_play(pen: Pen) {
   scene.draw_astronaut(pen, walk)
 
   // The names go on last, so that nothing which passes by can cover one.
-  sites.draw_names_clear_of(pen, walk, guides.taken_by(walk, game.flight))
+  sites.draw_names_clear_of(pen, walk, guides.taken_by(walk, game.flight, words => pen.label_size(words)))
 }
 
 pub view Stage() {

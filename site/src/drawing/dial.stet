@@ -45,9 +45,11 @@ fn distance_to_arc(walk: Walk, burst: Burst, place: Vector) -> F64 {
 }
 
 // The room that the arcs take, with their letters and numbers.
-pub fn taken_by(walk: Walk) -> List<Patch> {
+pub fn taken_by(walk: Walk, size_of: fn(Str) -> Vector) -> List<Patch> {
   var taken = List<Patch>()
   for burst in walk.mission.forecast.bursts {
+    tag = tag_of(walk, burst, size_of)
+    taken += [tag.letter, tag.number]
     for tick in burst.start..=burst.end by 60 {
       taken.push(Patch.square(Vector.polar(edge + 1.5, sun_angle(walk, tick)), 5.0))
     }

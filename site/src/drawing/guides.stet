@@ -26,7 +26,7 @@ fn place_of(hold: Hold, world: World) -> Vector { world.on_board(hold.position(w
 
 // What a place's name keeps clear of. Every hold has room for its widest mark, whether or not that
 // shows, so that picking a burst moves no name.
-pub fn taken_by(walk: Walk, flight: Flight?) -> List<Patch> {
+pub fn taken_by(walk: Walk, flight: Flight?, size_of: fn(Str) -> Vector) -> List<Patch> {
   var taken = holds.all(walk.world).map(hold => Patch.square(place_of(hold, walk.world), 2.7))
   if walk.tick() == 0 {
     taken.push(Patch.square(walk.her_place() + name_tag_offset, 5.0))
@@ -36,7 +36,7 @@ pub fn taken_by(walk: Walk, flight: Flight?) -> List<Patch> {
     taken.push(Patch { center: foot + Vector(1.3, -1.9), size: Vector(3.6, 4.8) })
   }
 
-  taken + dial.taken_by(walk) + out_of_sight
+  taken + dial.taken_by(walk, size_of) + out_of_sight
 }
 
 // Outlines of the tanks where a burst will find them, and the shadows that they'll cast.
@@ -76,12 +76,27 @@ pub fn draw_change(pen: Pen, change: Change, now: World) {
   }
 }
 
-// It goes in the corner, which is outside the dial on any screen.
-pub fn draw_caption(pen: Pen, lines: [Text]) {
+// The caption goes in a corner, of the square that every screen shows or else of the whole canvas.
+// On a small screen it reaches the dial, so it takes one where there's no arc.
+fn caption_room(walk: Walk, sight: Vector, size_of: fn(Str) -> Vector) -> Patch {
+  line = size_of("Burst 8 picked")
+  size = Vector(line.x, 2.0 * line.y)
+  square = Vector(meters_across - 2.0, meters_across - 2.0)
+  rooms = [square, sight].flat_map(frame => {
+    Vector { x, y } = (frame - size) / 2.0
+    [(-x, -y), (x, -y), (-x, y), (x, y)].map(at => Patch { center: Vector(at.0, at.1), size })
+  })
+
+  arcs = dial.taken_by(walk, size_of)
+  rooms.min_by(room => arcs.count(arc => arc.overlaps(room))) else panic("there are eight corners")
+}
+
+pub fn draw_caption(pen: Pen, walk: Walk, lines: [Text]) {
+  room = caption_room(walk, pen.sight, words => pen.label_size(words))
   for index, words in lines {
     size = pen.label_size(words)
-    margin = Vector(1.0 + size.x / 2.0, 1.0 + size.y * (F64(index) + 0.5))
-    pen.label(words, margin - Vector(meters_across, meters_across) / 2.0, picked)
+    inset = Vector(size.x / 2.0, size.y * (F64(index) + 0.5))
+    pen.label(words, room.center - room.size / 2.0 + inset, picked)
   }
 }
 

@@ -15,8 +15,9 @@ pub const night = "#04060e"
 
 const label_font = "600 11px system-ui, sans-serif"
 
-// `pixel` is the size of a CSS pixel, and nothing further than `horizon` from the hub can show.
-pub data Pen { context: CanvasRenderingContext2D, pixel: F64, horizon: F64 }
+// `pixel` is the size of a CSS pixel, and `sight` is the size of the canvas. Nothing further than
+// `horizon` from the hub can show.
+pub data Pen { context: CanvasRenderingContext2D, pixel: F64, sight: Vector, horizon: F64 }
 
 // Matches the canvas to its size on the screen, and puts the hub in its middle.
 pub fn Pen.fitted_to(canvas: HTMLCanvasElement) -> Pen? {
@@ -34,7 +35,8 @@ pub fn Pen.fitted_to(canvas: HTMLCanvasElement) -> Pen? {
   context.set_transform(scale, 0, 0, scale, F64(width) / 2.0, F64(height) / 2.0)
   context.line_cap = :round
   context.line_join = :round
-  Pen { context, pixel: 1.0 / view.pixels_per_meter(), horizon: view.place_at(0.0, 0.0).length() }
+  sight = view.sight()
+  Pen { context, pixel: 1.0 / view.pixels_per_meter(), sight, horizon: sight.length() / 2.0 }
 }
 
 // Draws with the origin moved and turned. Any settings that `draw` changes are put back afterward.

@@ -11,9 +11,8 @@ import ./layout { distance_from }
 fn expect_clear_names(walk: Walk, scale: F64) {
   letter = Vector(7.0, 14.0) * scale
   flight = lookahead.flight(walk)
-  named = laid_out(names(walk), guides.taken_by(walk, flight), words => {
-    Vector(letter.x * F64(words.size), letter.y)
-  })
+  taken = guides.taken_by(walk, flight, _ => Vector(14.0, 14.0) * scale)
+  named = laid_out(names(walk), taken, words => { Vector(letter.x * F64(words.size), letter.y) })
 
   places = holds.all(walk.world).map(hold => walk.world.on_board(hold.position(walk.world)))
   for (name, room) in named {
