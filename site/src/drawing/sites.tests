@@ -2,9 +2,10 @@ import ../rules/clean_runs { clean_run }
 import ../rules/holds
 import ../rules/lookahead
 import ../rules/missions { Shift }
+import ./camera { Camera }
 import ./dial
 import ./guides
-import ./layout { distance_from }
+import ./layout { distance_from, size_on }
 
 // A diamond, which is the widest mark, reaches 1.3 m from its hold, and the picture 45 m from the
 // hub.
@@ -41,4 +42,12 @@ test "all through a winning walk, each name is near its place and clear of every
 
     expect walk.obey(order) is none
   }
+}
+
+test "Scrubber is nearest to its own repair, in The Big One in a window of 667 by 331" {
+  (walk, canvas) = (Walk(Shift.big_one.mission()), Camera { width: 379.0, height: 267.0 })
+  taken = guides.taken_by(walk, none, words => size_on(canvas, words))
+  (name, room) = laid_out(names(walk), taken, words => size_on(canvas, words))[1]
+  nearest = names(walk).min_by(other => other.site.distance_to(room.center))
+  expect name.words == "Scrubber" and nearest?.words == "Scrubber"
 }
