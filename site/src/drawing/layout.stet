@@ -17,13 +17,21 @@ pub fn Patch.overlaps(self, other: Patch) -> Bool {
   apart.x.abs() < reach.x and apart.y.abs() < reach.y
 }
 
+// Where a name goes, and whether a line joins it to its site.
+pub data Label { room: Patch, is_joined: Bool = false }
+
 // Looks all round the site, starting from below it, and then further and further out.
-pub fn room_beside(site: Vector, size: Vector, taken: [Patch]) -> Patch {
+pub fn room_beside(site: Vector, size: Vector, taken: [Patch], other_sites: [Vector]) -> Label {
   require size.y > 0.0  // The search widens by a share of this.
 
   // A name hides nothing that's taken, and is hidden by none of it.
-  claim identical(result.size, size)
-  claim every other in taken { not result.overlaps(other) }
+  claim identical(result.room.size, size)
+  claim every other in taken { not result.room.overlaps(other) }
+
+  // It can't be taken for another site's name.
+  claim result.is_joined or every other in other_sites {
+    result.room.center.distance_to(site) < result.room.center.distance_to(other)
+  }
 
   var reach = name_drop
   loop {
@@ -33,7 +41,7 @@ pub fn room_beside(site: Vector, size: Vector, taken: [Patch]) -> Patch {
       // A name is wider than it's tall, so its middle has to be further off at the sides.
       offset = Vector(way.x * (reach + (size.x - size.y) / 2.0), way.y * reach)
       room = Patch { center: site + offset, size }
-      if taken.all(other => not room.overlaps(other)) { return room }
+      if taken.all(other => not room.overlaps(other)) { return Label { room } }
     }
 
     reach += size.y / 4.0

@@ -4,7 +4,7 @@ import ./camera { Camera }
 const sizes = [Vector(7.9, 1.6), Vector(14.5, 3.5)]
 
 test "a name stays just below its site while there's room" {
-  room = room_beside(Vector(5.0, 2.0), each(sizes), [Patch.square(Vector(5.0, -3.0), 3.0)])
+  room = room_beside(Vector(5.0, 2.0), each(sizes), [Patch.square(Vector(5.0, -3.0), 3.0)], []).room
   expect room.center.distance_to(Vector(5.0, 5.6)) < 1e-9
 }
 
@@ -22,7 +22,7 @@ test "wherever she's exposed, a name keeps clear of it and near its site" (wande
     }
   }
 
-  room = room_beside(Vector {}, size, burns.map(burn => Patch.square(burn, 3.0)))
+  room = room_beside(Vector {}, size, burns.map(burn => Patch.square(burn, 3.0)), []).room
   for burn in burns { expect distance_from(room, burn) > 1.49 }
   expect distance_from(room, Vector {}) < 9.0
 }

@@ -2,7 +2,7 @@
 import math { pi, tau }
 import ../rules/vector { Vector }
 import ../rules/walk { Walk }
-import ./layout { Patch }
+import ./layout { Label, Patch }
 import ./pen { Pen, safe, work }
 
 data Name { words: Text, site: Vector, color: Text }
@@ -18,8 +18,8 @@ pub fn draw(pen: Pen, walk: Walk) {
 }
 
 pub fn draw_names_clear_of(pen: Pen, walk: Walk, take taken: List<Patch>) {
-  for (name, room) in laid_out(names(walk), taken, words => pen.label_size(words)) {
-    pen.label(name.words, room.center, name.color)
+  for (name, label) in laid_out(names(walk), taken, words => pen.label_size(words)) {
+    pen.label(name.words, label.room.center, name.color)
   }
 }
 
@@ -28,12 +28,13 @@ fn laid_out(
   all_names: [Name],
   take taken: List<Patch>,
   size_of: fn(Str) -> Vector,
-) -> List<(Name, Patch)> {
+) -> List<(Name, Label)> {
   taken += all_names.map(name => Patch.square(name.site, 4.6))
   all_names.map(name => {
-    room = layout.room_beside(name.site, size_of(name.words), taken)
-    taken.push(room)
-    (name, room)
+    other_sites = all_names.filter(other => other != name).map(other => other.site)
+    label = layout.room_beside(name.site, size_of(name.words), taken, other_sites)
+    taken.push(label.room)
+    (name, label)
   })
 }
 

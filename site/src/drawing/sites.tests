@@ -5,7 +5,7 @@ import ../rules/missions { Shift }
 import ./camera { Camera }
 import ./dial
 import ./guides
-import ./layout { distance_from, size_on }
+import ./layout { canvases, distance_from, size_on }
 
 // A diamond, which is the widest mark, reaches 1.3 m from its hold, and the picture 45 m from the
 // hub.
@@ -16,7 +16,8 @@ fn expect_clear_names(walk: Walk, scale: F64) {
   named = laid_out(names(walk), taken, words => { Vector(letter.x * F64(words.size), letter.y) })
 
   places = holds.all(walk.world).map(hold => walk.world.on_board(hold.position(walk.world)))
-  for (name, room) in named {
+  for (name, label) in named {
+    room = label.room
     expect places.all(place => distance_from(room, place) > 1.3)
     if flight?.path.last() is some(foot) {
       flag = [foot, foot + Vector(0.0, -4.0), foot + Vector(2.8, -3.0)]
@@ -47,7 +48,41 @@ test "all through a winning walk, each name is near its place and clear of every
 test "Scrubber is nearest to its own repair, in The Big One in a window of 667 by 331" {
   (walk, canvas) = (Walk(Shift.big_one.mission()), Camera { width: 379.0, height: 267.0 })
   taken = guides.taken_by(walk, none, words => size_on(canvas, words))
-  (name, room) = laid_out(names(walk), taken, words => size_on(canvas, words))[1]
-  nearest = names(walk).min_by(other => other.site.distance_to(room.center))
+  (name, label) = laid_out(names(walk), taken, words => size_on(canvas, words))[1]
+  nearest = names(walk).min_by(other => other.site.distance_to(label.room.center))
   expect name.words == "Scrubber" and nearest?.words == "Scrubber"
+}
+
+// A name with no line has to be near its place, and nearest to it by its middle and by its edge.
+fn expect_plain_names(walk: Walk, canvas: Camera) {
+  taken = guides.taken_by(walk, lookahead.flight(walk), words => size_on(canvas, words))
+  named = laid_out(names(walk), taken, words => size_on(canvas, words))
+  places = holds.all(walk.world).map(hold => walk.world.on_board(hold.position(walk.world)))
+  for (name, label) in named {
+    room = label.room
+    expect places.all(place => distance_from(room, place) > 1.3)
+    expect 2.0 * room.center.x.abs() + room.size.x <= canvas.sight().x
+    expect 2.0 * room.center.y.abs() + room.size.y <= canvas.sight().y
+    if label.is_joined { continue }
+    expect distance_from(room, name.site) < 9.0
+    expect names(walk).min_by(it => it.site.distance_to(room.center)) == name
+    expect names(walk).min_by(it => distance_from(room, it.site)) == name
+  }
+}
+
+test "on any screen, all through a winning walk, it's plain which place each name belongs to" {
+  set_time_limit(2m)
+  shift = each(Shift.all)
+  var walk = Walk(shift.mission())
+  for (tick, order) in clean_run(shift) {
+    while walk.tick() < tick {
+      if walk.tick() % 120 == 0 {
+        for canvas in canvases { expect_plain_names(walk, canvas) }
+      }
+
+      walk.advance()
+    }
+
+    expect walk.obey(order) is none
+  }
 }
