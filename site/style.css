@@ -179,6 +179,7 @@ dialog { width: 38rem; max-width: calc(100vw - 1.5rem); border: 1px solid var(--
 .legend .mark-landing::before { width: 0.7rem; height: 1rem; margin-inline: 0.25rem; background: linear-gradient(90deg, var(--chalk) 2px, var(--suit) 0); clip-path: polygon(0 0, 2px 0, 100% 30%, 2px 60%, 2px 100%, 0 100%) }
 .legend .mark-route::before { height: 0.25rem; border-radius: 1rem; background: #eef3ff66 }
 .legend .mark-goal::before { border: 2px solid var(--work) }
+.legend .mark-name::before { height: 0; border-top: 1px solid var(--work); rotate: -30deg }
 .legend .mark-burn::before { height: 0.25rem; border-radius: 1rem; background: #fff3b0 }
 .help .legend { margin-bottom: 1rem }
 

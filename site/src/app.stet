@@ -26,7 +26,12 @@ claim never uses game.give except [commands.run, keyboard.press, pointer.release
 claim never uses game.start except [commands.start_over]
 
 view Page() {
-  <main class="game dark" on.keydown={keyboard.press(event)} on.keyup={keyboard.release(event)} on.pointerdown={double_click.press(event)}>
+  <main
+    class="game dark"
+    on.keydown={keyboard.press(event)}
+    on.keyup={keyboard.release(event)}
+    on.pointerdown={double_click.press(event)}
+  >
     <Masthead/>
     <Stage/>
     <Radio/>

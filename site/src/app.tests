@@ -97,6 +97,7 @@ test "the legend and the help both explain every mark" {
   legend = text_of(tab, "aside .legend li")
   for word in [
     "arc", "shadow", "Green", "diamonds", "dashed tank", "band", "ringed", "crossed", "flag",
+    "joins a name",
   ] {
     expect legend.contains(word)
   }

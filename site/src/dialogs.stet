@@ -24,7 +24,11 @@ pub view OpenDialog() {
   shown = @topic else return
 
   // Whatever click closes it, the next would land on the game.
-  <dialog.Dialog aria-label={shown.title} on.close={@topic = none} on.click={if @topic is none { double_click.act_once(event) }}>
+  <dialog.Dialog
+    aria-label={shown.title}
+    on.close={@topic = none}
+    on.click={if @topic is none { double_click.act_once(event) }}
+  >
     <div class="row">
       <h2>{shown.title}</h2>
       <button class="ghost icon end" aria-label="Close" on.click={@topic = none}>

@@ -1,6 +1,6 @@
 // What can be seen and read in a small window.
 import test_tabs { BoundingBox, BrowserTab, css, wait }
-import ./player { click_on, open_mission, picked, row, text_of }
+import ./player { click_on, color_of, open_mission, picked, row, text_of }
 import ./rules/vector { Vector }
 
 with test_tabs
@@ -99,5 +99,39 @@ test "at every size, the tallest row fits under the countdown and the radio's wo
       tab.bounding_boxes(css(".vitals, .storm tbody tr, .finish")).map(it => it.height).max()
     expect (width, height, (tallest else 0.0) <= panel.height - card.height)
       == (width, height, true)
+  }
+}
+
+// Whether there's the yellow of a repair's name on the way from one place to another.
+fn crosses_yellow(tab: BrowserTab, from: Vector, to: Vector) -> Bool {
+  List.filled_by(60, step => from + (to - from) * (F64(step) / 60.0)).any(place => {
+    color = color_of(tab, place)
+    color.r > 240 and 185 < color.g < 215 and color.b < 100
+  })
+}
+
+test "on a small phone held sideways, a repair's name is drawn beside its ring" {
+  set_time_limit(2m)
+  (title, width, height, from, to) = each(
+    ("5. The Big One", 667, 331, Vector(-44.0, -9.0), Vector(-33.0, -3.0)),
+    ("5. The Big One", 568, 320, Vector(-44.0, -9.0), Vector(-33.0, -3.0)),
+    ("5. The Big One", 568, 270, Vector(-44.0, -10.0), Vector(-33.0, -5.0)),
+    ("1. First Push", 740, 280, Vector(31.0, 8.0), Vector(45.0, 11.0)),
+  )
+
+  tab = open_mission(title)
+  tab.resize(width, height, pixel_ratio: 2.0)
+  wait(250ms)
+  expect crosses_yellow(tab, from, to)
+}
+
+test "a name that has no room beside its ring is joined to it by a line" {
+  set_time_limit(2m)
+  tab = open_mission("5. The Big One")
+  for (width, height, is_joined) in [(568, 344, true), (900, 630, false)] {
+    tab.resize(width, height, pixel_ratio: 2.0)
+    wait(250ms)
+    expect crosses_yellow(tab, Vector(-35.0, -9.5), Vector(-31.0, -9.5)) == is_joined
+    expect crosses_yellow(tab, Vector(-33.0, -5.0), Vector(-29.5, -5.0)) == is_joined
   }
 }

@@ -36,24 +36,31 @@ fn paint(canvas: HTMLCanvasElement) {
 fn draw_log(pen: Pen) {
   walk = game.replayed
   marks = game.book.marks[..walk.tick() + 1]
+
+  // The names make room for the whole walk, so that they stay put during the replay.
+  names = sites.names_clear_of(pen, walk, trail.taken_by(game.book))
   scene.draw_surroundings(pen, walk)
   dial.draw_letters(pen, walk)
   trail.draw_chart(pen, marks, game.book.entries)
+  sites.draw_lines(pen, names)
   scene.draw_astronaut(pen, walk)
   trail.draw_burns(pen, marks)
-
-  // The names make room for the whole walk, so that they stay put during the replay.
-  sites.draw_names_clear_of(pen, walk, trail.taken_by(game.book))
+  sites.draw_names(pen, names)
 }
 
 fn draw_play(pen: Pen) {
   walk = game.walk
+  taken = guides.taken_by(walk, game.flight, pen.sight, words => pen.label_size(words))
+  names = sites.names_clear_of(pen, walk, taken)
   scene.draw_surroundings(pen, walk)
   if foresight.pictured is some(:foretold(prospect, _)) and walk.tick() < prospect.burst.start {
     guides.draw_coming_tanks(pen, prospect.world, if game.picked is none { safe } else { picked })
   }
 
   trail.draw_wake(pen, game.book.marks)
+
+  // A name's line goes under the words and the handholds' marks, so that it hides none.
+  sites.draw_lines(pen, names)
   dial.draw_numbers(pen, walk, game.picked)
   dial.draw_letters(pen, walk)
   guides.draw_caption(pen, walk, @caption)
@@ -75,7 +82,7 @@ fn draw_play(pen: Pen) {
   scene.draw_astronaut(pen, walk)
 
   // The names go on last, so that nothing which passes by can cover one.
-  sites.draw_names_clear_of(pen, walk, guides.taken_by(walk, game.flight, words => pen.label_size(words)))
+  sites.draw_names(pen, names)
 }
 
 pub view Stage() {

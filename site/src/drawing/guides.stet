@@ -17,26 +17,27 @@ import ./scene { in_suns_frame }
 
 const name_tag_offset = Vector(-4.8, -4.8)
 
-// All round the square that every screen shows.
-const out_of_sight: List<Patch> = List.filled_by(4, side => {
-  Patch.square(Vector.polar(meters_across, F64(side) * pi / 2.0), meters_across)
-})
-
 fn place_of(hold: Hold, world: World) -> Vector { world.on_board(hold.position(world)) }
 
 // What a place's name keeps clear of. Every hold has room for its widest mark, whether or not that
-// shows, so that picking a burst moves no name.
-pub fn taken_by(walk: Walk, flight: Flight?, size_of: fn(Str) -> Vector) -> List<Patch> {
+// shows, and so has the caption, so that picking a burst moves no name.
+pub fn taken_by(
+  walk: Walk,
+  flight: Flight?,
+  sight: Vector,
+  size_of: fn(Str) -> Vector,
+) -> List<Patch> {
   var taken = holds.all(walk.world).map(hold => Patch.square(place_of(hold, walk.world), 2.7))
   if walk.tick() == 0 {
-    taken.push(Patch.square(walk.her_place() + name_tag_offset, 5.0))
+    tag = Patch.square(walk.her_place() + name_tag_offset, 5.0)
+    taken += [tag, Patch { ..tag, size: size_of("You") }]
   }
 
   if flight is some(flown) and flown.landing is :catches(_) and flown.path.last() is some(foot) {
     taken.push(Patch { center: foot + Vector(1.3, -1.9), size: Vector(3.6, 4.8) })
   }
 
-  taken + dial.taken_by(walk, size_of) + out_of_sight
+  taken + [caption_room(walk, sight, size_of)]
 }
 
 // Outlines of the tanks where a burst will find them, and the shadows that they'll cast.

@@ -2,10 +2,11 @@
 import math { pi, tau }
 import ../rules/vector { Vector }
 import ../rules/walk { Walk }
+import ./dial
 import ./layout { Label, Patch }
 import ./pen { Pen, safe, work }
 
-data Name { words: Text, site: Vector, color: Text }
+pub type Name { words: Text, site: Vector, color: Text }
 
 pub fn draw(pen: Pen, walk: Walk) {
   rungs = walk.world.station.rungs
@@ -17,24 +18,48 @@ pub fn draw(pen: Pen, walk: Walk) {
   }
 }
 
-pub fn draw_names_clear_of(pen: Pen, walk: Walk, take taken: List<Patch>) {
-  for (name, label) in laid_out(names(walk), taken, words => pen.label_size(words)) {
-    pen.label(name.words, label.room.center, name.color)
+pub fn names_clear_of(pen: Pen, walk: Walk, take taken: List<Patch>) -> List<(Name, Label)> {
+  laid_out(walk, taken, pen.sight, words => pen.label_size(words))
+}
+
+pub fn draw_names(pen: Pen, named: [(Name, Label)]) {
+  for (name, label) in named { pen.label(name.words, label.room.center, name.color) }
+}
+
+// Each goes from a name that needs one to the rim of its site, over a dark outline.
+pub fn draw_lines(pen: Pen, named: [(Name, Label)]) {
+  for (name, label) in named {
+    if not label.is_joined { continue }
+    end = label.room.edge_toward(name.site)
+    ends = [name.site + (end - name.site).unit() * 2.1, end]
+    pen.line(ends, "rgb(4 6 14 / 0.4)", 2.5 * pen.pixel)
+    pen.line(ends, name.color, 1.2 * pen.pixel)
   }
 }
 
-// Each name moves aside for whatever is taken, for the sites and for the other names.
+// Each name stays in sight, and moves aside for whatever is taken, for the arcs, for the sites and
+// for the other names.
 fn laid_out(
-  all_names: [Name],
+  walk: Walk,
   take taken: List<Patch>,
+  sight: Vector,
   size_of: fn(Str) -> Vector,
 ) -> List<(Name, Label)> {
+  all_names = names(walk)
   taken += all_names.map(name => Patch.square(name.site, 4.6))
+  taken += dial.taken_by(walk, size_of) + out_of(sight)
   all_names.map(name => {
     other_sites = all_names.filter(other => other != name).map(other => other.site)
     label = layout.room_beside(name.site, size_of(name.words), taken, other_sites)
     taken.push(label.room)
     (name, label)
+  })
+}
+
+// All round the canvas.
+fn out_of(sight: Vector) -> List<Patch> {
+  [(1.5, 0.0), (-1.5, 0.0), (0.0, 1.5), (0.0, -1.5)].map(((across, down)) => {
+    Patch { center: Vector(across * sight.x, down * sight.y), size: sight * 2.0 }
   })
 }
 
