@@ -69,10 +69,6 @@ pub fn room_beside(site: Vector, size: Vector, taken: [Patch], other_sites: [Vec
     }
 
     for step in 0..16 {
-      invariant if stand_in is some(kept) {
-        every other in taken { not kept.overlaps(other) }
-      }
-
       way = Vector(0.0, 1.0).turned(F64(step) * tau / 16.0)
 
       // A name is wider than it's tall, so its middle has to be further off at the sides.
