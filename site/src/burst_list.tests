@@ -57,6 +57,22 @@ test "a burst after the walk ends has a dash, and still names its shelter until 
   expect named(tab) == "2: Scrubber, 4: Shutter, 5: Scrubber, 6: Battery"
 }
 
+test "a wait for a burst that she won't live to see logs just the doses that were foretold" {
+  set_time_limit(2m)
+  tab = open_mission("3. The Long Weld")
+  expect doses(tab) == "18.0 | 54.0 | 28.1 | — | — | — | —"
+  expect text_of(tab, ".finish") == "Too much sun at 0:53"
+  for key in ["7", "w"] { tab.press(key) }
+  expect tab.texts(css(".entries li")) == [
+    "0:15 Class C burst: 18.0 mSv",
+    "0:33 Class M burst: 54.0 mSv",
+    "0:50 Class M burst: 28.1 mSv",
+    "0:53 Too much sun",
+  ]
+
+  expect text_of(tab, ".totals") == "0:53 outside · 100.1 mSv · 0 kicks"
+}
+
 test "a row can name the airlock and several repairs" {
   expect named(open_mission("4. Pinwheel")).contains("2: Airlock Beacon Relay")
 }

@@ -1,6 +1,8 @@
 // A double click or tap, where it has to act once.
 import test_tabs { BrowserTab, css, wait }
-import ./player { Hand, click_on, middle_of, open_game, stop_on_a_tank, text_of, window_pixel_of }
+import ./player {
+  Hand, click_on, middle_of, open_game, picked, stop_on_a_tank, text_of, window_pixel_of,
+}
 import ./rules/vector { Vector }
 
 with test_tabs
@@ -224,4 +226,18 @@ test "a tap on Wait it out repeats one that a second finger made during a drag" 
   tab.finger_down("Wait it out", 20.0, 20.0)
   tab.finger_up()
   expect readings(tab) == after_one_wait
+}
+
+test "a double click on Try again picks no burst, and leaves the walk to be brought back" {
+  set_time_limit(2m)
+  tab = open_game()
+  for _ in 0..4 { tab.press("w") }
+  expect text_of(tab, ".outcome, .totals") == "Too much sun | 1:41 outside · 100.2 mSv · 0 kicks"
+  log = text_of(tab, ".log")
+  Hand.mouse.double_click_at(tab, middle_of(tab.bounding_box("Try again")))
+  wait(1s)
+  expect text_of(tab, "aside h2, .countdown") == "1. First Push | 20.0 s"
+  expect picked(tab) == "" and tab.is_enabled("Undo restart")
+  tab.press("z")
+  expect text_of(tab, ".log") == log
 }

@@ -150,3 +150,42 @@ test "with a dialog open, one Escape closes that, and the next lowers the aim" {
   tab.press("escape")
   expect text_of(tab, ".verdict") == "As things stand, she's safe."
 }
+
+test "the arrow keys can't take a kick below her gentlest, or above her hardest" {
+  set_time_limit(2m)
+  (key, logged) = each(
+    ("down", "0:08 Kick 1: 1.5 m/s, tank 0.5 m/s back"),
+    ("up", "0:08 Kick 1: 6.0 m/s, tank 2.0 m/s back | 0:09 Caught a truss"),
+  )
+
+  tab = stop_on_a_tank()
+  tab.press("k")
+  for _ in 0..20 { tab.press(key) }
+  tab.press("k")
+  wait(2s)
+  tab.press("l")
+  expect text_of(tab, ".entries li") == logged
+}
+
+test "hiding the tab lowers an aim, and stops the clock" {
+  set_time_limit(2m)
+  tab = open_on_a_tank()
+  tab.press("k")
+  expect tab.has_text(css(".verdict"), "With this kick")
+  tab.hide()
+  wait(5s)
+  tab.show()
+  wait(2s)
+  expect text_of(tab, ".countdown, .verdict") == "12.0 s | As things stand, she's safe."
+  expect tab.is_visible("Play")
+}
+
+test "an arrow key is left to the browser while Ctrl or Alt is held" {
+  tab = open_game()
+  for keys in ["ctrl+right", "alt+up"] { tab.press(keys) }
+  wait(1s)
+  expect text_of(tab, ".countdown") == "20.0 s"
+  tab.press("right")
+  wait(1s)
+  expect text_of(tab, ".countdown") == "19.0 s"
+}

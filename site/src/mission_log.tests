@@ -1,5 +1,7 @@
 import test_tabs { TestColor, css, wait }
-import ./player { bright, click_on, color_of, kick_by, open_game, open_on_a_tank, text_of }
+import ./player {
+  bright, click_on, color_of, kick_by, open_game, open_on_a_tank, stop_on_a_tank, text_of,
+}
 import ./rules/vector { Vector }
 
 with test_tabs
@@ -121,4 +123,15 @@ test "whatever is done with the log open, short of a restart or an undo, it leav
     if is_running { seconds_left -= 1 }
     expect (act, text_of(tab, ".countdown")) == (act, "{seconds_left}.0 s")
   }
+}
+
+test "when her air runs out, the log says so and offers no next mission" {
+  set_time_limit(2m)
+  tab = stop_on_a_tank()
+  for key in ["w", "w", "w", "w", "p"] { tab.press(key) }
+  wait(15s)
+  expect text_of(tab, ".outcome, .totals") == "Out of air | 2:00 outside · 69.0 mSv · 0 kicks"
+  expect text_of(tab, ".log button") == "Try again"
+  expect text_of(tab, ".radio")
+    == "Her air lasts for one lap of the sun. Kicking is faster than crawling."
 }

@@ -1,5 +1,5 @@
 import test_tabs { css, wait }
-import ./player { click_on, drag_by, open_game, open_on_a_tank, point_to, text_of }
+import ./player { click_on, drag_by, open_game, open_on_a_tank, point_to, stop_on_a_tank, text_of }
 
 with test_tabs
 
@@ -48,4 +48,34 @@ test "a drag from a truss is explained" {
   drag_by(tab, Vector(9.0, 0.0))
   tab.pointer_up()
   expect tab.is_visible("A truss is too frail to kick. Crawl onto a tank first.")
+}
+
+test "a drag that comes back too short to kick shows no gains or losses, and leaves her be" {
+  set_time_limit(2m)
+  tab = stop_on_a_tank()
+  drag_by(tab, Vector(9.0, 6.0))
+  wait(250ms)
+  expect tab.count(css(".change")) == 4
+  point_to(tab, Vector(-9.0, 20.0))
+  wait(250ms)
+  expect text_of(tab, ".radio") == "Drag further to kick, or let go here to stay put."
+  expect text_of(tab, ".verdict") == "As things stand, she's safe."
+  expect tab.count(css(".change")) == 0
+  tab.pointer_up()
+  wait(1s)
+  expect text_of(tab, ".countdown") == "12.0 s" and tab.is_disabled("Undo kick")
+}
+
+test "opening the log calls off a drag for good" {
+  set_time_limit(2m)
+  tab = stop_on_a_tank()
+  drag_by(tab, Vector(9.0, 6.0))
+  tab.press("l")
+  expect text_of(tab, ".outcome") == "Still outside"
+  expect text_of(tab, ".radio") == "The clock is stopped. Close the log to go on."
+  tab.press("l")
+  tab.pointer_up()
+  wait(1s)
+  expect text_of(tab, ".countdown, .verdict") == "12.0 s | As things stand, she's safe."
+  expect tab.is_disabled("Undo kick")
 }
