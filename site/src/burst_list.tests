@@ -1,7 +1,7 @@
 import test_tabs { BrowserTab, css, wait }
 import ./player {
-  aim_for_the_airlock, click_on, drag_by, kick_by, open_game, open_mission, open_on_a_tank,
-  stop_on_a_tank, text_of,
+  aim_for_the_airlock, click_on, drag_by, head_home_in_first_push, open_game, open_mission,
+  open_on_a_tank, stop_on_a_tank, text_of,
 }
 import ./rules/vector { Vector }
 
@@ -80,17 +80,7 @@ test "a row can name the airlock and several repairs" {
 test "on her way in, the list foretells when she'll be inside, and names no finished repair" {
   set_time_limit(2m)
   tab = open_on_a_tank()
-  tab.press("f")
-  kick_by(tab, Vector(9.0, 6.0))
-  wait(1s)
-  click_on(tab, Vector(26.3, 9.6))
-  wait(3250ms)
-  expect text_of(tab, ".gauge.done") == "Antenna Fixed"
-  click_on(tab, Vector(12.0, 17.0))
-  wait(3s)
-  kick_by(tab, Vector(-14.0, -12.0))
-  wait(1500ms)
-  click_on(tab, Vector {})
+  head_home_in_first_push(tab)
   wait(250ms)
   expect text_of(tab, ".finish") == "Safely inside at 0:36" and not named(tab).contains("Antenna")
   (first, some(rest)) = doses(tab).cut(' ') else panic("there's only one row")

@@ -1,7 +1,8 @@
 // A double click or tap, where it has to act once.
 import test_tabs { BrowserTab, css, wait }
 import ./player {
-  Hand, click_on, middle_of, open_game, picked, stop_on_a_tank, text_of, window_pixel_of,
+  Hand, click_on, middle_of, open_game, peek_at_log, picked, stop_on_a_tank, text_of,
+  window_pixel_of,
 }
 import ./rules/vector { Vector }
 
@@ -122,9 +123,7 @@ test "a double click on Undo restart keeps the walk's kick, and a click a second
   tab = restart_after_a_kick()
   tab.double_click("Undo restart")
   expect text_of(tab, ".countdown") == "21.0 s"
-  tab.press("l")
-  expect tab.texts(css(".entries li")).has("0:09 Kick 1: 3.0 m/s, tank 1.0 m/s back")
-  tab.press("l")
+  expect peek_at_log(tab).contains("| 0:09 Kick 1: 3.0 m/s, tank 1.0 m/s back |")
   wait(1s)
   tab.click("Undo kick")
   tab.press("k")

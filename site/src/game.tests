@@ -1,7 +1,7 @@
 // These play the page beside a walk of their own, which is given the same orders on the same ticks.
 import random
 import test_tabs { BrowserTab, TestColor, wait }
-import ./player { bright, click_on, color_of, drag_by, open_game, point_to, text_of }
+import ./player { bright, click_on, color_of, drag_by, open_game, open_mission, point_to, text_of }
 import ./rules/clean_runs { clean_run }
 import ./rules/fixtures { clearance }
 import ./rules/holds { Hold }
@@ -26,11 +26,7 @@ fn is_bright(color: TestColor) -> Bool {
 data Pair { tab: BrowserTab, model: Walk }
 
 fn open_pair(chosen: Shift) -> Pair {
-  tab = open_game()
-  tab.click("Missions")
-  tab.click(wording.title(chosen))
-  wait(250ms)
-  Pair { tab, model: Walk(chosen.mission()) }
+  Pair { tab: open_mission(wording.title(chosen)), model: Walk(chosen.mission()) }
 }
 
 fn Pair.place_of(self, hold: Hold) -> Vector { @model.world.on_board(hold.position(@model.world)) }

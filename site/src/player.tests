@@ -15,9 +15,19 @@ pub fn open_game() -> BrowserTab {
 }
 
 // The canvas shows 90 m across its shorter side, with the hub in the middle.
-pub fn pixel_of(tab: BrowserTab, place: Vector) -> Vector {
-  box = tab.bounding_box(css("canvas"))
-  Vector(box.width, box.height) / 2.0 + place * (min(box.width, box.height) / 90.0)
+fn pixel_in(canvas: BoundingBox, place: Vector) -> Vector {
+  Vector(canvas.width, canvas.height) / 2.0 + place * (min(canvas.width, canvas.height) / 90.0)
+}
+
+// The pixel of the canvas that shows a place on board.
+fn pixel_of(tab: BrowserTab, place: Vector) -> Vector {
+  pixel_in(tab.bounding_box(css("canvas")), place)
+}
+
+// The same, from the corner of the window. The list of missions has canvases of its own.
+pub fn window_pixel_of(tab: BrowserTab, place: Vector) -> Vector {
+  canvas = tab.bounding_box(css("main > canvas"))
+  Vector(canvas.x, canvas.y) + pixel_in(canvas, place)
 }
 
 pub fn point_to(tab: BrowserTab, place: Vector) {
@@ -58,10 +68,38 @@ pub fn kick_by(tab: BrowserTab, meters: Vector) {
   tab.pointer_up()
 }
 
-pub fn open_mission(title: Str) -> BrowserTab {
-  tab = open_game()
+// From that tank she crosses to the antenna, leaves it too late to beat the first burst, and kicks
+// back. This ends with her last order, which takes her in at 0:36, and with the clock hurried.
+pub fn head_home_in_first_push(tab: BrowserTab) {
+  tab.press("f")
+  kick_by(tab, Vector(9.0, 6.0))
+  wait(1s)
+  click_on(tab, Vector(26.3, 9.6))
+  wait(3250ms)
+  expect text_of(tab, ".gauge.done") == "Antenna Fixed"
+  click_on(tab, Vector(12.0, 17.0))
+  wait(3s)
+  kick_by(tab, Vector(-14.0, -12.0))
+  wait(1500ms)
+  click_on(tab, Vector {})
+}
+
+// Opens the log, reads these parts of it, and closes it again.
+pub fn peek_at_log(tab: BrowserTab, selector: Str = ".totals, .entries li") -> Text {
+  tab.press("l")
+  shown = text_of(tab, selector)
+  tab.press("l")
+  shown
+}
+
+pub fn choose_mission(tab: BrowserTab, title: Str) {
   tab.click("Missions")
   tab.click(title)
+}
+
+pub fn open_mission(title: Str) -> BrowserTab {
+  tab = open_game()
+  choose_mission(tab, title)
   wait(250ms)
   tab
 }
@@ -107,10 +145,4 @@ pub fn Hand.click_at(self, tab: BrowserTab, pixel: Vector) {
 
 pub fn middle_of(box: BoundingBox) -> Vector {
   Vector(box.x + box.width / 2.0, box.y + box.height / 2.0)
-}
-
-// The pixel of the window that shows a place on board.
-pub fn window_pixel_of(tab: BrowserTab, place: Vector) -> Vector {
-  box = tab.bounding_box(css("main > canvas"))
-  middle_of(box) + place * (min(box.width, box.height) / 90.0)
 }

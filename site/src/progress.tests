@@ -1,22 +1,13 @@
 import test_tabs { BrowserTab, css, wait }
-import ./player { click_on, kick_by, open_game, open_on_a_tank, text_of }
+import ./player {
+  choose_mission, click_on, head_home_in_first_push, open_game, open_on_a_tank, text_of,
+}
 import ./rules/vector { Vector }
 
 with test_tabs
 
-// She crosses to the antenna, leaves it too late to beat the first burst, and kicks home.
 fn finish_first_mission(tab: BrowserTab) {
-  tab.press("f")
-  kick_by(tab, Vector(9.0, 6.0))
-  wait(1s)
-  click_on(tab, Vector(26.3, 9.6))
-  wait(3250ms)
-  expect text_of(tab, ".gauge.done") == "Antenna Fixed"
-  click_on(tab, Vector(12.0, 17.0))
-  wait(3s)
-  kick_by(tab, Vector(-14.0, -12.0))
-  wait(1500ms)
-  click_on(tab, Vector {})
+  head_home_in_first_push(tab)
   wait(1500ms)
 }
 
@@ -76,7 +67,6 @@ test "the list of missions pauses the walk, and starts the one that's picked" {
   wait(1s)
   tab.click("Close")
   expect text_of(tab, ".countdown") == "19.0 s"
-  tab.click("Missions")
-  tab.click("3. The Long Weld")
+  choose_mission(tab, "3. The Long Weld")
   expect text_of(tab, ".gauge") == "Dose 0.0 mSv of 100 | Air 2:40 | Main strut 24.0 s of work"
 }

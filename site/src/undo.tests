@@ -1,21 +1,11 @@
 // What Z and the undo button bring back.
 import test_tabs { BrowserTab, css, wait }
-import ./player { click_on, kick_by, open_game, open_on_a_tank, point_to, text_of }
+import ./player {
+  choose_mission, click_on, kick_by, open_game, open_on_a_tank, peek_at_log, point_to, text_of,
+}
 import ./rules/vector { Vector }
 
 with test_tabs
-
-fn pick(tab: BrowserTab, title: Str) {
-  tab.click("Missions")
-  tab.click(title)
-}
-
-fn totals(tab: BrowserTab) -> Text {
-  tab.press("l")
-  shown = text_of(tab, ".totals")
-  tab.press("l")
-  shown
-}
 
 // She can only aim from a tank.
 fn is_on_a_tank(tab: BrowserTab) -> Bool {
@@ -41,7 +31,7 @@ test "Z brings back the walk that was left, with its log and its kick still to t
   wait(1s)
   expect text_of(tab, ".countdown") == "8.0 s"
     and tab.attribute("Faster", "aria-pressed") == "false"
-  expect totals(tab) == "0:12 outside · 0.0 mSv · 1 kick"
+  expect peek_at_log(tab, ".totals") == "0:12 outside · 0.0 mSv · 1 kick"
   expect tab.is_enabled("Undo kick") and not tab.has_text(css(".radio"), "Undo restart")
   tab.press("z")
   expect text_of(tab, ".countdown") == "12.0 s" and is_on_a_tank(tab)
@@ -50,7 +40,7 @@ test "Z brings back the walk that was left, with its log and its kick still to t
 test "picking any mission can be undone, even after a click that was refused" {
   set_time_limit(2m)
   tab = open_on_a_tank()
-  pick(tab, each("1. First Push", "2. The Broken Wheel"))
+  choose_mission(tab, each("1. First Push", "2. The Broken Wheel"))
   click_on(tab, Vector(26.0, 8.0))
   expect tab.is_visible("No handholds lead there. Kick across from a tank.")
   wait(1s)
@@ -62,7 +52,7 @@ test "picking any mission can be undone, even after a click that was refused" {
 test "the offer ends once she takes an order, or the clock has run" {
   set_time_limit(2m)
   tab = open_on_a_tank()
-  pick(tab, "2. The Broken Wheel")
+  choose_mission(tab, "2. The Broken Wheel")
   expect tab.is_enabled("Undo restart")
   if each(true, false) {
     click_on(tab, Vector(6.9, -4.0))
@@ -107,7 +97,7 @@ test "a kick that was called off isn't there to take back" {
   expect text_of(tab, ".countdown") == "8.8 s" and tab.is_disabled("Undo kick")
   tab.press("z")
   wait(1s)
-  expect totals(tab) == "0:12 outside · 0.0 mSv · 0 kicks"
+  expect peek_at_log(tab, ".totals") == "0:12 outside · 0.0 mSv · 0 kicks"
 }
 
 test "a kick that she's still scrambling to make can be taken back" {
@@ -133,9 +123,10 @@ test "Z skips a kick that was called off, and takes back the one before it" {
   expect text_of(tab, ".radio") == scrambling
   click_on(tab, Vector(26.3, 9.6))
   wait(1s)
-  expect totals(tab).ends_with("1 kick")
+  expect peek_at_log(tab, ".totals").ends_with("1 kick")
   tab.press("z")
-  expect totals(tab) == "0:08 outside · 0.0 mSv · 0 kicks" and tab.is_disabled("Undo kick")
+  expect peek_at_log(tab, ".totals") == "0:08 outside · 0.0 mSv · 0 kicks"
+    and tab.is_disabled("Undo kick")
 }
 
 test "an arrow key that's held for an aim doesn't lose the walk when Restart is clicked" {

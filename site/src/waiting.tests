@@ -1,20 +1,12 @@
 // Wait it out, and its key.
 import test_tabs { BrowserTab, css, wait }
 import ./player {
-  aim_for_the_airlock, click_on, drag_by, kick_by, open_game, open_on_a_tank, picked, point_to,
-  stop_on_a_tank, text_of,
+  aim_for_the_airlock, click_on, drag_by, head_home_in_first_push, open_game, open_on_a_tank,
+  peek_at_log, picked, point_to, stop_on_a_tank, text_of,
 }
 import ./rules/vector { Vector }
 
 with test_tabs
-
-// The log's totals and its entries. It's closed again afterward.
-fn read_log(tab: BrowserTab) -> Text {
-  tab.press("l")
-  shown = text_of(tab, ".totals, .entries li")
-  tab.press("l")
-  shown
-}
 
 // She's on the tank on tick 1440, has made no kick, and the clock is stopped.
 fn expect_first_burst_waited_out(tab: BrowserTab) {
@@ -23,7 +15,7 @@ fn expect_first_burst_waited_out(tab: BrowserTab) {
   expect text_of(tab, ".vitals .gauge") == "Dose 0.0 mSv of 100 | Air 1:36"
   expect text_of(tab, ".verdict") == "As things stand, she takes 24.0 mSv."
   expect tab.is_visible("Play") and tab.is_disabled("Undo kick")
-  expect read_log(tab) == "0:24 outside · 0.0 mSv · 0 kicks | 0:20 Class C burst: 0.0 mSv"
+  expect peek_at_log(tab) == "0:24 outside · 0.0 mSv · 0 kicks | 0:20 Class C burst: 0.0 mSv"
   tab.press("l")
   expect text_of(tab, ".replay .muted") == "0:24"
   for (position, time) in [("0", "0:00"), ("60", "0:15"), ("95", "0:23")] {
@@ -110,7 +102,7 @@ test "with a burst picked, W jumps to the end of that one" {
   tab.press("w")
   expect text_of(tab, ".forecast h3, .countdown") == "Burst 4 of 4 begins in | 23.0 s"
   expect picked(tab) == ""
-  expect read_log(tab).split_text(" | ").list() == [
+  expect peek_at_log(tab).split_text(" | ").list() == [
     "1:17 outside · 0.0 mSv · 0 kicks", "0:20 Class C burst: 0.0 mSv",
     "0:45 Class C burst: 0.0 mSv", "1:12 Class M burst: 0.0 mSv",
   ]
@@ -122,7 +114,7 @@ test "she makes her kick during a jump, and Z then takes it back" {
   tab.press("k")
   for _ in 0..10 { tab.press("right") }
   for key in ["k", "w"] { tab.press(key) }
-  expect read_log(tab).split_text(" | ").list() == [
+  expect peek_at_log(tab).split_text(" | ").list() == [
     "0:24 outside · 0.0 mSv · 1 kick",
     "0:09 Kick 1: 3.0 m/s, tank 1.0 m/s back",
     "0:12 Caught a tank",
@@ -138,16 +130,7 @@ test "she makes her kick during a jump, and Z then takes it back" {
 test "a jump stops where she gets home, and her score is saved" {
   set_time_limit(2m)
   tab = open_on_a_tank()
-  tab.press("f")
-  kick_by(tab, Vector(9.0, 6.0))
-  wait(1s)
-  click_on(tab, Vector(26.3, 9.6))
-  wait(3250ms)
-  click_on(tab, Vector(12.0, 17.0))
-  wait(3s)
-  kick_by(tab, Vector(-14.0, -12.0))
-  wait(1500ms)
-  click_on(tab, Vector {})
+  head_home_in_first_push(tab)
   tab.press("p")
   wait(500ms)
   expect text_of(tab, ".finish") == "Safely inside at 0:36"
@@ -195,7 +178,7 @@ test "in the open, a jump costs her the dose that was foretold" {
   }
 
   // The keys still work, though the button that has the focus is now disabled.
-  expect read_log(tab).contains("0:45 Class C burst: 24.0 mSv | 1:12 Class M burst: 45.0 mSv")
+  expect peek_at_log(tab).contains("0:45 Class C burst: 24.0 mSv | 1:12 Class M burst: 45.0 mSv")
 }
 
 test "a jump ends the offer of Undo restart" {
