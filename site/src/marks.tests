@@ -4,7 +4,7 @@ import test_tabs { BrowserTab, TestColor, css, wait }
 import ./player {
   aim_for_the_airlock, color_of, open_game, open_mission, picked, row, stop_on_a_tank,
 }
-import ./rules/fixtures { clearance }
+import ./rules/fixtures { clearance, played_to }
 import ./rules/holds
 import ./rules/lookahead
 import ./rules/missions { Shift }
@@ -74,7 +74,7 @@ fn caption(tab: BrowserTab) -> Text { tab.name_of(css("canvas")).cut_text(". ").
 fn walks_on_a_tank() -> (Walk, Walk) {
   var walk = Walk(Shift.first_push.mission())
   walk = walk.ordered(:crawl(walk.hold_near(Vector(17.0, 0.0)) else panic("there's no tank there")))
-  for _ in 0..480 { walk.advance() }
+  walk = played_to(walk, 480)
   outward = walk.her_place() - walk.world.on_board(walk.world.tanks[0].body.position)
   (walk, walk.ordered(:kick(Vector.polar(4.0, outward.angle() + math.tau / 36.0))))
 }
@@ -106,8 +106,7 @@ test "the holds that were marked for a burst turn green when it becomes the next
   aim_for_the_airlock(tab)
   for key in ["2", "k"] { tab.press(key) }
   wait(16s)
-  var walk = walks_on_a_tank().1
-  while walk.tick() < 1440 { walk.advance() }
+  walk = played_to(walks_on_a_tank().1, 1440)
   greens = safe_places(walk, 2)
   expect greens.size == 53 and caption(tab) == ""
   Mark.dot.expect_just_at(tab, walk, greens)

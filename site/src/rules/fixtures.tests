@@ -1,9 +1,9 @@
-// Small worlds for the rules' tests.
+// Small worlds for the rules' tests, and ways to play and judge them.
 import ./forecast { Burst, Forecast }
 import ./station { Station }
 import ./tank { Tank }
 import ./vector { Vector }
-import ./walk { Mission, Repair }
+import ./walk { Mission, Repair, Walk }
 import ./world { World }
 
 // One beam from (0, 0) to (10, 0), on a station that hardly turns unless it's asked to.
@@ -37,6 +37,13 @@ pub fn practice(shelter_y: F64 = 20.0) -> Mission {
     repairs: [Repair { name: "Valve", rung: 2, ticks: 60 }],
     par: 300,
   }
+}
+
+// The walk on that tick, with no more orders. If it ends sooner it stops there, as in the game,
+// unless it's asked to play on as a look ahead does.
+pub fn played_to(take walk: Walk, tick: Int, past_its_end: Bool = false) -> Walk {
+  while walk.tick() < tick and (past_its_end or walk.ending() is none) { walk.advance() }
+  walk
 }
 
 // A plain model of shade: by how many meters the line from a position to the sun misses all the

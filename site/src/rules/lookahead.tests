@@ -1,6 +1,6 @@
 import ./astronaut { Order }
 import ./clean_runs { clean_run }
-import ./fixtures { practice }
+import ./fixtures { played_to, practice }
 import ./forecast { Class, Forecast }
 import ./missions { Shift }
 import ./walk { Mission }
@@ -10,13 +10,8 @@ fn ordered(take walk: Walk, order: Order) -> Walk {
   walk
 }
 
-fn at_tick(take walk: Walk, tick: Int) -> Walk {
-  while walk.tick() < tick { walk.advance() }
-  walk
-}
-
 fn on_the_tank() -> Walk {
-  at_tick(ordered(Walk(practice()), :crawl(:handle(0, 1))), 400)
+  played_to(ordered(Walk(practice()), :crawl(:handle(0, 1))), 400)
 }
 
 test "there's no flight until a kick is ordered" { expect flight(on_the_tank()) is none }
@@ -35,7 +30,7 @@ test "each flight of a real mission goes just as was foreseen" {
   shift = each(Shift.all)
   var played = Walk(shift.mission())
   for (tick, order) in clean_run(shift) {
-    played = ordered(at_tick(played, tick), order)
+    played = ordered(played_to(played, tick), order)
     if order is :crawl(_) { continue }
     foreseen = flight(played) else panic("no flight")
     var flying = copy played
@@ -61,18 +56,18 @@ test "a burst's shelter and dose are known before it comes" {
 }
 
 test "during a burst only the rest of it counts, and after the last there's nothing to find" {
-  expect shelter(at_tick(Walk(practice()), 119))?.dose == 1500
-  expect shelter(at_tick(Walk(practice(0.0)), 1200)) is none
+  expect shelter(played_to(Walk(practice()), 119))?.dose == 1500
+  expect shelter(played_to(Walk(practice(0.0)), 1200)) is none
 }
 
 test "even on a burst's last tick, a hold that's in the sun isn't safe" {
-  last = shelter(at_tick(Walk(practice()), 129)) else panic("no burst")
+  last = shelter(played_to(Walk(practice()), 129)) else panic("no burst")
   expect last.dose == 0 and last.safe_holds(129).has(:handle(0, 4))
   expect not last.safe_holds(129).has(:rung(0))
 }
 
 test "a burst can't reach her if she'll be inside by then" {
-  repaired = at_tick(ordered(Walk(practice()), :crawl(:rung(2))), 200)
+  repaired = played_to(ordered(Walk(practice()), :crawl(:rung(2))), 200)
   expect shelter(repaired)?.fate(none) == :fails_by(:overdosed)
 
   // She has had 4.5 mSv already, and the rest of this burst's 150 would come after her walk ended.
@@ -85,14 +80,12 @@ test "after any kick on a real station, the burst goes just as was foreseen" (
   x: i8,
   y: i8,
 ) {
-  on_tank = at_tick(ordered(Walk(shift.mission()), :crawl(:handle(0, 1))), 420)
+  on_tank = played_to(ordered(Walk(shift.mission()), :crawl(:handle(0, 1))), 420)
   var played = ordered(on_tank, :kick(Vector(F64(x), F64(y)) / 20.0))
   foreseen = shelter(played) else panic("no burst")
-  var lived = copy played
-  while lived.tick() < foreseen.burst.end and lived.ending() is none { lived.advance() }
-  expect lived.dose == foreseen.dose
+  expect played_to(played, foreseen.burst.end).dose == foreseen.dose
 
-  played = at_tick(played, foreseen.burst.start)
+  played = played_to(played, foreseen.burst.start, past_its_end: true)
   expect played.world.tanks == foreseen.world.tanks
 
   var always_shaded = holds.all(played.world)
@@ -135,7 +128,7 @@ test "whatever the storm and the kick, the fate that's foretold is the one that 
   second = Burst { start: first.end + 60, end: first.end + 900, class: :extreme }
   stormy = Mission { ..plain, forecast: Forecast { bursts: [first, second] } }
 
-  var played = at_tick(ordered(Walk(stormy), :crawl(:handle(0, 1))), now)
+  var played = played_to(ordered(Walk(stormy), :crawl(:handle(0, 1))), now)
   if kick is some((x, y)) {
     played = ordered(played, :kick(Vector(F64(x), F64(y)) / 20.0))
   }

@@ -1,4 +1,5 @@
 import ./clean_runs { clean_run }
+import ./fixtures { played_to }
 import ./holds { Hold }
 import ./station { beam_half_width }
 import ./tank { cage_radius }
@@ -48,7 +49,7 @@ test "every mission can be finished within par and with no dose" {
   shift = each(Shift.all)
   var played = Walk(shift.mission())
   for (tick, order) in clean_run(shift) {
-    while played.tick() < tick and played.ending() is none { played.advance() }
+    played = played_to(played, tick)
     expect played.ending() is none and played.obey(order) is none
   }
 

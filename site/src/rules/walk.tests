@@ -1,9 +1,5 @@
-import ./fixtures { practice, tank_at, world_with }
+import ./fixtures { played_to, practice, tank_at, world_with }
 import ./vector { Vector }
-
-fn Walk.run_to(edit self, tick: Int) {
-  while @tick() < tick and @ending() is none { @advance() }
-}
 
 fn Walk.carry_out(edit self, order: Order) {
   expect @obey(order) is none
@@ -13,7 +9,7 @@ fn Walk.carry_out(edit self, order: Order) {
 test "in the open, her dose rises on exactly the ticks of a burst" {
   var walk = Walk(practice())
   for (tick, dose) in [(99, 0), (100, 150), (129, 4500), (599, 4500), (600, 4750)] {
-    walk.run_to(tick)
+    walk = played_to(walk, tick)
     expect walk.dose == dose
   }
 }
@@ -21,13 +17,13 @@ test "in the open, her dose rises on exactly the ticks of a burst" {
 test "she's safe right to the edge of a shadow, and not past it" {
   (shelter_y, dose) = each((0.0, 0), (1.89, 0), (1.91, 4500), (-1.91, 4500))
   var walk = Walk(practice(shelter_y))
-  walk.run_to(200)
+  walk = played_to(walk, 200)
   expect walk.dose == dose
 }
 
 test "the walk ends on the tick that she reaches the limit" {
   var walk = Walk(practice())
-  walk.run_to(2000)
+  walk = played_to(walk, 2000)
   expect (walk.ending(), walk.tick(), walk.dose) == (some(:overdosed), 981, 100_000)
 }
 
@@ -36,12 +32,12 @@ test "a repair keeps its progress, and the airlock opens only when it's done" {
   walk.carry_out(:crawl(:rung(4)))
   expect walk.work_left == [60]
   walk.carry_out(:crawl(:rung(2)))
-  walk.run_to(walk.tick() + 19)
+  walk = played_to(walk, walk.tick() + 19)
   walk.carry_out(:crawl(:rung(0)))
   expect walk.work_left == [40] and walk.ending() is none
 
   walk.carry_out(:crawl(:rung(2)))
-  walk.run_to(walk.tick() + 100)
+  walk = played_to(walk, walk.tick() + 100)
   expect walk.work_left == [0] and walk.ending() is none
   walk.carry_out(:crawl(:rung(0)))
   expect walk.ending() == :home
@@ -51,13 +47,13 @@ test "a kick at nothing loses her" {
   var walk = Walk(practice())
   walk.carry_out(:crawl(:handle(0, 1)))
   walk.carry_out(:kick(Vector(6.0, 0.0)))
-  walk.run_to(2000)
+  walk = played_to(walk, 2000)
   expect walk.ending() == :lost
 }
 
 test "her air lasts for one turn of the station" {
   var walk = Walk(Mission { ..practice(), start: world_with([], ticks_per_turn: 500) })
-  walk.run_to(2000)
+  walk = played_to(walk, 2000)
   expect walk.ending() == :out_of_air and walk.tick() == 500
 }
 
@@ -73,6 +69,6 @@ test "she can kick back from a tank that has swung beyond the edge" {
   var walk = Walk(Mission { ..practice(), start: far_out, forecast: Forecast { bursts: [] } })
   walk.carry_out(:crawl(:handle(0, 10)))
   walk.carry_out(:kick(Vector(-6.0, 0.0)))
-  walk.run_to(walk.tick() + 600)
+  walk = played_to(walk, walk.tick() + 600)
   expect walk.her.rests_on(:rung(5))
 }
