@@ -32,9 +32,13 @@ pub fn distance_from(patch: Patch, point: Vector) -> F64 {
   point.distance_to(Vector(point.x.clamp(low.x, high.x), point.y.clamp(low.y, high.y)))
 }
 
-// About the room that a label takes in a wide font, on a canvas of this size.
-pub fn size_on(canvas: Camera, words: Str) -> Vector {
-  width = if words.size == 1 { 14.0 } else { 3.0 + 7.0 * F64(words.size) }
+// Fonts differ from one system to the next. A wide one leaves the least room.
+pub type Font = narrow | wide
+
+// About the room that a label takes, on a canvas of this size.
+pub fn size_on(canvas: Camera, words: Str, font: Font = :wide) -> Vector {
+  letters = 7.0 * F64(words.size)
+  width = if font == :narrow { letters } else { max(14.0, letters + 3.0) }
   Vector(width, 14.0) * max(0.115, 0.9 / canvas.pixels_per_meter())
 }
 

@@ -6,56 +6,32 @@ import ../rules/missions { Shift }
 import ./camera { Camera }
 import ./dial
 import ./guides
-import ./layout { canvases, distance_from, size_on }
+import ./layout { Font, canvases, distance_from, size_on }
 import ./trail
 
-fn laid_out_in_play(walk: Walk, sight: Vector, size_of: fn(Str) -> Vector) -> List<(Name, Label)> {
-  laid_out(walk, guides.taken_by(walk, lookahead.flight(walk), sight, size_of), sight, size_of)
-}
-
-// A diamond, which is the widest mark, reaches 1.3 m from its hold, and the picture 45 m from the
-// hub.
-fn expect_clear_names(walk: Walk, scale: F64) {
-  letter = Vector(7.0, 14.0) * scale
+fn laid_out_in_play(walk: Walk, canvas: Camera, font: Font = :wide) -> List<(Name, Label)> {
   flight = lookahead.flight(walk)
-  named = laid_out_in_play(
-    walk,
-    Vector(90.0, 90.0),
-    words => Vector(letter.x * F64(words.size), letter.y),
-  )
-  places = holds.all(walk.world).map(hold => walk.world.on_board(hold.position(walk.world)))
-  for (name, label) in named {
-    room = label.room
-    expect places.all(place => distance_from(room, place) > 1.3)
-    if flight?.path.last() is some(foot) {
-      flag = [foot, foot + Vector(0.0, -4.0), foot + Vector(2.8, -3.0)]
-      expect flag.all(corner => distance_from(room, corner) > 0.2)
-    }
-
-    expect distance_from(room, name.site) < 9.0 and dial.burst_near(walk, room.center) is none
-    expect room.center.x.abs() + room.size.x / 2.0 <= 45.0
-    expect room.center.y.abs() + room.size.y / 2.0 <= 45.0
-  }
+  taken = guides.taken_by(walk, flight, canvas.sight(), words => size_on(canvas, words, font))
+  laid_out(walk, taken, canvas.sight(), words => size_on(canvas, words, font))
 }
 
-// The scales are those of a desktop, a phone and the smallest phone.
-test "all through a winning walk, each name is near its place and clear of every mark" {
-  set_time_limit(2m)
-  (shift, scale) = (each(Shift.all), each(0.115, 0.21, 0.275))
-  var walk = Walk(shift.mission())
-  for (tick, order) in clean_run(shift) {
-    while walk.tick() < tick {
-      if walk.tick() % 30 == 0 { expect_clear_names(walk, scale) }
-      walk.advance()
+// A diamond, which is the widest mark, reaches 1.3 m from its hold.
+fn expect_clear_of_marks(named: [(Name, Label)], walk: Walk) {
+  places = holds.all(walk.world).map(hold => walk.world.on_board(hold.position(walk.world)))
+  foot = lookahead.flight(walk)?.path.last()
+  for (_, label) in named {
+    expect places.all(place => distance_from(label.room, place) > 1.3)
+    expect dial.burst_near(walk, label.room.center) is none
+    if foot is some(at) {
+      flag = [at, at + Vector(0.0, -4.0), at + Vector(2.8, -3.0)]
+      expect flag.all(corner => distance_from(label.room, corner) > 0.2)
     }
-
-    expect walk.obey(order) is none
   }
 }
 
 test "Scrubber is nearest to its own repair, in The Big One in a window of 667 by 331" {
   (walk, canvas) = (Walk(Shift.big_one.mission()), Camera { width: 379.0, height: 267.0 })
-  (name, label) = laid_out_in_play(walk, canvas.sight(), words => size_on(canvas, words))[1]
+  (name, label) = laid_out_in_play(walk, canvas)[1]
   nearest = names(walk).min_by(other => other.site.distance_to(label.room.center))
   expect name.words == "Scrubber" and nearest?.words == "Scrubber"
 }
@@ -84,29 +60,43 @@ fn expect_plain_names(named: [(Name, Label)], canvas: Camera) {
   }
 }
 
-fn expect_plain_names_in_play(walk: Walk, canvas: Camera) {
-  named = laid_out_in_play(walk, canvas.sight(), words => size_on(canvas, words))
-  expect_plain_names(named, canvas)
-  for hold in holds.all(walk.world) {
-    place = walk.world.on_board(hold.position(walk.world))
-    expect named.all(((_, label)) => distance_from(label.room, place) > 1.3)
+// A winning walk, on every so many ticks up to its last order.
+fn moments_of(shift: Shift, ticks_apart: Int) -> List<Walk> {
+  var walk = Walk(shift.mission()), moments = List<Walk>()
+  for (tick, order) in clean_run(shift) {
+    while walk.tick() < tick {
+      if walk.tick() % ticks_apart == 0 { moments.push(walk) }
+      walk.advance()
+    }
+
+    expect walk.obey(order) is none
+  }
+
+  moments
+}
+
+// These square canvases are those of a desktop, a phone and a small phone. On that last one, a wide
+// font can leave a name no room beside its place, and the next test covers that.
+test "all through a winning walk, each name is near its place and clear of every mark" {
+  set_time_limit(2m)
+  side = each(720.0, 385.7, 294.5)
+  canvas = Camera { width: side, height: side }
+  for walk in moments_of(each(Shift.all), 30) {
+    named = laid_out_in_play(walk, canvas, font: :narrow)
+    expect_clear_of_marks(named, walk)
+    expect_plain_names(named, canvas)
+    for (name, label) in named { expect distance_from(label.room, name.site) < 9.0 }
   }
 }
 
 test "on any screen, all through a winning walk, it's plain which place each name belongs to" {
   set_time_limit(2m)
-  shift = each(Shift.all)
-  var walk = Walk(shift.mission())
-  for (tick, order) in clean_run(shift) {
-    while walk.tick() < tick {
-      if walk.tick() % 120 == 0 {
-        for canvas in canvases { expect_plain_names_in_play(walk, canvas) }
-      }
-
-      walk.advance()
+  for walk in moments_of(each(Shift.all), 120) {
+    for canvas in canvases {
+      named = laid_out_in_play(walk, canvas)
+      expect_clear_of_marks(named, walk)
+      expect_plain_names(named, canvas)
     }
-
-    expect walk.obey(order) is none
   }
 }
 
