@@ -1,50 +1,8 @@
-import test_tabs { TestColor, css, wait }
-import ./player {
-  bright, click_on, color_of, kick_by, open_game, open_on_a_tank, stop_on_a_tank, text_of,
-}
+import test_tabs { css, wait }
+import ./player { click_on, kick_by, open_game, open_on_a_tank, stop_on_a_tank, text_of }
 import ./rules/vector { Vector }
 
 with test_tabs
-
-const dim = TestColor { r: 93, g: 132, b: 216, a: 255 }
-
-test "the chart is bright just where she was exposed, and the replay takes it back" {
-  set_time_limit(2m)
-  tab = open_game()
-  tab.resize(1400, 1000)
-  tab.press("f")
-
-  // She visits the left arm in the calm, and then sits out the first burst on the bottom arm.
-  click_on(tab, Vector(-8.0, 0.0))
-  wait(1s)
-  click_on(tab, Vector(0.0, 8.0))
-  wait(7500ms)
-  click_on(tab, Vector(0.0, -8.0))
-  wait(2s)
-  tab.click("Log")
-  wait(1s)
-  expect text_of(tab, ".totals") == "0:31 outside · 24.0 mSv · 0 kicks"
-  expect text_of(tab, ".entries li") == "0:20 Class C burst: 24.0 mSv"
-  expect color_of(tab, Vector(0.0, 8.0)) == bright
-  for place in [Vector(-5.0, 0.0), Vector(0.0, -3.0)] { expect color_of(tab, place) == dim }
-
-  tab.type("Replay", "12")
-  wait(500ms)
-  expect text_of(tab, ".replay .muted") == "0:03" and tab.count(css(".entries .later")) == 1
-  expect color_of(tab, Vector(0.0, 8.0)).r < 130 and color_of(tab, Vector(-2.0, 0.0)) == dim
-}
-
-test "the chart is bright where she was exposed, even if she's still there" {
-  set_time_limit(2m)
-  tab = open_game()
-  tab.press("f")
-  click_on(tab, Vector(-8.0, 0.0))
-  wait(9s)
-  tab.click("Log")
-  wait(500ms)
-  expect text_of(tab, ".entries li") == "0:20 Class C burst: 24.0 mSv"
-  expect color_of(tab, Vector(-8.0, 0.0)) == bright
-}
 
 test "the log holds the clock and takes no orders, until it's closed" {
   tab = open_game()

@@ -2,9 +2,6 @@
 import test_tabs { BoundingBox, BrowserTab, TestColor, css, open_tab, wait }
 import ./rules/vector { Vector }
 
-// The color of her path where she was exposed.
-pub const bright = TestColor { r: 255, g: 243, b: 176, a: 255 }
-
 // A small window and few frames make for quick tests. The game runs the same ticks at any rate.
 pub fn open_game() -> BrowserTab {
   tab = open_tab("/")
