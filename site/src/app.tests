@@ -62,17 +62,6 @@ test "the sound stays off after a reload" {
   expect tab.attribute("Sound", "aria-pressed") == "false"
 }
 
-test "the page fits a phone, whichever way up it's held" {
-  (width, height) = each((360, 680), (844, 390))
-  tab = open_game()
-  tab.resize(width, height)
-  expect not tab.overflows_horizontally(css("html"))
-  for part in ["canvas", ".countdown", ".dose", ".radio", ".tools"] {
-    box = tab.bounding_box(css(part))
-    expect box.y + box.height <= F64(height)
-  }
-}
-
 test "the radio stops telling her to take cover once she has" {
   set_time_limit(2m)
   tab = open_game()
@@ -104,12 +93,4 @@ test "the legend and the help both explain every mark" {
 
   tab.click("How to play")
   expect text_of(tab, ".help .legend li") == legend
-}
-
-test "on a phone, the log opens at its top after the list has been scrolled" {
-  tab = open_game()
-  tab.resize(360, 680)
-  tab.scroll_by(css("aside"), 0.0, 300.0)
-  tab.press("l")
-  expect tab.bounding_box(css(".log")).y >= tab.bounding_box(css("aside")).y
 }

@@ -191,12 +191,3 @@ test "after the all clear, every row is over and the last line still foretells t
   wait(250ms)
   expect text_of(tab, ".change") == "" and tab.count(css(".storm .waiting")) == 0
 }
-
-test "no name or figure is cut off, even on a small screen" {
-  set_time_limit(2m)
-  tab = open_mission("5. The Big One")
-  for (width, height) in [(320, 640), (390, 844), (844, 390), (900, 630), (1280, 800)] {
-    tab.resize(width, height)
-    expect (width, tab.overflows_horizontally(css("aside, .storm td"))) == (width, false)
-  }
-}

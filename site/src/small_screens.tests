@@ -1,6 +1,6 @@
 // What can be seen and read in a small window.
 import test_tabs { BoundingBox, BrowserTab, css, wait }
-import ./player { click_on, color_of, open_mission, picked, row, text_of }
+import ./player { click_on, color_of, open_game, open_mission, picked, row, text_of }
 import ./rules/vector { Vector }
 
 with test_tabs
@@ -67,6 +67,71 @@ test "the radio's words aren't cut off on a small phone that's held sideways" {
   tab = open_mission("5. The Big One")
   tab.resize(568, 270)
   expect is_inside(tab.bounding_box(css(".radio p")), tab.bounding_box(css(".radio")))
+}
+
+test "the page fits a phone, whichever way up it's held" {
+  (width, height) = each((360, 680), (844, 390))
+  tab = open_game()
+  tab.resize(width, height)
+  expect not tab.overflows_horizontally(css("html"))
+  for part in ["canvas", ".countdown", ".dose", ".radio", ".tools"] {
+    box = tab.bounding_box(css(part))
+    expect box.y + box.height <= F64(height)
+  }
+}
+
+test "all six buttons can be seen, read and tapped without scrolling" {
+  set_time_limit(2m)
+  (width, height) = each((390, 844), (320, 568), (844, 390), (900, 630))
+  tab = open_game()
+  tab.resize(width, height)
+  tab.tap("Wait it out")
+  expect text_of(tab, ".countdown") == "21.0 s"
+
+  // That brings up the longest label.
+  tab.tap("Restart")
+  expect text_of(tab, ".tools button")
+    == "Play | Faster | Wait it out | Undo restart | Restart | Log"
+  expect not tab.overflows_horizontally(css("html, .tools, .tools button"))
+  var left = 0.0
+  for box in tab.bounding_boxes(css(".tools button")) {
+    expect left <= box.x + 0.01 and box.x + box.width <= F64(width)
+    expect box.y + box.height <= F64(height) and min(box.width, box.height) >= 38.0
+    left = box.x + box.width
+  }
+}
+
+test "no name or figure is cut off, even on a small screen" {
+  set_time_limit(2m)
+  tab = open_mission("5. The Big One")
+  for (width, height) in [(320, 640), (390, 844), (844, 390), (900, 630), (1280, 800)] {
+    tab.resize(width, height)
+    expect (width, tab.overflows_horizontally(css("aside, .storm td"))) == (width, false)
+  }
+}
+
+test "on a phone, every row can be tapped with the countdown and the station in sight" {
+  set_time_limit(4m)
+  tab = open_mission("5. The Big One")
+  tab.resize(390, 844, pixel_ratio: 2.0)
+  for number in [8, 1, 7, 2, 6, 3, 5, 4] {
+    tab.tap(row(number))
+    expect picked(tab) == if number == 1 { "" } else { "{number}" }
+    (canvas, countdown) = (tab.bounding_box(css("canvas")), tab.bounding_box(css(".countdown")))
+    (panel, tapped) = (tab.bounding_box(css("aside")), tab.bounding_box(row(number)))
+    expect canvas.y >= 0.0 and canvas.y + canvas.height <= panel.y <= countdown.y
+    expect tapped.height >= 40.0 and not tapped.overlaps(countdown)
+  }
+
+  expect not tab.overflows_horizontally(css("html, aside, .storm td"))
+}
+
+test "on a phone, the log opens at its top after the list has been scrolled" {
+  tab = open_game()
+  tab.resize(360, 680)
+  tab.scroll_by(css("aside"), 0.0, 300.0)
+  tab.press("l")
+  expect tab.bounding_box(css(".log")).y >= tab.bounding_box(css("aside")).y
 }
 
 // The smallest windows, some common ones, and both sides of each size at which the layout changes.

@@ -197,24 +197,3 @@ test "How to play explains it, and W does nothing while that's open" {
   tab.click("Close")
   expect text_of(tab, ".countdown") == "20.0 s"
 }
-
-test "all six buttons can be seen, read and tapped without scrolling" {
-  set_time_limit(2m)
-  (width, height) = each((390, 844), (320, 568), (844, 390), (900, 630))
-  tab = open_game()
-  tab.resize(width, height)
-  tab.tap("Wait it out")
-  expect text_of(tab, ".countdown") == "21.0 s"
-
-  // That brings up the longest label.
-  tab.tap("Restart")
-  expect text_of(tab, ".tools button")
-    == "Play | Faster | Wait it out | Undo restart | Restart | Log"
-  expect not tab.overflows_horizontally(css("html, .tools, .tools button"))
-  var left = 0.0
-  for box in tab.bounding_boxes(css(".tools button")) {
-    expect left <= box.x + 0.01 and box.x + box.width <= F64(width)
-    expect box.y + box.height <= F64(height) and min(box.width, box.height) >= 38.0
-    left = box.x + box.width
-  }
-}
