@@ -147,9 +147,11 @@ test "a repair's name can be read beside a bright path, and hides none of it" {
   pair.play_to(1455, ticks_a_second: 180)
   pair.tab.press("l")
   wait(250ms)
-  expect burns.any(burn => burn.distance_to(pair.place_of(antenna) + Vector(0.0, 3.6)) < 2.5)
+  expect burns.any(
+    burn => burn.distance_to(antenna.place(pair.model.world) + Vector(0.0, 3.6)) < 2.5
+  )
   for burn in burns { expect is_bright(color_of(pair.tab, burn)) }
 
   // The whole of "Antenna" is 7.5 m long at this size, and under 6.6 m without a letter.
-  expect unbroken_name(pair.tab, pair.place_of(antenna)) > 7.0
+  expect unbroken_name(pair.tab, antenna.place(pair.model.world)) > 7.0
 }

@@ -20,7 +20,7 @@ fn safe_places(now: Walk, number: Int) -> List<Vector> {
     safe.retain(hold => clearance(played.world.tanks, hold.position(played.world)) < 0.0)
   }
 
-  safe.map(hold => now.world.on_board(hold.position(now.world)))
+  safe.map(hold => hold.place(now.world))
 }
 
 type Mark = dot | diamond | ring | cross
@@ -50,7 +50,7 @@ fn Mark.shows_at(self, tab: BrowserTab, place: Vector) -> Bool {
 
 // This leaves out the holds that she or an aim's arrows hide, and those that lie on each other.
 fn Mark.expect_just_at(self, tab: BrowserTab, now: Walk, expected: [Vector]) {
-  places = holds.all(now.world).map(hold => now.world.on_board(hold.position(now.world)))
+  places = holds.all(now.world).map(hold => hold.place(now.world))
   clear = places.filter(place => {
     place.distance_to(now.her_place()) > 3.0
       and places.count(it => it.distance_to(place) < 1.6) == 1

@@ -3,7 +3,7 @@ import test_tabs { BrowserTab, TestColor, wait }
 import ./player { click_on, color_of, drag_by, open_mission, point_to, text_of }
 import ./rules/astronaut { Order }
 import ./rules/fixtures { clearance, played_to }
-import ./rules/holds { Hold }
+import ./rules/holds
 import ./rules/missions { Shift }
 import ./rules/vector { Vector }
 import ./rules/walk { Walk }
@@ -15,14 +15,10 @@ pub fn open_pair(chosen: Shift) -> Pair {
   Pair { tab: open_mission(wording.title(chosen)), model: Walk(chosen.mission()) }
 }
 
-pub fn Pair.place_of(self, hold: Hold) -> Vector {
-  @model.world.on_board(hold.position(@model.world))
-}
-
 pub fn Pair.give(edit self, order: Order) {
   expect @model.obey(order) is none
   match order {
-    :crawl(hold) => click_on(@tab, @place_of(hold))
+    :crawl(hold) => click_on(@tab, hold.place(@model.world))
     :kick(velocity) => {
       drag_by(@tab, velocity / 0.4)
       @expect_true_verdict(course: "With this kick")
@@ -81,7 +77,7 @@ fn is_green(color: TestColor) -> Bool {
 pub fn Pair.expect_true_greens(self) {
   expect @model.her.is_still() and @model.her.grip is not none
   worst = sit_out_burst(@model).worst_clearances
-  places = holds.all(@model.world).map(hold => @place_of(hold))
+  places = holds.all(@model.world).map(hold => hold.place(@model.world))
   var safe_places = List<Vector>()
   for i, place in places {
     if worst[i] < 0.0 { safe_places.push(place) }

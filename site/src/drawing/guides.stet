@@ -17,8 +17,6 @@ import ./scene { in_suns_frame }
 
 const name_tag_offset = Vector(-4.8, -4.8)
 
-fn place_of(hold: Hold, world: World) -> Vector { world.on_board(hold.position(world)) }
-
 // What a place's name keeps clear of. Every hold has room for its widest mark, whether or not that
 // shows, and so has the caption, so that picking a burst moves no name.
 pub fn taken_by(
@@ -27,7 +25,7 @@ pub fn taken_by(
   sight: Vector,
   size_of: fn(Str) -> Vector,
 ) -> List<Patch> {
-  var taken = holds.all(walk.world).map(hold => Patch.square(place_of(hold, walk.world), 2.7))
+  var taken = holds.all(walk.world).map(hold => Patch.square(hold.place(walk.world), 2.7))
   if walk.tick() == 0 {
     tag = Patch.square(walk.her_place() + name_tag_offset, 5.0)
     taken += [tag, Patch { ..tag, size: size_of("You") }]
@@ -60,7 +58,7 @@ pub fn draw_coming_tanks(pen: Pen, then: World, color: Str) {
 pub fn draw_picked_holds(pen: Pen, safe_holds: [Hold], now: World) {
   diamond = List.filled_by(5, corner => Vector.polar(1.2, F64(corner) * pi / 2.0))
   for hold in safe_holds {
-    center = place_of(hold, now)
+    center = hold.place(now)
     pen.line(diamond.map(corner => center + corner), picked, max(0.22, 1.2 * pen.pixel))
   }
 }
@@ -68,9 +66,9 @@ pub fn draw_picked_holds(pen: Pen, safe_holds: [Hold], now: World) {
 // A hold that a kick gains gets a ring, and one that it loses is crossed out.
 pub fn draw_change(pen: Pen, change: Change, now: World) {
   width = max(0.26, 1.4 * pen.pixel)
-  for hold in change.gained { pen.ring(place_of(hold, now), 0.62, chalk, width) }
+  for hold in change.gained { pen.ring(hold.place(now), 0.62, chalk, width) }
   for hold in change.lost {
-    center = place_of(hold, now)
+    center = hold.place(now)
     for arm in [Vector(0.8, 0.8), Vector(0.8, -0.8)] {
       pen.line([center - arm, center + arm], danger, width)
     }
@@ -103,8 +101,8 @@ pub fn draw_caption(pen: Pen, walk: Walk, lines: [Text]) {
 
 pub fn draw_safe_holds(pen: Pen, shelter: Shelter, now: World) {
   for hold in shelter.safe_holds(now.tick) {
-    pen.disc(place_of(hold, now), 0.8, "rgb(95 240 200 / 0.25)")
-    pen.disc(place_of(hold, now), 0.45, safe)
+    pen.disc(hold.place(now), 0.8, "rgb(95 240 200 / 0.25)")
+    pen.disc(hold.place(now), 0.45, safe)
   }
 }
 
@@ -115,7 +113,7 @@ pub fn draw_name_tag(pen: Pen, place: Vector) {
 }
 
 pub fn draw_route(pen: Pen, walk: Walk) {
-  places = walk.her.route.map(hold => place_of(hold, walk.world))
+  places = walk.her.route.map(hold => hold.place(walk.world))
   goal = places.last() else return
   pen.line(places, "rgb(238 243 255 / 0.4)", 0.5)
   pen.ring(goal, 1.0, chalk, 0.2)
@@ -125,7 +123,7 @@ pub fn draw_route(pen: Pen, walk: Walk) {
 pub fn draw_cursor(pen: Pen, walk: Walk, place: Vector) {
   hold = walk.hold_near(place) else return
   can_reach = walk.her.grip is some(grip) and grip.route_to(walk.world, hold) is not none
-  pen.ring(place_of(hold, walk.world), 1.2, if can_reach { chalk } else { danger }, 0.15)
+  pen.ring(hold.place(walk.world), 1.2, if can_reach { chalk } else { danger }, 0.15)
 }
 
 pub fn draw_flight(pen: Pen, flight: Flight, tick: Int) {

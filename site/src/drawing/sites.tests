@@ -17,7 +17,7 @@ fn laid_out_in_play(walk: Walk, canvas: Camera, font: Font = :wide) -> List<(Nam
 
 // A diamond, which is the widest mark, reaches 1.3 m from its hold.
 fn expect_clear_of_marks(named: [(Name, Label)], walk: Walk) {
-  places = holds.all(walk.world).map(hold => walk.world.on_board(hold.position(walk.world)))
+  places = holds.all(walk.world).map(hold => hold.place(walk.world))
   foot = lookahead.flight(walk)?.path.last()
   for (_, label) in named {
     expect places.all(place => distance_from(label.room, place) > 1.3)

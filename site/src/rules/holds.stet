@@ -35,6 +35,9 @@ pub fn Hold.position(self, world: World) -> Vector {
   }
 }
 
+// Where it is, on board.
+pub fn Hold.place(self, world: World) -> Vector { world.on_board(@position(world)) }
+
 pub fn Hold.neighbors(self, world: World) -> List<Hold> {
   var found = List<Hold>()
   match self {

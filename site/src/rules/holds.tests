@@ -32,6 +32,12 @@ test "a taut tether's knots are evenly spaced" {
   expect Hold.knot(0, 3).position(moored()).distance_to(Vector(10.0, 6.0)) < 1e-9
 }
 
+test "a rung keeps its place on board as the station turns" {
+  turned = World { ..world_with([], ticks_per_turn: 400), tick: 100 }
+  expect Hold.rung(5).position(turned).distance_to(Vector(0.0, -10.0)) < 1e-9
+  expect Hold.rung(5).place(turned).distance_to(Vector(10.0, 0.0)) < 1e-9
+}
+
 test "a direction picks the hold that lies that way" {
   expect Hold.rung(5).neighbor_toward(moored(), Vector(0.0, 1.0)) == Hold.knot(0, 1)
   expect Hold.rung(5).neighbor_toward(moored(), Vector(-1.0, 0.5)) == Hold.rung(4)

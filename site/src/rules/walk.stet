@@ -64,7 +64,7 @@ pub fn Walk.hold_near(self, place: Vector) -> Hold? {
   var nearest: Hold? = none, least_distance = 4.0
   for hold in holds.all(@world) {
     allowance = if goals.has(hold) { 1.2 } else { 0.0 }
-    distance = @world.on_board(hold.position(@world)).distance_to(place) - allowance
+    distance = hold.place(@world).distance_to(place) - allowance
     if distance < least_distance { (nearest, least_distance) = (hold, distance) }
   }
 
