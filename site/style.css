@@ -109,9 +109,9 @@ aside > .forecast:not(.raging) { box-shadow: -0.75rem 0 var(--console), 0.75rem 
 .storm .when.next b { background: var(--safe); color: var(--console) }
 .storm .when[aria-pressed="true"] b { background: var(--picked); color: var(--console) }
 .storm tbody tr:has([aria-pressed="true"]) { --row-background: #33214d }
-.storm .places { color: var(--work); font-size: 0.75rem }
-.storm :is(.place, .change) { white-space: nowrap }
-.storm :is(.place, .change):not(:last-child) { margin-right: 0.3rem }
+.storm .sites { color: var(--work); font-size: 0.75rem }
+.storm :is(.site, .change) { white-space: nowrap }
+.storm :is(.site, .change):not(:last-child) { margin-right: 0.3rem }
 .storm .change { color: var(--muted-foreground); font-size: 0.82rem }
 .storm .gained { color: var(--chalk); font-weight: 700; text-decoration: none }
 .storm .lost { color: var(--harm) }
@@ -165,7 +165,7 @@ dialog { width: 38rem; max-width: calc(100vw - 1.5rem); border: 1px solid var(--
 .legend { display: grid; gap: 0.35rem; margin: 0; padding: 0.9rem 0 0; border-top: 1px solid var(--rule); color: var(--muted-foreground); font-size: 0.8rem }
 .legend li { display: flex; align-items: center; gap: 0.6rem; margin: 0 }
 .legend li::before { flex: none; box-sizing: border-box; width: 1.2rem; height: 0.7rem; font-size: 1rem; font-weight: 700; line-height: 0.7rem; text-align: center; content: "" }
-.legend :is(.mark-shelter, .mark-picked, .mark-gained, .mark-goal)::before { width: 0.7rem; margin-inline: 0.25rem; border-radius: 1rem }
+.legend :is(.mark-shelter, .mark-picked, .mark-gained, .mark-site)::before { width: 0.7rem; margin-inline: 0.25rem; border-radius: 1rem }
 .legend .mark-flare::before { background: var(--harm) }
 .legend .mark-shadow::before { outline: 1px solid #66739a; background: black }
 .legend .mark-shelter::before { background: var(--safe) }
@@ -178,7 +178,7 @@ dialog { width: 38rem; max-width: calc(100vw - 1.5rem); border: 1px solid var(--
 .legend .mark-flight::before { height: 0; border-top: 2px dashed var(--chalk) }
 .legend .mark-landing::before { width: 0.7rem; height: 1rem; margin-inline: 0.25rem; background: linear-gradient(90deg, var(--chalk) 2px, var(--suit) 0); clip-path: polygon(0 0, 2px 0, 100% 30%, 2px 60%, 2px 100%, 0 100%) }
 .legend .mark-route::before { height: 0.25rem; border-radius: 1rem; background: #eef3ff66 }
-.legend .mark-goal::before { border: 2px solid var(--work) }
+.legend .mark-site::before { border: 2px solid var(--work) }
 .legend .mark-name::before { height: 0; border-top: 1px solid var(--work); rotate: -30deg }
 .legend .mark-burn::before { height: 0.25rem; border-radius: 1rem; background: #fff3b0 }
 .help .legend { margin-bottom: 1rem }

@@ -26,7 +26,7 @@ pub fn during(walk: Walk, shelter: Shelter?) -> Str {
     return "She's on her way. Green handholds will be safe in the next burst."
   }
 
-  can_crawl = walk.goals().any(goal => grip.route_to(walk.world, goal) is not none)
+  can_crawl = walk.sites_due().any(site => grip.route_to(walk.world, site.hold) is not none)
   next_move(can_crawl, walk.her.held_tank() is not none, walk.is_repaired())
 }
 

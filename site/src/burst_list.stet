@@ -4,7 +4,6 @@ import extra/data_table
 import ./foresight
 import ./game
 import ./pointer
-import ./rules/briefing
 import ./wording
 
 // A row's cells read the rest for themselves, so that the table isn't rebuilt as the clock runs.
@@ -60,9 +59,9 @@ view Title(index: Int) {
 
 view Shade(index: Int) {
   live report = foresight.reports.get(index)
-  live places = briefing.places(game.walk)
+  live sites = game.walk.sites().filter(site => site.status != :fixed)
 
-  <span class="places">
+  <span class="sites">
     if @report is some(:foretold(prospect, change)) {
       if change is some(cost) {
         <span class="change">
@@ -70,13 +69,13 @@ view Shade(index: Int) {
           <b class.lost={not cost.lost.is_empty()}>"−{cost.lost.size}"</b>
         </span>" "
       }
-      for place in @places key place.name {
-        if change?.gained.has(place.hold) == true {
-          <ins class="place gained">"+{place.name}"</ins>" "
-        } else if change?.lost.has(place.hold) == true {
-          <del class="place lost">"−{place.name}"</del>" "
-        } else if prospect.safe.has(place.hold) {
-          <span class="place">{place.name}</span>" "
+      for site in @sites key site.name {
+        if change?.gained.has(site.hold) == true {
+          <ins class="site gained">"+{site.name}"</ins>" "
+        } else if change?.lost.has(site.hold) == true {
+          <del class="site lost">"−{site.name}"</del>" "
+        } else if prospect.safe.has(site.hold) {
+          <span class="site">{site.name}</span>" "
         }
       }
     }

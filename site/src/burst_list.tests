@@ -13,7 +13,7 @@ fn doses(tab: BrowserTab) -> Text { text_of(tab, ".storm .cost").replace(" mSv",
 fn named(tab: BrowserTab) -> Text {
   var found = List<Text>()
   for number in 1..=tab.count(css(".storm tbody tr")) {
-    names = tab.texts(css(".storm tbody tr:nth-child({number}) .place"))
+    names = tab.texts(css(".storm tbody tr:nth-child({number}) .site"))
     if not names.is_empty() { found.push("{number}: {names.join(" ")}") }
   }
 
@@ -168,7 +168,7 @@ test "the later rows never show an older aim's figures" {
 }
 
 // She's scrambling for the kick of the aim above, so lowering this aim would leave that one.
-test "an aim is measured against a kick that's already ordered, and names a place that it loses" {
+test "an aim is measured against a kick that's already ordered, and names a site that it loses" {
   set_time_limit(2m)
   tab = stop_on_a_tank()
   aim_for_the_airlock(tab)

@@ -59,7 +59,7 @@ table Mark | meaning: Str {
   flight   | "A dashed line is her flight, in red if she won't land."
   landing  | "An orange flag stands where she'll land."
   route    | "A pale line is her route. A wide ring is where a click would send her, in red if she can't go."
-  goal     | "Yellow marks a repair, and then the airlock."
+  site     | "Yellow marks a repair, and then the airlock."
   name     | "A thin line joins a name to its place, if there's no room beside that."
   burn     | "Her trail is bright where she was exposed."
 }

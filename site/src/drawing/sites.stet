@@ -1,39 +1,48 @@
-// The places that she has to get to: the repairs, and then the airlock.
+// The airlock and the repairs, and their names.
 import math { pi, tau }
 import ../rules/vector { Vector }
-import ../rules/walk { Walk }
+import ../rules/walk { Site, Status, Walk }
 import ./dial
 import ./layout { Label, Patch }
 import ./pen { Pen, safe, work }
 
-pub type Name { words: Text, site: Vector, color: Text }
+table color_of(status: Status) -> Str {
+  :shut  => "#8fa3d4"
+  :due   => work
+  :fixed => safe
+}
 
 pub fn draw(pen: Pen, walk: Walk) {
-  rungs = walk.world.station.rungs
-  draw_airlock(pen, rungs[walk.mission.airlock], walk.is_repaired())
-  for index, repair in walk.mission.repairs {
-    place = rungs[repair.rung]
-    draw_repair(pen, place, 1.0 - F64(walk.work_left[index]) / F64(repair.ticks))
-    if walk.repair_in_hand() == index { draw_sparks(pen, place, walk.tick()) }
+  for site in walk.sites() {
+    index = site.repair else {
+      draw_airlock(pen, site)
+      continue
+    }
+
+    work_needed = walk.mission.repairs[index].ticks
+    draw_repair(pen, site.place, 1.0 - F64(walk.work_left[index]) / F64(work_needed))
+    if walk.repair_in_hand() == index { draw_sparks(pen, site.place, walk.tick()) }
   }
 }
 
-pub fn names_clear_of(pen: Pen, walk: Walk, take taken: List<Patch>) -> List<(Name, Label)> {
+pub fn names_clear_of(pen: Pen, walk: Walk, take taken: List<Patch>) -> List<(Site, Label)> {
   laid_out(walk, taken, pen.sight, words => pen.label_size(words))
 }
 
-pub fn draw_names(pen: Pen, named: [(Name, Label)]) {
-  for (name, label) in named { pen.label(name.words, label.room.center, name.color) }
+pub fn draw_names(pen: Pen, named: [(Site, Label)]) {
+  for (site, label) in named {
+    pen.label(site.name, label.room.center, color_of(site.status))
+  }
 }
 
 // Each goes from a name that needs one to the rim of its site, over a dark outline.
-pub fn draw_lines(pen: Pen, named: [(Name, Label)]) {
-  for (name, label) in named {
+pub fn draw_lines(pen: Pen, named: [(Site, Label)]) {
+  for (site, label) in named {
     if not label.is_joined { continue }
-    end = label.room.edge_toward(name.site)
-    ends = [name.site + (end - name.site).unit() * 2.1, end]
+    end = label.room.edge_toward(site.place)
+    ends = [site.place + (end - site.place).unit() * 2.1, end]
     pen.line(ends, "rgb(4 6 14 / 0.4)", 2.5 * pen.pixel)
-    pen.line(ends, name.color, 1.2 * pen.pixel)
+    pen.line(ends, color_of(site.status), 1.2 * pen.pixel)
   }
 }
 
@@ -44,15 +53,15 @@ fn laid_out(
   take taken: List<Patch>,
   sight: Vector,
   size_of: fn(Str) -> Vector,
-) -> List<(Name, Label)> {
-  all_names = names(walk)
-  taken += all_names.map(name => Patch.square(name.site, 4.6))
+) -> List<(Site, Label)> {
+  sites = walk.sites()
+  taken += sites.map(site => Patch.square(site.place, 4.6))
   taken += dial.taken_by(walk, size_of) + out_of(sight)
-  all_names.map(name => {
-    other_sites = all_names.filter(other => other != name).map(other => other.site)
-    label = layout.room_beside(name.site, size_of(name.words), taken, other_sites)
+  sites.map(site => {
+    other_sites = sites.filter(other => other != site).map(other => other.place)
+    label = layout.room_beside(site.place, size_of(site.name), taken, other_sites)
     taken.push(label.room)
-    (name, label)
+    (site, label)
   })
 }
 
@@ -63,30 +72,13 @@ fn out_of(sight: Vector) -> List<Patch> {
   })
 }
 
-fn names(walk: Walk) -> List<Name> {
-  rungs = walk.world.station.rungs
-  airlock = rungs[walk.mission.airlock]
-  var found: List<Name> = [
-    Name { words: "Airlock", site: airlock, color: airlock_color(walk.is_repaired()) },
-  ]
-  for index, repair in walk.mission.repairs {
-    color = if walk.work_left[index] == 0 { safe } else { work }
-    found.push(Name { words: repair.name, site: rungs[repair.rung], color })
-  }
-
-  found
-}
-
-fn airlock_color(is_open: Bool) -> Str {
-  if is_open { work } else { "#8fa3d4" }
-}
-
-fn draw_airlock(pen: Pen, place: Vector, is_open: Bool) {
-  if is_open { pen.glow(place, 7.0, "255 201 77", 0.6) }
+fn draw_airlock(pen: Pen, airlock: Site) {
+  place = airlock.place
+  if airlock.status == :due { pen.glow(place, 7.0, "255 201 77", 0.6) }
   for radius in [1.6, 2.3] {
     hatch =
       List.filled_by(9, corner => place + Vector.polar(radius, (F64(corner) + 0.5) * tau / 8.0))
-    pen.line(hatch, airlock_color(is_open), radius / 10.0)
+    pen.line(hatch, color_of(airlock.status), radius / 10.0)
   }
 }
 

@@ -9,14 +9,14 @@ import ./guides
 import ./layout { Font, canvases, distance_from, size_on }
 import ./trail
 
-fn laid_out_in_play(walk: Walk, canvas: Camera, font: Font = :wide) -> List<(Name, Label)> {
+fn laid_out_in_play(walk: Walk, canvas: Camera, font: Font = :wide) -> List<(Site, Label)> {
   flight = lookahead.flight(walk)
   taken = guides.taken_by(walk, flight, canvas.sight(), words => size_on(canvas, words, font))
   laid_out(walk, taken, canvas.sight(), words => size_on(canvas, words, font))
 }
 
 // A diamond, which is the widest mark, reaches 1.3 m from its hold.
-fn expect_clear_of_marks(named: [(Name, Label)], walk: Walk) {
+fn expect_clear_of_marks(named: [(Site, Label)], walk: Walk) {
   places = holds.all(walk.world).map(hold => hold.place(walk.world))
   foot = lookahead.flight(walk)?.path.last()
   for (_, label) in named {
@@ -31,30 +31,30 @@ fn expect_clear_of_marks(named: [(Name, Label)], walk: Walk) {
 
 test "Scrubber is nearest to its own repair, in The Big One in a window of 667 by 331" {
   (walk, canvas) = (Walk(Shift.big_one.mission()), Camera { width: 379.0, height: 267.0 })
-  (name, label) = laid_out_in_play(walk, canvas)[1]
-  nearest = names(walk).min_by(other => other.site.distance_to(label.room.center))
-  expect name.words == "Scrubber" and nearest?.words == "Scrubber"
+  (site, label) = laid_out_in_play(walk, canvas)[1]
+  nearest = walk.sites().min_by(other => other.place.distance_to(label.room.center))
+  expect site.name == "Scrubber" and nearest?.name == "Scrubber"
 }
 
-// A name with no line has to be near its place, and nearest to it by its middle and by its edge. A
-// line has to be long enough to see, and to touch no other name or place.
-fn expect_plain_names(named: [(Name, Label)], canvas: Camera) {
-  for (name, label) in named {
+// A name with no line has to be near its site, and nearest to it by its middle and by its edge. A
+// line has to be long enough to see, and to touch no other name or site.
+fn expect_plain_names(named: [(Site, Label)], canvas: Camera) {
+  for (site, label) in named {
     room = label.room
     expect 2.0 * room.center.x.abs() + room.size.x <= canvas.sight().x
     expect 2.0 * room.center.y.abs() + room.size.y <= canvas.sight().y
-    line = room.edge_toward(name.site) - name.site
-    expect if label.is_joined { line.length() > 5.0 } else { distance_from(room, name.site) < 9.0 }
+    line = room.edge_toward(site.place) - site.place
+    expect if label.is_joined { line.length() > 5.0 } else { distance_from(room, site.place) < 9.0 }
     for (other, its) in named {
-      if other == name { continue }
+      if other == site { continue }
       if label.is_joined {
-        points = List.filled_by(21, step => name.site + line * (F64(step) / 20.0))
+        points = List.filled_by(21, step => site.place + line * (F64(step) / 20.0))
         expect points.all(
-          at => distance_from(its.room, at) > 0.0 and at.distance_to(other.site) > 3.0
+          at => distance_from(its.room, at) > 0.0 and at.distance_to(other.place) > 3.0
         )
       } else {
-        expect room.center.distance_to(name.site) < room.center.distance_to(other.site)
-        expect distance_from(room, name.site) < distance_from(room, other.site)
+        expect room.center.distance_to(site.place) < room.center.distance_to(other.place)
+        expect distance_from(room, site.place) < distance_from(room, other.place)
       }
     }
   }
@@ -76,8 +76,8 @@ fn moments_of(shift: Shift, ticks_apart: Int) -> List<Walk> {
 }
 
 // These square canvases are those of a desktop, a phone and a small phone. On that last one, a wide
-// font can leave a name no room beside its place, and the next test covers that.
-test "all through a winning walk, each name is near its place and clear of every mark" {
+// font can leave a name no room beside its site, and the next test covers that.
+test "all through a winning walk, each name is near its site and clear of every mark" {
   set_time_limit(2m)
   side = each(720.0, 385.7, 294.5)
   canvas = Camera { width: side, height: side }
@@ -85,11 +85,11 @@ test "all through a winning walk, each name is near its place and clear of every
     named = laid_out_in_play(walk, canvas, font: :narrow)
     expect_clear_of_marks(named, walk)
     expect_plain_names(named, canvas)
-    for (name, label) in named { expect distance_from(label.room, name.site) < 9.0 }
+    for (site, label) in named { expect distance_from(label.room, site.place) < 9.0 }
   }
 }
 
-test "on any screen, all through a winning walk, it's plain which place each name belongs to" {
+test "on any screen, all through a winning walk, it's plain which site each name belongs to" {
   set_time_limit(2m)
   for walk in moments_of(each(Shift.all), 120) {
     for canvas in canvases {

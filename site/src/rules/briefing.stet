@@ -12,21 +12,6 @@ pub data Change { gained: List<Hold>, lost: List<Hold> }
 // It only has a change while a kick is being aimed.
 pub type Report = over(dose: Int) | waiting | foretold(Prospect, Change?)
 
-// The airlock, or a repair.
-pub data Place { name: Text, hold: Hold }
-
-// The places that she still has a use for.
-pub fn places(walk: Walk) -> List<Place> {
-  var found: List<Place> = [Place { name: "Airlock", hold: :rung(walk.mission.airlock) }]
-  for index, repair in walk.mission.repairs {
-    if walk.work_left[index] > 0 {
-      found.push(Place { name: repair.name, hold: :rung(repair.rung) })
-    }
-  }
-
-  found
-}
-
 // The present or next burst goes by its shelter, which was found from the walk `from`. A later one
 // goes by the storm, and waits until there is one.
 pub fn report(burst: Burst, book: Logbook, from: Walk, shelter: Shelter?, storm: Storm?) -> Report {

@@ -2,13 +2,6 @@ import ./fixtures { practice }
 import ./lookahead { shelter }
 import ./storm { foretell }
 
-test "a repair is only a place to name until it's finished" {
-  var played = Walk(practice()).ordered(:crawl(:rung(2)))
-  expect places(played).map(place => place.name) == ["Airlock", "Valve"]
-  for _ in 0..200 { played.advance() }
-  expect places(played) == [Place { name: "Airlock", hold: :rung(0) }]
-}
-
 // The first burst costs 4.5 mSv, and the second ends her walk. The look ahead may be an old one.
 test "a burst's dose reads the same before it, on each tick of it and after it" {
   var book = Logbook(practice()), from = book.walk

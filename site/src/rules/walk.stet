@@ -22,6 +22,19 @@ pub fn Mission.air(self) -> Int { @start.station.ticks_per_turn }
 
 pub type Ending = home | overdosed | lost | out_of_air
 
+// A site is somewhere that she has to get to: the airlock, or a repair. A place is any point.
+pub data Site {
+  name: Text,
+  hold: Hold,
+  place: Vector,
+  status: Status,
+  // Which of the mission's repairs it is. It's none for the airlock.
+  repair: Int? = none,
+}
+
+// A repair is due until it's fixed, and the airlock is shut until they all are.
+pub type Status = shut | due | fixed
+
 pub type Walk {
   pub readonly mission: Frozen<Mission>,
   pub readonly world: World,
@@ -47,23 +60,39 @@ pub fn Walk.is_repaired(self) -> Bool { @work_left.all(left => left == 0) }
 // Where she is, on board.
 pub fn Walk.her_place(self) -> Vector { @world.on_board(@her.body.position) }
 
-// Where she still has to go: to the unfinished repairs, or else home.
-pub fn Walk.goals(self) -> List<Hold> {
-  if @is_repaired() { return [:rung(@mission.airlock)] }
-  var found = List<Hold>()
+// The airlock, and then each repair.
+pub fn Walk.sites(self) -> List<Site> {
+  rungs = @world.station.rungs
+  airlock = Site {
+    name: "Airlock",
+    hold: :rung(@mission.airlock),
+    place: rungs[@mission.airlock],
+    status: if @is_repaired() { :due } else { :shut },
+  }
+
+  var found: List<Site> = [airlock]
   for index, repair in @mission.repairs {
-    if @work_left[index] > 0 { found.push(:rung(repair.rung)) }
+    found.push(Site {
+      name: repair.name,
+      hold: :rung(repair.rung),
+      place: rungs[repair.rung],
+      status: if @work_left[index] > 0 { :due } else { :fixed },
+      repair: index,
+    })
   }
 
   found
 }
 
-// The hold that someone means by pointing at a place on board. A goal is easier to hit.
+// Where she has to go next: to an unfinished repair, or else home.
+pub fn Walk.sites_due(self) -> List<Site> { @sites().filter(site => site.status == :due) }
+
+// The hold that someone means by pointing at a place on board. A site that's due is easier to hit.
 pub fn Walk.hold_near(self, place: Vector) -> Hold? {
-  goals = @goals()
+  due = @sites_due().map(site => site.hold)
   var nearest: Hold? = none, least_distance = 4.0
   for hold in holds.all(@world) {
-    allowance = if goals.has(hold) { 1.2 } else { 0.0 }
+    allowance = if due.has(hold) { 1.2 } else { 0.0 }
     distance = hold.place(@world).distance_to(place) - allowance
     if distance < least_distance { (nearest, least_distance) = (hold, distance) }
   }

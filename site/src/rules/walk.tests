@@ -43,6 +43,18 @@ test "a repair keeps its progress, and the airlock opens only when it's done" {
   expect walk.ending() == :home
 }
 
+test "a repair is due until it's fixed, and then the airlock is" {
+  var walk = Walk(practice()).ordered(:crawl(:rung(2)))
+  expect walk.sites() == [
+    Site { name: "Airlock", hold: :rung(0), place: Vector {}, status: :shut },
+    Site { name: "Valve", hold: :rung(2), place: Vector(4.0, 0.0), status: :due, repair: 0 },
+  ]
+
+  walk = played_to(walk, 200)
+  expect walk.sites().map(site => site.status) == [Status.due, :fixed]
+  expect walk.sites_due().map(site => (site.name, site.hold)) == [("Airlock", Hold.rung(0))]
+}
+
 test "a kick at nothing loses her" {
   var walk = Walk(practice())
   walk.carry_out(:crawl(:handle(0, 1)))
