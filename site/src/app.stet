@@ -10,8 +10,8 @@ import ./game
 import ./help { Legend }
 import ./instruments { ForecastCard, Radio, Repairs, Vitals }
 import ./keyboard
+import ./mission_list { Medals }
 import ./mission_log { MissionLog }
-import ./picker { Medals }
 import ./pointer
 import ./progress
 import ./sound
@@ -23,7 +23,7 @@ import ./wording
 claim never uses game.give except [commands.run, keyboard.press, pointer.release, game.advance]
 
 // Every way of starting over also calls off a press on the station.
-claim never uses game.start except [commands.start_over]
+claim never uses game.start_over except [commands.start_over]
 
 view Page() {
   <main
@@ -70,7 +70,7 @@ view Panel() {
   <aside key={game.shows_log}>
     <hgroup>
       <h2>{wording.title(game.shift)}</h2>
-      <p class="briefing">{game.shift.briefing}</p>
+      <p>{game.shift.blurb}</p>
     </hgroup>
     if game.shows_log {
       <MissionLog/>

@@ -12,7 +12,7 @@ pub table Command | label: Str                     | keys: Str {
   pause           | "Pause or play"                | "p"
   hurry           | "Fast forward"                 | "f"
   wait_out        | "Jump to the end of the burst" | "w"
-  rewind          | "Undo a kick or a restart"     | "z"
+  undo            | "Undo a kick or a restart"     | "z"
   restart         | "Start over"                   | "r"
   log             | "Mission log"                  | "l"
 }
@@ -27,7 +27,7 @@ fn is_enabled(command: Command) -> Bool {
     :pause => not game.shows_log
     :hurry | :log => game.ending is none
     :wait_out => game.can_wait_out
-    :rewind => game.can_rewind
+    :undo => game.can_undo
     :kick | :cancel | :restart => true
   }
 }
@@ -40,7 +40,7 @@ pub fn run(command: Command) {
     :pause => game.toggle_pause()
     :hurry => game.toggle_hurry()
     :wait_out => game.wait_out()
-    :rewind => game.rewind()
+    :undo => game.undo()
     :log => game.toggle_log()
     :restart => start_over(game.shift)
   }
@@ -52,13 +52,13 @@ pub fn run(command: Command) {
 // A press on the old walk's station mustn't end as an order in the new one, or Z would have nothing
 // to bring back.
 pub fn start_over(shift: Shift) {
-  game.start(shift)
+  game.start_over(shift)
   pointer.cancel()
 }
 
 // A second click on these would skip another burst, or go on to take back a kick.
 fn click(command: Command, event: PointerEvent) {
-  if command == :wait_out or (command == :rewind and game.can_undo_restart) {
+  if command == :wait_out or (command == :undo and game.can_undo_restart) {
     double_click.act_once(event)
   }
 
@@ -81,7 +81,7 @@ pub view Toolbar() {
     >
       <Icon name={icons.skip_forward}/>"Wait it out"
     </Tool>
-    <Tool command={:rewind}>
+    <Tool command={:undo}>
       <Icon name={icons.undo_2}/>
       if game.can_undo_restart { "Undo restart" } else { "Undo kick" }
     </Tool>

@@ -81,7 +81,7 @@ fn shown_after(commands: [Command], is_over: Bool, uses_keys: Bool) -> List<Text
     }
 
     // Any sooner, another click on these two would be part of a double click.
-    wait(if command is :wait_out | :rewind { 750ms } else { 250ms })
+    wait(if command is :wait_out | :undo { 750ms } else { 250ms })
     shown.push(text_of(tab, "aside, .radio, .tools") + text_of(tab, ".tools [aria-pressed=true]"))
   }
 
@@ -95,7 +95,7 @@ test "a key does just what its button does, and nothing when that's disabled" {
 
   // Every button is tried as the walk stands, and then in a drawn order.
   var dice = random.new(each(1, 2))
-  buttons: List<Command> = [:log, :pause, :hurry, :wait_out, :rewind, :restart]
+  buttons: List<Command> = [:log, :pause, :hurry, :wait_out, :undo, :restart]
   commands = buttons + List.filled_by(20, _ => buttons[dice.below(buttons.size)])
   by_buttons = shown_after(commands, is_over, false)
   for index, shown in shown_after(commands, is_over, true) { expect shown == by_buttons[index] }

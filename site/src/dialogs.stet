@@ -5,7 +5,7 @@ import ./commands
 import ./double_click
 import ./game
 import ./help { Help }
-import ./picker { MissionList }
+import ./mission_list { MissionList }
 
 pub table Topic | title: Str {
   missions      | "Missions"
@@ -38,7 +38,7 @@ pub view OpenDialog() {
     match shown {
       :help => <Help/>
       :missions => <MissionList
-        on.pick={
+        on.choose={
           commands.start_over(value)
           @topic = none
         }

@@ -59,7 +59,7 @@ pub live replayed = if @replay_position is some(position) and position < @book.s
 }
 
 pub live can_wait_out = not @shows_log and @session.awaited() is not none
-pub live can_rewind = @session.can_undo()
+pub live can_undo = @session.can_undo()
 pub live can_undo_restart = @session.can_undo_restart()
 
 pub live aimed_kick: Vector? = if @aim is some(aim) and aim.length() >= shortest_aim {
@@ -89,12 +89,12 @@ pub fn pick(burst: Burst) {
   if not @shows_log { @session.pick(burst) }
 }
 
-pub fn start(chosen: Shift) {
+pub fn start_over(chosen: Shift) {
   @session.start_over(chosen)
   take_up_walk()
 }
 
-pub fn rewind() {
+pub fn undo() {
   @session.undo()
   take_up_walk()
 }

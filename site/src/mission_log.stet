@@ -1,7 +1,7 @@
 // The mission log's panel. Its chart is on the canvas.
 import ./commands
 import ./game
-import ./picker { Medals }
+import ./mission_list { Medals }
 import ./rules/logbook { Entry, Logbook }
 import ./rules/medals { Score }
 import ./rules/missions { Shift }

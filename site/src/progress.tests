@@ -59,7 +59,7 @@ test "damaged progress is ignored" {
   expect text_of(tab, "aside h2") == "1. First Push"
 }
 
-test "the list of missions pauses the walk, and starts the one that's picked" {
+test "the list of missions pauses the walk, and starts the one that's chosen" {
   tab = open_game()
   click_on(tab, Vector(0.0, 8.0))
   wait(1s)

@@ -37,7 +37,7 @@ test "Z brings back the walk that was left, with its log and its kick still to t
   expect text_of(tab, ".countdown") == "12.0 s" and is_on_a_tank(tab)
 }
 
-test "picking any mission can be undone, even after a click that was refused" {
+test "choosing any mission can be undone, even after a click that was refused" {
   set_time_limit(2m)
   tab = open_on_a_tank()
   choose_mission(tab, each("1. First Push", "2. The Broken Wheel"))

@@ -3,7 +3,7 @@ import ./blueprint { Blueprint, Job, Mooring, arc, at, burst }
 import ./vector { Vector }
 import ./walk { Mission }
 
-pub table Shift | title: Str         | briefing: Str {
+pub table Shift | title: Str         | blurb: Str {
   first_push    | "First Push"       | "The antenna is out, and the spoke that led to it is gone."
   broken_wheel  | "The Broken Wheel" | "The rim is in three pieces, and two of them need work."
   long_weld     | "The Long Weld"    | "One long job at the far end. Kick a shadow over it."

@@ -10,13 +10,15 @@ import ./rules/missions { Shift }
 import ./rules/ticks
 import ./wording
 
-pub view MissionList(on.pick: Shift) {
+pub view MissionList(on.choose: Shift) {
   <ul class="missions">
-    for shift in Shift.all { <MissionCard shift={shift} on.pick={on.pick(shift)}/> }
+    for shift in Shift.all {
+      <MissionCard shift={shift} on.choose={on.choose(shift)}/>
+    }
   </ul>
 }
 
-view MissionCard(shift: Shift, on.pick) {
+view MissionCard(shift: Shift, on.choose) {
   live mission = shift.mission()
   live best = progress.best(shift)
 
@@ -29,14 +31,14 @@ view MissionCard(shift: Shift, on.pick) {
   <li>
     <canvas aria-hidden="true" on.mount={await paint(element)}></canvas>
     <div>
-      <button class="plain" autofocus={shift == game.shift} on.click={on.pick()}>
+      <button class="plain" autofocus={shift == game.shift} on.click={on.choose()}>
         {wording.title(shift)}
       </button>
       <p class="muted">
         if @best is some(best) {
           "Best time {ticks.as_clock(best.ticks)} · least dose {wording.dose(best.dose)}"
         } else {
-          {shift.briefing}
+          {shift.blurb}
         }
       </p>
       <Medals score={@best} par={@mission.par}/>
