@@ -3,6 +3,7 @@ import icons { Icon }
 import widgets/toasts
 import widgets/tooltips
 import ./burst_list { BurstList }
+import ./clock
 import ./commands { Toolbar }
 import ./dialogs { OpenDialog }
 import ./double_click
@@ -20,7 +21,7 @@ import ./wording
 
 // An order starts the clock, so one only comes from a command, a key going down, a click or a drag
 // on the station, or a held key while the clock is already running.
-claim never uses game.give except [commands.run, keyboard.press, pointer.release, game.advance]
+claim never uses game.give except [commands.run, keyboard.press, pointer.release, clock.run_tick]
 
 // Every way of starting over also calls off a press on the station.
 claim never uses game.start_over except [commands.start_over]
@@ -67,12 +68,12 @@ view Masthead() {
 
 view Panel() {
   // The key starts the log at its top, however far the list of bursts was scrolled.
-  <aside key={game.shows_log}>
+  <aside key={mission_log.is_showing}>
     <hgroup>
       <h2>{wording.title(game.shift)}</h2>
       <p>{game.shift.blurb}</p>
     </hgroup>
-    if game.shows_log {
+    if mission_log.is_showing {
       <MissionLog/>
     } else {
       <ForecastCard/>

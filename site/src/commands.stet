@@ -1,8 +1,11 @@
 // What the toolbar's buttons and the keyboard's shortcuts do.
 import icons { Icon }
 import widgets/shortcuts
+import ./aim
+import ./clock
 import ./double_click
 import ./game
+import ./mission_log
 import ./pointer
 import ./rules/missions { Shift }
 
@@ -24,7 +27,7 @@ pub fn all() -> List<shortcuts.Command<Command>> {
 // This goes for a command's button and its key alike.
 fn is_enabled(command: Command) -> Bool {
   match command {
-    :pause => not game.shows_log
+    :pause => not mission_log.is_showing
     :hurry | :log => game.ending is none
     :wait_out => game.can_wait_out
     :undo => game.can_undo
@@ -35,18 +38,18 @@ fn is_enabled(command: Command) -> Bool {
 pub fn run(command: Command) {
   if not is_enabled(command) { return }
   match command {
-    :kick => game.aim_or_kick()
-    :cancel => game.lower_aim()
-    :pause => game.toggle_pause()
-    :hurry => game.toggle_hurry()
+    :kick => aim.raise_or_kick()
+    :cancel => aim.lower()
+    :pause => clock.toggle_pause()
+    :hurry => clock.toggle_hurry()
     :wait_out => game.wait_out()
     :undo => game.undo()
-    :log => game.toggle_log()
+    :log => mission_log.toggle()
     :restart => start_over(game.shift)
   }
 
   // If that ended an aim, then the drag that began it mustn't go on to kick.
-  if game.aim is none { pointer.cancel() }
+  if not aim.is_raised { pointer.cancel() }
 }
 
 // A press on the old walk's station mustn't end as an order in the new one, or Z would have nothing
@@ -68,10 +71,10 @@ fn click(command: Command, event: PointerEvent) {
 pub view Toolbar() {
   <footer class="tools">
     <Tool command={:pause}>
-      <Icon name={if game.is_paused { icons.play } else { icons.pause }}/>
-      if game.is_paused { "Play" } else { "Pause" }
+      <Icon name={if clock.is_paused { icons.play } else { icons.pause }}/>
+      if clock.is_paused { "Play" } else { "Pause" }
     </Tool>
-    <Tool command={:hurry} aria-pressed={game.is_hurried}>
+    <Tool command={:hurry} aria-pressed={clock.is_hurried}>
       <Icon name={icons.fast_forward}/>"Faster"
     </Tool>
     // A browser makes no click of a second finger's tap, and the first may be holding an aim.
@@ -86,7 +89,7 @@ pub view Toolbar() {
       if game.can_undo_restart { "Undo restart" } else { "Undo kick" }
     </Tool>
     <Tool command={:restart}><Icon name={icons.rotate_ccw}/>"Restart"</Tool>
-    <Tool command={:log} aria-pressed={game.shows_log}>
+    <Tool command={:log} aria-pressed={mission_log.is_showing}>
       <Icon name={icons.route}/>"Log"
     </Tool>
   </footer>

@@ -1,9 +1,9 @@
 // What opens over the game. The walk is paused meanwhile.
 import icons { Icon }
 import widgets/dialog
+import ./clock
 import ./commands
 import ./double_click
-import ./game
 import ./help { Help }
 import ./mission_list { MissionList }
 
@@ -16,7 +16,7 @@ var topic: Topic? = none
 pub live is_open = @topic is not none
 
 pub fn open(chosen: Topic) {
-  game.pause()
+  clock.interrupt()
   @topic = chosen
 }
 

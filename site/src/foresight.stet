@@ -1,5 +1,6 @@
 // Foretells the whole storm, in a worker, so that aiming and play never wait for it.
 import worker
+import ./aim
 import ./game
 import ./rules/briefing { Report }
 import ./rules/forecast { Burst }
@@ -10,13 +11,13 @@ import ./rules/walk { Walk }
 var storms = List<Storm>()
 
 live unaimed_storm = storm_from(game.course)
-live storm = if game.aimed_walk is some(aimed) { storm_from(aimed) } else { @unaimed_storm }
+live storm = if aim.kicked_walk is some(aimed) { storm_from(aimed) } else { @unaimed_storm }
 
 // The walk to foretell from next. An aim needs both storms, to compare them.
 live wanted: Walk? = if @unaimed_storm is none {
   game.course
 } else if @storm is none {
-  game.aimed_walk
+  aim.kicked_walk
 } else {
   none
 }
@@ -35,7 +36,7 @@ pub live pictured: Report? = if game.picked is some(burst) {
 
 fn report_on(burst: Burst) -> Report {
   unaimed = briefing.report(burst, game.book, game.settled, game.unaimed_shelter, @unaimed_storm)
-  aimed = game.aimed_walk else return unaimed
+  aimed = aim.kicked_walk else return unaimed
   briefing.report(burst, game.book, aimed, game.shelter, @storm).against(unaimed)
 }
 

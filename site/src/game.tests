@@ -6,6 +6,7 @@ import ./rules/clean_runs { clean_run }
 import ./rules/holds { Hold }
 import ./rules/logbook { Logbook }
 import ./rules/ticks
+import ./rules/vector { Vector }
 
 with test_tabs
 

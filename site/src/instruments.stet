@@ -1,7 +1,10 @@
 // The forecast, the readings from her suit, and her radio.
 import icons { Icon }
 import ./advice
+import ./aim
+import ./clock
 import ./game
+import ./mission_log
 import ./rules/forecast { Burst }
 import ./rules/ticks
 import ./rules/walk { dose_limit }
@@ -27,10 +30,10 @@ pub view ForecastCard() {
 view Verdict() {
   shelter = game.shelter else return
 
-  course = if game.aimed_kick is none { "As things stand" } else { "With this kick" }
+  course = if aim.kick is none { "As things stand" } else { "With this kick" }
   fate = shelter.fate(game.flight)
 
-  if fate is not :fails_by(_) and game.walk.outlook() is :raging(_) and game.aimed_kick is none {
+  if fate is not :fails_by(_) and game.walk.outlook() is :raging(_) and aim.kick is none {
     is_exposed = game.walk.exposure() > 0
     <p class="verdict" class.harmful={is_exposed}>
       if is_exposed { "She's exposed!" } else { "She's in shade." }
@@ -90,13 +93,13 @@ pub view Radio() {
   <div class="radio">
     <Icon name={icons.radio}/>
     <p role="status">
-      if game.shows_log {
+      if mission_log.is_showing {
         {advice.afterward(game.ending)}
-      } else if game.aim is not none {
-        {advice.while_aiming(if game.aimed_kick is none { none } else { game.flight })}
+      } else if aim.is_raised {
+        {advice.while_aiming(if aim.kick is none { none } else { game.flight })}
       } else {
         {advice.during(game.walk, game.shelter)}
-        if game.is_paused and not game.can_undo_restart {
+        if clock.is_paused and not game.can_undo_restart {
           <small>"The clock is stopped until she moves, or you press Play."</small>
         }
       }

@@ -3,17 +3,20 @@
 import browser
 import math { tau }
 import widgets/shortcuts
+import ./aim
+import ./clock
 import ./commands
 import ./dialogs
 import ./game
+import ./mission_log
 import ./pointer
 import ./rules/vector { Vector }
+import ./steering
 
 const turn_per_press = tau / 72.0
 const speed_per_press = 0.25
 
 var listener = shortcuts.Listener()
-var held_arrows: List<Vector> = []
 
 live burst_keys = game.walk.mission.forecast.bursts.map(burst => {
   number = game.walk.mission.forecast.number_of(burst)
@@ -40,29 +43,19 @@ pub fn press(event: KeyEvent) {
   }
 
   arrow = direction_of(event.key) else return
-  if event.alt or event.ctrl or event.meta or game.shows_log { return }
+  if event.alt or event.ctrl or event.meta or mission_log.is_showing { return }
   event.prevent_default()
-  if game.aim is not none {
-    game.adjust_aim(arrow.x * turn_per_press, -arrow.y * speed_per_press)
-  } else if not @held_arrows.has(arrow) {
+  if aim.is_raised {
+    aim.adjust(arrow.x * turn_per_press, -arrow.y * speed_per_press)
+  } else {
     // A key that has been down since an aim, the log or a dialog mustn't start a stopped clock.
-    if event.repeat and game.is_paused { return }
-    @held_arrows.push(arrow)
-    steer()
-    game.set_off()
+    if event.repeat and clock.is_paused { return }
+    steering.hold(arrow)
   }
 }
 
 pub fn release(event: KeyEvent) {
-  arrow = direction_of(event.key) else return
-  @held_arrows.retain(other => other != arrow)
-  steer()
-}
-
-fn steer() {
-  var heading = Vector {}
-  for arrow in @held_arrows { heading += arrow }
-  game.set_heading(heading)
+  if direction_of(event.key) is some(arrow) { steering.let_go(arrow) }
 }
 
 // A tooltip that's showing keeps Escape from `press`, so this hears it first.
@@ -81,9 +74,8 @@ task stop_aiming_on_escape {
 task let_go_on_blur {
   loop {
     await Window.wait_for(["blur"])
-    @held_arrows = []
-    steer()
+    steering.let_go_of_all()
     pointer.cancel()
-    game.pause()
+    clock.interrupt()
   }
 }

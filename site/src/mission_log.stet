@@ -1,4 +1,5 @@
-// The mission log's panel. Its chart is on the canvas.
+// The mission log: whether it's showing, its replay and its panel. Its chart is on the canvas.
+import ./aim
 import ./commands
 import ./game
 import ./mission_list { Medals }
@@ -7,6 +8,29 @@ import ./rules/medals { Score }
 import ./rules/missions { Shift }
 import ./rules/ticks
 import ./wording
+
+var is_open = false
+pub live is_showing = @is_open or game.ending is not none
+
+// Which of the logbook's snapshots is being replayed. It's none for the present.
+var replay_position: Int? = none
+
+pub live replayed = if @replay_position is some(position) and position < game.book.snapshots.size {
+  game.book.snapshots[position]
+} else {
+  game.walk
+}
+
+pub fn toggle() {
+  @is_open = not @is_open
+  @replay_position = none
+  aim.lower()
+}
+
+pub fn close() {
+  @is_open = false
+  @replay_position = none
+}
 
 pub view MissionLog() {
   <section class="log" aria-label="Mission log">
@@ -26,7 +50,7 @@ pub view MissionLog() {
     <ol class="entries">
       for i, entry in game.book.entries key i {
         <li
-          class.later={entry.tick > game.replayed.tick()}
+          class.later={entry.tick > @replayed.tick()}
           class.exposed={is_exposure(game.book, entry)}
         >
           <time>{ticks.as_clock(entry.tick)}</time>
@@ -53,17 +77,17 @@ view WhatNext() {
 
 view Replay() {
   live last = game.book.snapshots.size
-  live position: Int = game.replay_position else @last
+  live position: Int = @replay_position else @last
 
   <label class="replay">
-    <span>"Replay " <span class="muted">{ticks.as_clock(game.replayed.tick())}</span></span>
+    <span>"Replay " <span class="muted">{ticks.as_clock(@replayed.tick())}</span></span>
     <input
       type="range"
       aria-label="Replay"
       min="0"
       max={@last}
       value={@position}
-      on.input={game.replay(value)}
+      on.input={@replay_position = value}
     />
     <small>"Her path is bright wherever she was exposed."</small>
   </label>

@@ -1,4 +1,5 @@
 // The mouse, or a finger, on the canvas. A click crawls or picks a burst, and a drag aims a kick.
+import ./aim
 import ./double_click
 import ./drawing/camera { Camera }
 import ./drawing/dial
@@ -40,7 +41,7 @@ pub fn move(event: PointerEvent) {
   dragged = Vector(event.x, event.y) - pressed.pixel
   if event.id == pressed.id and (pressed.is_drag or dragged.length() > click_tolerance) {
     @held = Press { ..pressed, is_drag: true }
-    game.take_aim(dragged * (speed_per_meter / camera_of(event).pixels_per_meter()))
+    aim.raise(dragged * (speed_per_meter / camera_of(event).pixels_per_meter()))
   }
 }
 
@@ -50,7 +51,7 @@ pub fn release(event: PointerEvent) {
   @held = none
   place = camera_of(event).place_at(event.x, event.y)
   if pressed.is_drag {
-    game.kick()
+    aim.make_kick()
   } else if game.walk.hold_near(place) is some(hold) {
     game.give(:crawl(hold))
   } else if dial.burst_near(game.walk, place) is some(burst) {
@@ -64,5 +65,5 @@ pub fn leave() { @hover = none }
 pub fn cancel() {
   @held = none
   @hover = none
-  game.lower_aim()
+  aim.lower()
 }

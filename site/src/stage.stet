@@ -1,5 +1,6 @@
 // The canvas.
 import browser
+import ./aim
 import ./drawing/dial
 import ./drawing/guides
 import ./drawing/pen { Pen, picked, safe }
@@ -8,10 +9,11 @@ import ./drawing/sites
 import ./drawing/trail
 import ./foresight
 import ./game
+import ./mission_log
 import ./pointer
 
 // What the picture says about the picked burst.
-live caption: List<Text> = if game.picked is some(burst) and not game.shows_log {
+live caption: List<Text> = if game.picked is some(burst) and not mission_log.is_showing {
   [
     "Burst {game.walk.mission.forecast.number_of(burst)} picked",
     match foresight.pictured {
@@ -26,7 +28,7 @@ live caption: List<Text> = if game.picked is some(burst) and not game.shows_log 
 fn paint(canvas: HTMLCanvasElement) {
   loop {
     if Pen.fitted_to(canvas) is some(fitted) {
-      if game.shows_log { draw_log(fitted) } else { draw_play(fitted) }
+      if mission_log.is_showing { draw_log(fitted) } else { draw_play(fitted) }
     }
 
     _ = await Window.next_frame()
@@ -34,7 +36,7 @@ fn paint(canvas: HTMLCanvasElement) {
 }
 
 fn draw_log(pen: Pen) {
-  walk = game.replayed
+  walk = mission_log.replayed
   marks = game.book.marks[..walk.tick() + 1]
 
   // The names make room for the whole walk, so that they stay put during the replay.
@@ -71,7 +73,7 @@ fn draw_play(pen: Pen) {
 
   if game.shelter is some(shelter) { guides.draw_safe_holds(pen, shelter, walk.world) }
   if game.flight is some(flight) { guides.draw_flight(pen, flight, walk.tick()) }
-  if game.aimed_kick is some(kick) {
+  if aim.kick is some(kick) {
     guides.draw_pushes(pen, walk, kick)
   } else {
     guides.draw_route(pen, walk)
