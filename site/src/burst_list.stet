@@ -39,7 +39,7 @@ pub view BurstList() {
 view Title(index: Int) {
   live listed = game.walk.mission.forecast.bursts.get(index)
   live is_over = foresight.reports.get(index) is some(:over(_))
-  live is_next = @listed is some(burst) and burst == game.shelter?.burst
+  live is_next = @listed is some(burst) and burst == foresight.shelter?.burst
 
   burst = @listed else return
 

@@ -3,6 +3,7 @@ import icons { Icon }
 import ./advice
 import ./aim
 import ./clock
+import ./foresight
 import ./game
 import ./mission_log
 import ./rules/forecast { Burst }
@@ -28,10 +29,10 @@ pub view ForecastCard() {
 
 // What the burst will cost her if she's given no more orders, counting any kick that's being aimed.
 view Verdict() {
-  shelter = game.shelter else return
+  shelter = foresight.shelter else return
 
   course = if aim.kick is none { "As things stand" } else { "With this kick" }
-  fate = shelter.fate(game.flight)
+  fate = shelter.fate(foresight.flight)
 
   if fate is not :fails_by(_) and game.walk.outlook() is :raging(_) and aim.kick is none {
     is_exposed = game.walk.exposure() > 0
@@ -96,9 +97,9 @@ pub view Radio() {
       if mission_log.is_showing {
         {advice.afterward(game.ending)}
       } else if aim.is_raised {
-        {advice.while_aiming(if aim.kick is none { none } else { game.flight })}
+        {advice.while_aiming(if aim.kick is none { none } else { foresight.flight })}
       } else {
-        {advice.during(game.walk, game.shelter)}
+        {advice.during(game.walk, foresight.shelter)}
         if clock.is_paused and not game.can_undo_restart {
           <small>"The clock is stopped until she moves, or you press Play."</small>
         }

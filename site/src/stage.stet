@@ -52,7 +52,7 @@ fn draw_log(pen: Pen) {
 
 fn draw_play(pen: Pen) {
   walk = game.walk
-  taken = guides.taken_by(walk, game.flight, pen.sight, words => pen.label_size(words))
+  taken = guides.taken_by(walk, foresight.flight, pen.sight, words => pen.label_size(words))
   names = sites.names_clear_of(pen, walk, taken)
   scene.draw_surroundings(pen, walk)
   if foresight.pictured is some(:foretold(prospect, _)) and walk.tick() < prospect.burst.start {
@@ -71,8 +71,8 @@ fn draw_play(pen: Pen) {
     if change is some(cost) { guides.draw_change(pen, cost, walk.world) }
   }
 
-  if game.shelter is some(shelter) { guides.draw_safe_holds(pen, shelter, walk.world) }
-  if game.flight is some(flight) { guides.draw_flight(pen, flight, walk.tick()) }
+  if foresight.shelter is some(shelter) { guides.draw_safe_holds(pen, shelter, walk.world) }
+  if foresight.flight is some(flight) { guides.draw_flight(pen, flight, walk.tick()) }
   if aim.kick is some(kick) {
     guides.draw_pushes(pen, walk, kick)
   } else {
