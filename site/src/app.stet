@@ -31,7 +31,7 @@ view Page() {
     class="game dark"
     on.keydown={keyboard.press(event)}
     on.keyup={keyboard.release(event)}
-    on.pointerdown={double_click.press(event)}
+    on.pointerdown={double_click.note_press(event)}
   >
     <Masthead/>
     <Stage/>

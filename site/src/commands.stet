@@ -60,11 +60,12 @@ pub fn start_over(shift: Shift) {
 }
 
 // A second click on these would skip another burst, or go on to take back a kick.
-fn click(command: Command, event: PointerEvent) {
-  if command == :wait_out or (command == :undo and game.can_undo_restart) {
-    double_click.act_once(event)
-  }
+fn is_costly_to_repeat(command: Command) -> Bool {
+  command == :wait_out or (command == :undo and game.can_undo_restart)
+}
 
+fn click(command: Command, event: PointerEvent) {
+  if is_costly_to_repeat(command) { double_click.act_once(event) }
   run(command)
 }
 

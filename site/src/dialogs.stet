@@ -23,7 +23,8 @@ pub fn open(chosen: Topic) {
 pub view OpenDialog() {
   shown = @topic else return
 
-  // Whatever click closes it, the next would land on the game.
+  // Whatever click closes it, the next would land on the game. The dialog's own `on.click` comes
+  // after the handler that closed it, be that a button's or `on.close`.
   <dialog.Dialog
     aria-label={shown.title}
     on.close={@topic = none}

@@ -240,3 +240,14 @@ test "a double click on Try again picks no burst, and leaves the walk to be brou
   tab.press("z")
   expect text_of(tab, ".log") == log
 }
+
+test "a click in a dialog counts, however soon it follows a double click on that spot" {
+  set_time_limit(2m)
+  tab = stop_on_a_tank()
+  spot = middle_of(tab.bounding_box("Wait it out"))
+  Hand.mouse.double_click_at(tab, spot)
+  tab.press_in("How to play", "enter")
+  expect tab.is_visible(css("dialog"))
+  Hand.mouse.click_at(tab, spot)
+  expect not tab.is_visible(css("dialog")) and readings(tab) == after_one_wait
+}
