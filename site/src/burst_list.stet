@@ -3,7 +3,7 @@ import fields
 import extra/data_table
 import ./foresight
 import ./game
-import ./pointer
+import ./mid_drag
 import ./wording
 
 // A row's cells read the rest for themselves, so that the table isn't rebuilt as the clock runs.
@@ -34,8 +34,7 @@ pub view BurstList() {
   </section>
 }
 
-// Its button covers the whole row. A browser makes no click of a second finger's tap, so that's
-// heard as the finger lifts, which lets a burst be picked in the middle of a drag.
+// Its button covers the whole row.
 view Title(index: Int) {
   live listed = game.walk.mission.forecast.bursts.get(index)
   live is_over = foresight.reports.get(index) is some(:over(_))
@@ -43,18 +42,18 @@ view Title(index: Int) {
 
   burst = @listed else return
 
-  <button
+  <mid_drag.Button
+    lifts={:any_pointer}
     class="plain row-link when"
     class.next={@is_next}
     aria-pressed={game.picked == burst}
     disabled={@is_over}
-    on.click={if not pointer.has_finger_down { game.pick(burst) }}
-    on.pointerup={if pointer.has_finger_down { game.pick(burst) }}
+    on.act={game.pick(burst)}
   >
     <b>"{index + 1}"</b>
     " {wording.onset(burst)} "
     <span class="muted">"for {wording.length(burst)}"</span>
-  </button>
+  </mid_drag.Button>
 }
 
 view Shade(index: Int) {

@@ -5,6 +5,7 @@ import ./aim
 import ./clock
 import ./double_click
 import ./game
+import ./mid_drag
 import ./mission_log
 import ./pointer
 import ./rules/missions { Shift }
@@ -78,11 +79,7 @@ pub view Toolbar() {
     <Tool command={:hurry} aria-pressed={clock.is_hurried}>
       <Icon name={icons.fast_forward}/>"Faster"
     </Tool>
-    // A browser makes no click of a second finger's tap, and the first may be holding an aim.
-    <Tool
-      command={:wait_out}
-      on.pointerup={if event.touch and pointer.has_finger_down { click(:wait_out, event) }}
-    >
+    <Tool command={:wait_out} lifts={:any_finger}>
       <Icon name={icons.skip_forward}/>"Wait it out"
     </Tool>
     <Tool command={:undo}>
@@ -96,16 +93,17 @@ pub view Toolbar() {
   </footer>
 }
 
-view Tool(command: Command, children: view(), ...button) {
-  <button
+view Tool(command: Command, lifts: mid_drag.Lifts = :no_pointer, children: view(), ...button) {
+  <mid_drag.Button
+    lifts={lifts}
     class="ghost"
     data-tip={command.label}
     data-tip-keys={command.keys.upper_ascii()}
     data-tip-side="top"
     disabled={not is_enabled(command)}
-    on.click={click(command, event)}
+    on.act={click(command, value)}
     ...
   >
     children()
-  </button>
+  </mid_drag.Button>
 }

@@ -1,7 +1,7 @@
 // A double click or tap, where it has to act once.
 import test_tabs { BrowserTab, css, wait }
 import ./player {
-  Hand, click_on, middle_of, open_game, peek_at_log, picked, stop_on_a_tank, text_of,
+  Hand, click_on, drag_a_finger, middle_of, open_game, peek_at_log, picked, stop_on_a_tank, text_of,
   window_pixel_of,
 }
 import ./rules/vector { Vector }
@@ -217,8 +217,7 @@ test "every quick click counts on the other buttons, and on Undo kick when it al
 test "a tap on Wait it out repeats one that a second finger made during a drag" {
   set_time_limit(2m)
   tab = stop_on_a_tank()
-  tab.finger_down(css("canvas"), 100.0, 100.0)
-  tab.finger_move(css("canvas"), 160.0, 140.0)
+  drag_a_finger(tab)
   tab.finger_down("Wait it out", 20.0, 20.0, finger: 2)
   tab.finger_up(finger: 2)
   tab.finger_up()

@@ -2,7 +2,8 @@
 import random
 import test_tabs { BrowserTab, css, wait }
 import ./player {
-  aim_for_the_airlock, click_on, kick_by, open_game, picked, row, stop_on_a_tank, text_of,
+  aim_for_the_airlock, click_on, drag_a_finger, kick_by, open_game, picked, row, stop_on_a_tank,
+  text_of,
 }
 import ./rules/blueprint { at }
 import ./rules/vector { Vector }
@@ -98,8 +99,7 @@ test "picking by row or key leaves an aim as it is" {
 test "a key or a second finger picks in the middle of a drag, which goes on to kick" {
   set_time_limit(2m)
   tab = stop_on_a_tank()
-  tab.finger_down(css("canvas"), 100.0, 100.0)
-  tab.finger_move(css("canvas"), 160.0, 140.0)
+  drag_a_finger(tab)
   tab.press("3")
   expect picked(tab) == "3"
   tab.finger_down(row(2), 200.0, 15.0, finger: 2)

@@ -52,6 +52,12 @@ pub fn drag_by(tab: BrowserTab, meters: Vector) {
   point_to(tab, Vector(-10.0, 20.0) + meters)
 }
 
+// Aims with the first finger, which stays down.
+pub fn drag_a_finger(tab: BrowserTab) {
+  tab.finger_down(css("canvas"), 100.0, 100.0)
+  tab.finger_move(css("canvas"), 160.0, 140.0)
+}
+
 // The first mission after 8 seconds, with her on the tank that's right of the hub.
 pub fn open_on_a_tank() -> BrowserTab {
   tab = open_game()

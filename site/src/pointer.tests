@@ -1,5 +1,7 @@
 import test_tabs { css, wait }
-import ./player { click_on, drag_by, open_game, open_on_a_tank, point_to, stop_on_a_tank, text_of }
+import ./player {
+  click_on, drag_a_finger, drag_by, open_game, open_on_a_tank, point_to, stop_on_a_tank, text_of,
+}
 
 with test_tabs
 
@@ -78,4 +80,29 @@ test "opening the log calls off a drag for good" {
   wait(1s)
   expect text_of(tab, ".countdown, .verdict") == "12.0 s | As things stand, she's safe."
   expect tab.is_disabled("Undo kick")
+}
+
+test "during a finger's drag, the other buttons don't hear a second finger" {
+  set_time_limit(2m)
+  tab = stop_on_a_tank()
+  drag_a_finger(tab)
+  for button in ["Play", "Faster", "Restart", "Log"] {
+    tab.finger_down(button, 20.0, 20.0, finger: 2)
+    tab.finger_up(finger: 2)
+  }
+
+  expect tab.has_text(css(".verdict"), "With this kick") and tab.is_visible("Play")
+  expect text_of(tab, ".tools [aria-pressed=true]") == ""
+}
+
+test "during a finger's drag, the mouse works a row and Wait it out once, and Enter just the latter" {
+  set_time_limit(2m)
+  by_mouse = each(true, false)
+  tab = stop_on_a_tank()
+  drag_a_finger(tab)
+  for button in ["2 C at 0:45 for 4 s", "Wait it out"] {
+    if by_mouse { tab.click(button) } else { tab.press_in(button, "enter") }
+  }
+
+  expect text_of(tab, ".countdown") == if by_mouse { "23.0 s" } else { "21.0 s" }
 }

@@ -1,8 +1,8 @@
 // Wait it out, and its key.
 import test_tabs { BrowserTab, css, wait }
 import ./player {
-  aim_for_the_airlock, click_on, drag_by, head_home_in_first_push, open_game, open_on_a_tank,
-  peek_at_log, picked, point_to, stop_on_a_tank, text_of,
+  aim_for_the_airlock, click_on, drag_a_finger, drag_by, head_home_in_first_push, open_game,
+  open_on_a_tank, peek_at_log, picked, point_to, stop_on_a_tank, text_of,
 }
 import ./rules/vector { Vector }
 
@@ -70,8 +70,7 @@ test "a jump lowers an aim without kicking, even if the drag is let go afterward
 test "a second finger can tap the button during a drag, and lifting the first makes no kick" {
   set_time_limit(2m)
   tab = stop_on_a_tank()
-  tab.finger_down(css("canvas"), 100.0, 100.0)
-  tab.finger_move(css("canvas"), 160.0, 140.0)
+  drag_a_finger(tab)
   expect tab.has_text(css(".verdict"), "With this kick")
   tab.finger_down("Wait it out", 20.0, 20.0, finger: 2)
   tab.finger_up(finger: 2)
