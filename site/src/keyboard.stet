@@ -33,7 +33,8 @@ table direction_of(key: Str) -> Vector? {
 
 pub fn press(event: KeyEvent) {
   if @listener.press(event, commands.all()) is some(command) {
-    if not event.repeat { commands.run(command) }
+    // Escape has had its turn in `stop_aiming_on_escape`. Here it's only kept from the browser.
+    if not event.repeat and command != :cancel { commands.run(command) }
     return
   }
 
@@ -58,7 +59,8 @@ pub fn release(event: KeyEvent) {
   if direction_of(event.key) is some(arrow) { steering.let_go(arrow) }
 }
 
-// A tooltip that's showing keeps Escape from `press`, so this hears it first.
+// This alone acts on Escape. A tooltip that's showing would keep that key from `press`, so it's
+// captured on its way down, before a tooltip or a dialog hears it.
 task stop_aiming_on_escape {
   window.on_keydown(
     event => if event.key == "Escape" and not event.repeat and not dialogs.is_open {
