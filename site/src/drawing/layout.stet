@@ -26,6 +26,8 @@ pub fn Patch.overlaps(self, other: Patch) -> Bool {
   apart.x.abs() < reach.x and apart.y.abs() < reach.y
 }
 
+fn Patch.is_clear_of(self, taken: [Patch]) -> Bool { taken.all(other => not @overlaps(other)) }
+
 fn Patch.gap_to(self, point: Vector) -> F64 {
   (apart, half) = (point - @center, @size / 2.0)
   Vector(max(0.0, apart.x.abs() - half.x), max(0.0, apart.y.abs() - half.y)).length()
@@ -39,53 +41,68 @@ pub fn Patch.edge_toward(self, point: Vector) -> Vector {
 
 // A long name's end can be beside one site while its middle is nearer to another, and the eye goes
 // by the end. So that has to be plainly nearer too.
-fn Patch.is_nearer(self, site: Vector, other: Vector) -> Bool {
-  @center.distance_to(site) < @center.distance_to(other) and 1.5 * @gap_to(site) < @gap_to(other)
+fn Patch.belongs_to(self, place: Vector, other_places: [Vector]) -> Bool {
+  other_places.all(other => {
+    @center.distance_to(place) < @center.distance_to(other)
+      and 1.5 * @gap_to(place) < @gap_to(other)
+  })
 }
 
 // Where a name goes, and whether a line joins it to its site.
 pub data Label { room: Patch, is_joined: Bool }
 
-// Looks all round the site, starting from below it, and then further and further out.
-pub fn room_beside(site: Vector, size: Vector, taken: [Patch], other_sites: [Vector]) -> Label {
-  require size.y > 0.0  // The search widens by a share of this.
+// Where a site's name goes. The other sites are at `other_places`.
+pub fn room_beside(place: Vector, size: Vector, taken: [Patch], other_places: [Vector]) -> Label {
+  require size.y > 0.0  // Both searches widen by a share of this.
 
   // A name hides nothing that's taken, and is hidden by none of it.
   claim identical(result.room.size, size)
   claim every other in taken { not result.room.overlaps(other) }
 
   // It can't be taken for another site's name.
-  claim result.is_joined or every other in other_sites {
-    result.room.center.distance_to(site) < result.room.center.distance_to(other)
+  claim result.is_joined or every other in other_places {
+    result.room.center.distance_to(place) < result.room.center.distance_to(other)
   }
 
+  room = own_room(place, size, taken, other_places)
+    else return Label { room: room_for_a_line(place, size, taken, other_places), is_joined: true }
+
+  Label { room, is_joined: room.gap_to(place) >= stray_gap }
+}
+
+// The first clear spot that's plainly nearer to this place than to the others.
+fn own_room(place: Vector, size: Vector, taken: [Patch], other_places: [Vector]) -> Patch? {
   var reach = name_drop
-
-  // The first clear spot that will do with a line, if none will do without.
-  var stand_in: Patch? = none
-  loop {
-    invariant if stand_in is some(kept) {
-      every other in taken { not kept.overlaps(other) }
-    }
-
-    for step in 0..16 {
-      way = Vector(0.0, 1.0).turned(F64(step) * tau / 16.0)
-
-      // A name is wider than it's tall, so its middle has to be further off at the sides.
-      offset = Vector(way.x * (reach + (size.x - size.y) / 2.0), way.y * reach)
-      room = Patch { center: site + offset, size }
-      is_own = other_sites.all(other => room.is_nearer(site, other))
-      is_wanted = is_own or (stand_in is none and room.gap_to(site) >= shortest_line)
-      if is_wanted and taken.all(other => not room.overlaps(other)) {
-        if is_own {
-          return Label { room, is_joined: room.gap_to(site) >= stray_gap }
-        }
-
-        stand_in = room
-      }
+  while reach <= longest_reach {
+    for room in spots_round(place, size, reach) {
+      if room.belongs_to(place, other_places) and room.is_clear_of(taken) { return room }
     }
 
     reach += size.y / 4.0
-    if reach > longest_reach and stand_in is some(room) { return Label { room, is_joined: true } }
   }
+
+  none
+}
+
+// The first clear spot that's far enough off for a line to show. Of those at the same reach, one
+// that's nearest to this place comes first.
+fn room_for_a_line(place: Vector, size: Vector, taken: [Patch], other_places: [Vector]) -> Patch {
+  var reach = name_drop
+  loop {
+    clear = spots_round(place, size, reach)
+      .filter(room => room.gap_to(place) >= shortest_line and room.is_clear_of(taken))
+    if clear.min_by(room => not room.belongs_to(place, other_places)) is some(room) { return room }
+    reach += size.y / 4.0
+  }
+}
+
+// All round a place, starting from below it.
+fn spots_round(place: Vector, size: Vector, reach: F64) -> List<Patch> {
+  List.filled_by(16, step => {
+    way = Vector(0.0, 1.0).turned(F64(step) * tau / 16.0)
+
+    // A name is wider than it's tall, so its middle has to be further off at the sides.
+    offset = Vector(way.x * (reach + (size.x - size.y) / 2.0), way.y * reach)
+    Patch { center: place + offset, size }
+  })
 }
