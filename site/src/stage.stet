@@ -11,16 +11,16 @@ import ./foresight
 import ./game
 import ./mission_log
 import ./pointer
+import ./wording
 
-// What the picture says about the picked burst.
 live caption: List<Text> = if game.picked is some(burst) and not mission_log.is_showing {
-  [
-    "Burst {game.walk.mission.forecast.number_of(burst)} picked",
-    match foresight.pictured {
-      some(:foretold(prospect, _)) => prospect.safe.size.with_noun("handhold")
-      else => "Waiting…"
-    },
-  ]
+  count: Int? = if foresight.pictured is some(:foretold(prospect, _)) {
+    prospect.safe.size
+  } else {
+    none
+  }
+
+  wording.caption(game.walk.mission.forecast.number_of(burst), count)
 } else {
   []
 }
@@ -63,6 +63,7 @@ fn draw_play(pen: Pen) {
 
   // A name's line goes under the words and the handholds' marks, so that it hides none.
   sites.draw_lines(pen, names)
+  if game.picked is some(burst) { dial.draw_picked_arc(pen, walk, burst) }
   dial.draw_numbers(pen, walk, game.picked)
   dial.draw_letters(pen, walk)
   guides.draw_caption(pen, walk, @caption)

@@ -39,6 +39,11 @@ pub fn onset(it: Burst) -> Text { "{it.class.letter} at {ticks.as_clock(it.start
 pub fn length(it: Burst) -> Text { "{(it.end - it.start) / ticks.per_second} s" }
 pub fn finish(it: Finish) -> Text { "{outcome(it.ending)} at {ticks.as_clock(it.tick)}" }
 
+// What the picture says about the picked burst. It has no count until that's been foretold.
+pub fn caption(number: Int, safe_holds: Int?) -> List<Text> {
+  ["Burst {number} picked", safe_holds.map(count => count.with_noun("handhold")) else "Waiting…"]
+}
+
 pub fn title(shift: Shift) -> Text { "{Int(shift) + 1}. {shift.title}" }
 
 pub fn medal(it: Medal, par: Int) -> Text {

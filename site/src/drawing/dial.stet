@@ -26,7 +26,10 @@ pub fn draw(pen: Pen, walk: Walk) {
     )
   }
 
-  for burst in walk.mission.forecast.bursts { draw_burst(pen, walk, burst) }
+  for burst in walk.mission.forecast.bursts {
+    draw_arc(pen, walk, burst, color_of(walk, burst), F64(burst.class.dose_per_tick) / 160.0)
+  }
+
   draw_sun(pen, Vector.polar(edge, now), walk.outlook() is :raging(_))
 }
 
@@ -62,9 +65,16 @@ fn color_of(walk: Walk, burst: Burst) -> Str {
   if walk.tick() < burst.end { danger } else { "#8a7f99" }
 }
 
-fn draw_burst(pen: Pen, walk: Walk, burst: Burst) {
+pub fn draw_picked_arc(pen: Pen, walk: Walk, burst: Burst) {
+  draw_arc(pen, walk, burst, picked, 2.2)
+}
+
+// Round ends would make the burst look longer than it is.
+fn draw_arc(pen: Pen, walk: Walk, burst: Burst, color: Str, width: F64) {
   (from, to) = (sun_angle(walk, burst.start), sun_angle(walk, burst.end))
-  draw_arc(pen, from, to, color_of(walk, burst), F64(burst.class.dose_per_tick) / 160.0)
+  pen.context.line_cap = :butt
+  pen.ring(hub, edge, color, width, from: from, to: to)
+  pen.context.line_cap = :round
 }
 
 // Where an arc's class letter and its number go.
@@ -98,20 +108,11 @@ pub fn draw_letters(pen: Pen, walk: Walk) {
   }
 }
 
-// Round ends would make the burst look longer than it is.
-fn draw_arc(pen: Pen, from: F64, to: F64, color: Str, width: F64) {
-  pen.context.line_cap = :butt
-  pen.ring(hub, edge, color, width, from: from, to: to)
-  pen.context.line_cap = :round
-}
-
 // Each arc that's not over has its burst's number beside its letter, and the picked one stands out.
 pub fn draw_numbers(pen: Pen, walk: Walk, picked_burst: Burst?) {
   for index, burst in walk.mission.forecast.bursts {
     if walk.tick() >= burst.end { continue }
-    (from, to) = (sun_angle(walk, burst.start), sun_angle(walk, burst.end))
     color = if burst == picked_burst { picked } else { chalk }
-    if burst == picked_burst { draw_arc(pen, from, to, picked, 2.2) }
     tag = tag_of(walk, burst, words => pen.label_size(words))
     pen.label("{index + 1}", tag.number.center, color)
   }

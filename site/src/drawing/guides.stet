@@ -7,6 +7,7 @@ import ../rules/lookahead { Flight, Shelter }
 import ../rules/vector { Vector }
 import ../rules/walk { Walk }
 import ../rules/world { World }
+import ../wording
 import ./bands
 import ./camera { meters_across }
 import ./dial
@@ -17,6 +18,13 @@ import ./scene { in_suns_frame }
 
 const name_tag_offset = Vector(-4.8, -4.8)
 
+// The side of the square that a hold has for its marks. The diamond fills it, but for its line.
+const room_for_marks = 2.7
+const diamond_radius = room_for_marks / 2.0 - 0.15
+
+const pole_height = 4.0
+const pennant = Vector(2.8, 2.0)
+
 // What a place's name keeps clear of. Every hold has room for its widest mark, whether or not that
 // shows, and so has the caption, so that picking a burst moves no name.
 pub fn taken_by(
@@ -25,14 +33,15 @@ pub fn taken_by(
   sight: Vector,
   size_of: fn(Str) -> Vector,
 ) -> List<Patch> {
-  var taken = holds.all(walk.world).map(hold => Patch.square(hold.place(walk.world), 2.7))
+  var taken =
+    holds.all(walk.world).map(hold => Patch.square(hold.place(walk.world), room_for_marks))
   if walk.tick() == 0 {
     tag = Patch.square(walk.her_place() + name_tag_offset, 5.0)
     taken += [tag, Patch { ..tag, size: size_of("You") }]
   }
 
   if flight is some(flown) and flown.landing is :catches(_) and flown.path.last() is some(foot) {
-    taken.push(Patch { center: foot + Vector(1.3, -1.9), size: Vector(3.6, 4.8) })
+    taken.push(flag_room(foot))
   }
 
   taken + [caption_room(walk, sight, size_of)]
@@ -56,7 +65,7 @@ pub fn draw_coming_tanks(pen: Pen, then: World, color: Str) {
 
 // These marks are wider than a green dot, which goes on top, so a hold can show them all.
 pub fn draw_picked_holds(pen: Pen, safe_holds: [Hold], now: World) {
-  diamond = List.filled_by(5, corner => Vector.polar(1.2, F64(corner) * pi / 2.0))
+  diamond = List.filled_by(5, corner => Vector.polar(diamond_radius, F64(corner) * pi / 2.0))
   for hold in safe_holds {
     center = hold.place(now)
     pen.line(diamond.map(corner => center + corner), picked, max(0.22, 1.2 * pen.pixel))
@@ -78,8 +87,10 @@ pub fn draw_change(pen: Pen, change: Change, now: World) {
 // The caption goes in a corner, of the square that every screen shows or else of the whole canvas.
 // On a small screen it reaches the dial, so it takes one where there's no arc.
 fn caption_room(walk: Walk, sight: Vector, size_of: fn(Str) -> Vector) -> Patch {
-  line = size_of("Burst 8 picked")
-  size = Vector(line.x, 2.0 * line.y)
+  // The first line is the longest, and is as long for any burst.
+  lines = wording.caption(8, none)
+  line = size_of(lines[0])
+  size = Vector(line.x, F64(lines.size) * line.y)
   square = Vector(meters_across - 2.0, meters_across - 2.0)
   rooms = [square, sight].flat_map(frame => {
     Vector { x, y } = (frame - size) / 2.0
@@ -139,11 +150,18 @@ pub fn draw_flight(pen: Pen, flight: Flight, tick: Int) {
 
 // It stands where she'll land. A dark outline goes first, so that it shows among the other marks.
 fn draw_flag(pen: Pen, foot: Vector) {
-  top = foot + Vector(0.0, -4.0)
+  top = foot + Vector(0.0, -pole_height)
+  tip = top + Vector(pennant.x, pennant.y / 2.0)
   pen.line([foot, top], night, 0.8)
-  pen.line([top, top + Vector(2.8, 1.0), top + Vector(0.0, 2.0)], night, 0.5)
+  pen.line([top, tip, top + Vector(0.0, pennant.y)], night, 0.5)
   pen.fill(suit)
   pen.line([foot, top], chalk, 0.35)
+}
+
+// It takes in the dot at the flag's foot, and the outline round its tip.
+fn flag_room(foot: Vector) -> Patch {
+  (dot, outline) = (0.5, 0.3)
+  Patch.between(foot - Vector(dot, pole_height + outline), foot + Vector(pennant.x + outline, dot))
 }
 
 // The two pushes of a kick, as arrows of the same length.

@@ -21,6 +21,10 @@ pub fn Patch.square(center: Vector, side: F64) -> Patch {
   Patch { center, size: Vector(side, side) }
 }
 
+pub fn Patch.between(top_left: Vector, bottom_right: Vector) -> Patch {
+  Patch { center: (top_left + bottom_right) / 2.0, size: bottom_right - top_left }
+}
+
 pub fn Patch.overlaps(self, other: Patch) -> Bool {
   (apart, reach) = (other.center - @center, (@size + other.size) / 2.0)
   apart.x.abs() < reach.x and apart.y.abs() < reach.y
