@@ -3,9 +3,10 @@ import browser
 import ./aim
 import ./drawing/dial
 import ./drawing/guides
+import ./drawing/labels
+import ./drawing/lettering
 import ./drawing/pen { Pen, picked, safe }
 import ./drawing/scene
-import ./drawing/sites
 import ./drawing/trail
 import ./foresight
 import ./game
@@ -39,21 +40,19 @@ fn draw_log(pen: Pen) {
   walk = mission_log.replayed
   marks = game.book.marks[..walk.tick() + 1]
 
-  // The names make room for the whole walk, so that they stay put during the replay.
-  names = sites.names_clear_of(pen, walk, trail.taken_by(game.book))
+  rooms = labels.on_chart(pen, game.book, walk)
   scene.draw_surroundings(pen, walk)
-  dial.draw_letters(pen, walk)
+  lettering.draw_letters(pen, rooms, walk)
   trail.draw_chart(pen, marks, game.book.entries)
-  sites.draw_lines(pen, names)
+  lettering.draw_lines(pen, rooms)
   scene.draw_astronaut(pen, walk)
   trail.draw_burns(pen, marks)
-  sites.draw_names(pen, names)
+  lettering.draw_names(pen, rooms)
 }
 
 fn draw_play(pen: Pen) {
   walk = game.walk
-  taken = guides.taken_by(walk, foresight.flight, pen.sight, words => pen.label_size(words))
-  names = sites.names_clear_of(pen, walk, taken)
+  rooms = labels.in_play(pen, walk, foresight.flight)
   scene.draw_surroundings(pen, walk)
   if foresight.pictured is some(:foretold(prospect, _)) and walk.tick() < prospect.burst.start {
     guides.draw_coming_tanks(pen, prospect.world, if game.picked is none { safe } else { picked })
@@ -62,11 +61,11 @@ fn draw_play(pen: Pen) {
   trail.draw_wake(pen, game.book.marks)
 
   // A name's line goes under the words and the handholds' marks, so that it hides none.
-  sites.draw_lines(pen, names)
+  lettering.draw_lines(pen, rooms)
   if game.picked is some(burst) { dial.draw_picked_arc(pen, walk, burst) }
-  dial.draw_numbers(pen, walk, game.picked)
-  dial.draw_letters(pen, walk)
-  guides.draw_caption(pen, walk, @caption)
+  lettering.draw_numbers(pen, rooms, walk, game.picked)
+  lettering.draw_letters(pen, rooms, walk)
+  lettering.draw_caption(pen, rooms, @caption)
   if foresight.pictured is some(:foretold(prospect, change)) {
     if game.picked is not none { guides.draw_picked_holds(pen, prospect.safe, walk.world) }
     if change is some(cost) { guides.draw_change(pen, cost, walk.world) }
@@ -80,12 +79,12 @@ fn draw_play(pen: Pen) {
     guides.draw_route(pen, walk)
   }
 
-  if walk.tick() == 0 { guides.draw_name_tag(pen, walk.her_place()) }
+  lettering.draw_name_tag(pen, rooms, walk)
   if pointer.hover is some(place) { guides.draw_cursor(pen, walk, place) }
   scene.draw_astronaut(pen, walk)
 
   // The names go on last, so that nothing which passes by can cover one.
-  sites.draw_names(pen, names)
+  lettering.draw_names(pen, rooms)
 }
 
 pub view Stage() {

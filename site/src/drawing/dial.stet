@@ -6,7 +6,7 @@ import ../rules/forecast { Burst }
 import ../rules/vector { Vector }
 import ../rules/walk { Walk, edge }
 import ./layout { Patch }
-import ./pen { Pen, chalk, danger, picked }
+import ./pen { Pen, danger, picked }
 
 const hub = Vector {}
 
@@ -35,6 +35,10 @@ pub fn draw(pen: Pen, walk: Walk) {
 
 fn sun_angle(walk: Walk, tick: Int) -> F64 { pi - walk.world.station.angle_at(tick) }
 
+pub fn middle_angle(walk: Walk, burst: Burst) -> F64 {
+  (sun_angle(walk, burst.start) + sun_angle(walk, burst.end)) / 2.0
+}
+
 // The burst that someone means by pointing at a place on board.
 pub fn burst_near(walk: Walk, place: Vector) -> Burst? {
   nearest = try walk.mission.forecast.bursts.min_by(burst => distance_to_arc(walk, burst, place))
@@ -47,12 +51,10 @@ fn distance_to_arc(walk: Walk, burst: Burst, place: Vector) -> F64 {
   Vector.polar(edge, middle + place.turned(-middle).angle().clamp(-half, half)).distance_to(place)
 }
 
-// The room that the arcs take, with their letters and numbers.
-pub fn taken_by(walk: Walk, size_of: fn(Str) -> Vector) -> List<Patch> {
+// The room that the arcs take.
+pub fn taken_by(walk: Walk) -> List<Patch> {
   var taken = List<Patch>()
   for burst in walk.mission.forecast.bursts {
-    tag = tag_of(walk, burst, size_of)
-    taken += [tag.letter, tag.number]
     for tick in burst.start..=burst.end by 60 {
       taken.push(Patch.square(Vector.polar(edge + 1.5, sun_angle(walk, tick)), 5.0))
     }
@@ -61,7 +63,7 @@ pub fn taken_by(walk: Walk, size_of: fn(Str) -> Vector) -> List<Patch> {
   taken
 }
 
-fn color_of(walk: Walk, burst: Burst) -> Str {
+pub fn color_of(walk: Walk, burst: Burst) -> Str {
   if walk.tick() < burst.end { danger } else { "#8a7f99" }
 }
 
@@ -75,47 +77,6 @@ fn draw_arc(pen: Pen, walk: Walk, burst: Burst, color: Str, width: F64) {
   pen.context.line_cap = :butt
   pen.ring(hub, edge, color, width, from: from, to: to)
   pen.context.line_cap = :round
-}
-
-// Where an arc's class letter and its number go.
-data Tag { letter: Patch, number: Patch }
-
-// Words take more meters on a small screen, so there the two slide apart along the dial.
-fn tag_of(walk: Walk, burst: Burst, size_of: fn(Str) -> Vector) -> Tag {
-  claim not result.number.overlaps(result.letter)
-
-  middle = (sun_angle(walk, burst.start) + sun_angle(walk, burst.end)) / 2.0
-  (center, onward) = (Vector.polar(edge + 2.6, middle), Vector.polar(1.0, middle).quarter_turned())
-  var letter = Patch { center, size: size_of(burst.class.letter) }
-  var number = Patch {
-    center: center - onward * 2.55,
-    size: size_of("{walk.mission.forecast.number_of(burst)}"),
-  }
-
-  while number.overlaps(letter) {
-    letter.center += onward * 0.1
-    number.center -= onward * 0.1
-  }
-
-  Tag { letter, number }
-}
-
-// These go on after the sun and the picked arc, which would hide them.
-pub fn draw_letters(pen: Pen, walk: Walk) {
-  for burst in walk.mission.forecast.bursts {
-    tag = tag_of(walk, burst, words => pen.label_size(words))
-    pen.label(burst.class.letter, tag.letter.center, color_of(walk, burst))
-  }
-}
-
-// Each arc that's not over has its burst's number beside its letter, and the picked one stands out.
-pub fn draw_numbers(pen: Pen, walk: Walk, picked_burst: Burst?) {
-  for index, burst in walk.mission.forecast.bursts {
-    if walk.tick() >= burst.end { continue }
-    color = if burst == picked_burst { picked } else { chalk }
-    tag = tag_of(walk, burst, words => pen.label_size(words))
-    pen.label("{index + 1}", tag.number.center, color)
-  }
 }
 
 fn draw_sun(pen: Pen, center: Vector, is_flaring: Bool) {

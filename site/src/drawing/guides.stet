@@ -7,16 +7,11 @@ import ../rules/lookahead { Flight, Shelter }
 import ../rules/vector { Vector }
 import ../rules/walk { Walk }
 import ../rules/world { World }
-import ../wording
 import ./bands
-import ./camera { meters_across }
-import ./dial
 import ./hardware
 import ./layout { Patch }
 import ./pen { Pen, chalk, danger, night, picked, safe, suit }
 import ./scene { in_suns_frame }
-
-const name_tag_offset = Vector(-4.8, -4.8)
 
 // The side of the square that a hold has for its marks. The diamond fills it, but for its line.
 const room_for_marks = 2.7
@@ -25,26 +20,15 @@ const diamond_radius = room_for_marks / 2.0 - 0.15
 const pole_height = 4.0
 const pennant = Vector(2.8, 2.0)
 
-// What a place's name keeps clear of. Every hold has room for its widest mark, whether or not that
-// shows, and so has the caption, so that picking a burst moves no name.
-pub fn taken_by(
-  walk: Walk,
-  flight: Flight?,
-  sight: Vector,
-  size_of: fn(Str) -> Vector,
-) -> List<Patch> {
+// What a site's name keeps clear of. Every hold has room for its marks, whether or not they show.
+pub fn taken_by(walk: Walk, flight: Flight?) -> List<Patch> {
   var taken =
     holds.all(walk.world).map(hold => Patch.square(hold.place(walk.world), room_for_marks))
-  if walk.tick() == 0 {
-    tag = Patch.square(walk.her_place() + name_tag_offset, 5.0)
-    taken += [tag, Patch { ..tag, size: size_of("You") }]
-  }
-
   if flight is some(flown) and flown.landing is :catches(_) and flown.path.last() is some(foot) {
     taken.push(flag_room(foot))
   }
 
-  taken + [caption_room(walk, sight, size_of)]
+  taken
 }
 
 // Outlines of the tanks where a burst will find them, and the shadows that they'll cast.
@@ -84,43 +68,11 @@ pub fn draw_change(pen: Pen, change: Change, now: World) {
   }
 }
 
-// The caption goes in a corner, of the square that every screen shows or else of the whole canvas.
-// On a small screen it reaches the dial, so it takes one where there's no arc.
-fn caption_room(walk: Walk, sight: Vector, size_of: fn(Str) -> Vector) -> Patch {
-  // The first line is the longest, and is as long for any burst.
-  lines = wording.caption(8, none)
-  line = size_of(lines[0])
-  size = Vector(line.x, F64(lines.size) * line.y)
-  square = Vector(meters_across - 2.0, meters_across - 2.0)
-  rooms = [square, sight].flat_map(frame => {
-    Vector { x, y } = (frame - size) / 2.0
-    [(-x, -y), (x, -y), (-x, y), (x, y)].map(at => Patch { center: Vector(at.0, at.1), size })
-  })
-
-  arcs = dial.taken_by(walk, size_of)
-  rooms.min_by(room => arcs.count(arc => arc.overlaps(room))) else panic("there are eight corners")
-}
-
-pub fn draw_caption(pen: Pen, walk: Walk, lines: [Text]) {
-  room = caption_room(walk, pen.sight, words => pen.label_size(words))
-  for index, words in lines {
-    size = pen.label_size(words)
-    inset = Vector(size.x / 2.0, size.y * (F64(index) + 0.5))
-    pen.label(words, room.center - room.size / 2.0 + inset, picked)
-  }
-}
-
 pub fn draw_safe_holds(pen: Pen, shelter: Shelter, now: World) {
   for hold in shelter.safe_holds(now.tick) {
     pen.disc(hold.place(now), 0.8, "rgb(95 240 200 / 0.25)")
     pen.disc(hold.place(now), 0.45, safe)
   }
-}
-
-// Points her out, for a player who has just arrived.
-pub fn draw_name_tag(pen: Pen, place: Vector) {
-  pen.line([place + Vector(-1.8, -1.8), place + Vector(-3.6, -3.6)], chalk, 0.15)
-  pen.label("You", place + name_tag_offset, chalk)
 }
 
 pub fn draw_route(pen: Pen, walk: Walk) {

@@ -14,6 +14,14 @@ const shortest_line = 6.0
 // How far to look for a spot that's nearest to a site, before settling for one that isn't.
 const longest_reach = 30.0
 
+// What finding room has to know of a canvas. A pen measures these, and a test guesses them.
+pub trait Ruler {
+  canvas_size(self) -> Vector
+
+  // The room that words take, with their outline.
+  size_of(self, words: Str) -> Vector
+}
+
 // A rectangle of the picture.
 pub data Patch { center: Vector, size: Vector }
 

@@ -35,11 +35,17 @@ pub fn distance_from(patch: Patch, point: Vector) -> F64 {
 // Fonts differ from one system to the next. A wide one leaves the least room.
 pub type Font = narrow | wide
 
-// About the room that a label takes, on a canvas of this size.
-pub fn size_on(canvas: Camera, words: Str, font: Font = :wide) -> Vector {
-  letters = 7.0 * F64(words.size)
-  width = if font == :narrow { letters } else { max(14.0, letters + 3.0) }
-  Vector(width, 14.0) * max(0.115, 0.9 / canvas.pixels_per_meter())
+// About the room that words take, on a canvas of this size.
+pub data Guess { canvas: Camera, font: Font = :wide }
+
+pub Guess is Ruler {
+  fn canvas_size(self) -> Vector { @canvas.sight() }
+
+  fn size_of(self, words: Str) -> Vector {
+    letters = 7.0 * F64(words.size)
+    width = if @font == :narrow { letters } else { max(14.0, letters + 3.0) }
+    Vector(width, 14.0) * max(0.115, 0.9 / @canvas.pixels_per_meter())
+  }
 }
 
 // The canvases of windows from 568 by 270 and 320 by 553, up to a desktop's.

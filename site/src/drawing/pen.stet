@@ -3,6 +3,7 @@ import browser
 import math { tau }
 import ../rules/vector { Vector }
 import ./camera { Camera }
+import ./layout { Ruler }
 
 // Colors that mean something. style.css uses the same ones.
 pub const safe = "#5ff0c8"
@@ -105,10 +106,13 @@ pub fn Pen.glow(self, center: Vector, radius: F64, rgb: Str, strength: F64) {
 // Words stay large enough to read, however small the canvas is.
 fn Pen.label_scale(self) -> F64 { max(0.115, @pixel * 0.9) }
 
-// The room that a label takes, with its outline.
-pub fn Pen.label_size(self, words: Str) -> Vector {
-  @context.font = label_font
-  Vector(@context.measure_text(words).width + 3.0, 14.0) * @label_scale()
+pub Pen is Ruler {
+  fn canvas_size(self) -> Vector { @sight }
+
+  fn size_of(self, words: Str) -> Vector {
+    @context.font = label_font
+    Vector(@context.measure_text(words).width + 3.0, 14.0) * @label_scale()
+  }
 }
 
 pub fn Pen.label(self, words: Str, center: Vector, color: Str) {

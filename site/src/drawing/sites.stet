@@ -1,12 +1,17 @@
-// The airlock and the repairs, and their names.
+// The airlock and the repairs.
 import math { pi, tau }
 import ../rules/vector { Vector }
 import ../rules/walk { Site, Status, Walk }
-import ./dial
-import ./layout { Label, Patch }
+import ./layout { Patch }
 import ./pen { Pen, safe, work }
 
-table color_of(status: Status) -> Str {
+pub const ring_radius = 2.1
+const hatch_radius = 2.3
+
+// A repair's ring is a little smaller than the airlock's hatch.
+pub fn room_of(site: Site) -> Patch { Patch.square(site.place, 2.0 * hatch_radius) }
+
+pub table color_of(status: Status) -> Str {
   :shut  => "#8fa3d4"
   :due   => work
   :fixed => safe
@@ -25,57 +30,10 @@ pub fn draw(pen: Pen, walk: Walk) {
   }
 }
 
-pub fn names_clear_of(pen: Pen, walk: Walk, take taken: List<Patch>) -> List<(Site, Label)> {
-  laid_out(walk, taken, pen.sight, words => pen.label_size(words))
-}
-
-pub fn draw_names(pen: Pen, named: [(Site, Label)]) {
-  for (site, label) in named {
-    pen.label(site.name, label.room.center, color_of(site.status))
-  }
-}
-
-// Each goes from a name that needs one to the rim of its site, over a dark outline.
-pub fn draw_lines(pen: Pen, named: [(Site, Label)]) {
-  for (site, label) in named {
-    if not label.is_joined { continue }
-    end = label.room.edge_toward(site.place)
-    ends = [site.place + (end - site.place).unit() * 2.1, end]
-    pen.line(ends, "rgb(4 6 14 / 0.4)", 2.5 * pen.pixel)
-    pen.line(ends, color_of(site.status), 1.2 * pen.pixel)
-  }
-}
-
-// Each name stays in sight, and moves aside for whatever is taken, for the arcs, for the sites and
-// for the other names.
-fn laid_out(
-  walk: Walk,
-  take taken: List<Patch>,
-  sight: Vector,
-  size_of: fn(Str) -> Vector,
-) -> List<(Site, Label)> {
-  sites = walk.sites()
-  taken += sites.map(site => Patch.square(site.place, 4.6))
-  taken += dial.taken_by(walk, size_of) + out_of(sight)
-  sites.map(site => {
-    other_sites = sites.filter(other => other != site).map(other => other.place)
-    label = layout.room_beside(site.place, size_of(site.name), taken, other_sites)
-    taken.push(label.room)
-    (site, label)
-  })
-}
-
-// All round the canvas.
-fn out_of(sight: Vector) -> List<Patch> {
-  [(1.5, 0.0), (-1.5, 0.0), (0.0, 1.5), (0.0, -1.5)].map(((across, down)) => {
-    Patch { center: Vector(across * sight.x, down * sight.y), size: sight * 2.0 }
-  })
-}
-
 fn draw_airlock(pen: Pen, airlock: Site) {
   place = airlock.place
   if airlock.status == :due { pen.glow(place, 7.0, "255 201 77", 0.6) }
-  for radius in [1.6, 2.3] {
+  for radius in [1.6, hatch_radius] {
     hatch =
       List.filled_by(9, corner => place + Vector.polar(radius, (F64(corner) + 0.5) * tau / 8.0))
     pen.line(hatch, color_of(airlock.status), radius / 10.0)
@@ -84,9 +42,9 @@ fn draw_airlock(pen: Pen, airlock: Site) {
 
 fn draw_repair(pen: Pen, place: Vector, progress: F64) {
   if progress < 1.0 { pen.glow(place, 6.0, "255 201 77", 0.5) }
-  pen.ring(place, 2.1, work, 0.25)
+  pen.ring(place, ring_radius, work, 0.25)
   if progress > 0.0 {
-    pen.ring(place, 2.1, safe, 0.4, from: -pi / 2.0, to: progress * tau - pi / 2.0)
+    pen.ring(place, ring_radius, safe, 0.4, from: -pi / 2.0, to: progress * tau - pi / 2.0)
   }
 }
 

@@ -1,18 +1,45 @@
 import ../rules/clean_runs { clean_run }
 import ../rules/holds
-import ../rules/logbook { Logbook }
-import ../rules/lookahead
 import ../rules/missions { Shift }
 import ./camera { Camera }
-import ./dial
-import ./guides
-import ./layout { Font, canvases, distance_from, size_on }
-import ./trail
+import ./layout { Guess, canvases, distance_from }
 
-fn laid_out_in_play(walk: Walk, canvas: Camera, font: Font = :wide) -> List<(Site, Label)> {
-  flight = lookahead.flight(walk)
-  taken = guides.taken_by(walk, flight, canvas.sight(), words => size_on(canvas, words, font))
-  laid_out(walk, taken, canvas.sight(), words => size_on(canvas, words, font))
+test "an arc's number is clear of its letter, in The Big One in a window of 568 by 270" {
+  walk = Walk(Shift.big_one.mission())
+  for burst in walk.mission.forecast.bursts {
+    tag = tag_of(Guess { canvas: Camera { width: 280.0, height: 206.0 } }, walk, burst)
+    expect not tag.number.overlaps(tag.letter)
+  }
+}
+
+test "on any screen, every number and letter is in sight, covers no other, and picks its burst" {
+  (walk, canvas) = (Walk(each(Shift.all).mission()), each(canvases))
+  var seen = List<Patch>()
+  for burst in walk.mission.forecast.bursts {
+    tag = tag_of(Guess { canvas }, walk, burst)
+    for room in [tag.letter, tag.number] {
+      expect seen.all(other => not other.overlaps(room))
+      expect dial.burst_near(walk, room.center) == burst
+
+      // The ink is at most 11 pixels across, of the 14 that it has with its outline.
+      reach = Vector(room.center.x.abs(), room.center.y.abs()) + room.size * (5.5 / 14.0)
+      expect max(reach.x, reach.y) <= 45.0
+      seen.push(room)
+    }
+  }
+}
+
+test "on any screen, the picked burst's caption is in sight and covers no arc, number or letter" {
+  (walk, canvas) = (Walk(each(Shift.all).mission()), each(canvases))
+  rooms = in_play(Guess { canvas }, walk, none)
+  room = rooms.caption else panic("the caption has no room")
+  expect taken_by_arcs(walk, rooms.tags).all(arc => not arc.overlaps(room))
+  expect 2.0 * room.center.x.abs() + room.size.x < canvas.sight().x + 0.01
+  expect 2.0 * room.center.y.abs() + room.size.y < canvas.sight().y + 0.01
+}
+
+fn names_in_play(guess: Guess, walk: Walk) -> List<(Site, Label)> {
+  in_play(guess, walk, lookahead.flight(walk)).names
 }
 
 // A diamond, which is the widest mark, reaches 1.3 m from its hold.
@@ -31,7 +58,7 @@ fn expect_clear_of_marks(named: [(Site, Label)], walk: Walk) {
 
 test "Scrubber is nearest to its own repair, in The Big One in a window of 667 by 331" {
   (walk, canvas) = (Walk(Shift.big_one.mission()), Camera { width: 379.0, height: 267.0 })
-  (site, label) = laid_out_in_play(walk, canvas)[1]
+  (site, label) = names_in_play(Guess { canvas }, walk)[1]
   nearest = walk.sites().min_by(other => other.place.distance_to(label.room.center))
   expect site.name == "Scrubber" and nearest?.name == "Scrubber"
 }
@@ -82,7 +109,7 @@ test "all through a winning walk, each name is near its site and clear of every 
   side = each(720.0, 385.7, 294.5)
   canvas = Camera { width: side, height: side }
   for walk in moments_of(each(Shift.all), 30) {
-    named = laid_out_in_play(walk, canvas, font: :narrow)
+    named = names_in_play(Guess { canvas, font: :narrow }, walk)
     expect_clear_of_marks(named, walk)
     expect_plain_names(named, canvas)
     for (site, label) in named { expect distance_from(label.room, site.place) < 9.0 }
@@ -93,7 +120,7 @@ test "on any screen, all through a winning walk, it's plain which site each name
   set_time_limit(2m)
   for walk in moments_of(each(Shift.all), 120) {
     for canvas in canvases {
-      named = laid_out_in_play(walk, canvas)
+      named = names_in_play(Guess { canvas }, walk)
       expect_clear_of_marks(named, walk)
       expect_plain_names(named, canvas)
     }
@@ -111,8 +138,7 @@ test "on any screen, it's plain on the log's chart too" {
   }
 
   for canvas in canvases {
-    named =
-      laid_out(book.walk, trail.taken_by(book), canvas.sight(), words => size_on(canvas, words))
+    named = on_chart(Guess { canvas }, book, book.walk).names
     expect_plain_names(named, canvas)
   }
 }
