@@ -11,7 +11,6 @@ import ./bands
 import ./hardware
 import ./layout { Patch }
 import ./pen { Pen, chalk, danger, night, picked, safe, suit }
-import ./scene { in_suns_frame }
 
 // The side of the square that a hold has for its marks. The diamond fills it, but for its line.
 const room_for_marks = 2.7
@@ -21,7 +20,7 @@ const pole_height = 4.0
 const pennant = Vector(2.8, 2.0)
 
 // What a site's name keeps clear of. Every hold has room for its marks, whether or not they show.
-pub fn taken_by(walk: Walk, flight: Flight?) -> List<Patch> {
+pub fn taken_by(walk: Walk, flight: read Flight?) -> List<Patch> {
   var taken =
     holds.all(walk.world).map(hold => Patch.square(hold.place(walk.world), room_for_marks))
   if flight is some(flown) and flown.landing is :catches(_) and flown.path.last() is some(foot) {
@@ -33,7 +32,7 @@ pub fn taken_by(walk: Walk, flight: Flight?) -> List<Patch> {
 
 // Outlines of the tanks where a burst will find them, and the shadows that they'll cast.
 pub fn draw_coming_tanks(pen: Pen, then: World, color: Str) {
-  in_suns_frame(pen, then, () => {
+  pen.in_suns_frame(then, () => {
     bands.draw(pen, then.tanks, color)
 
     // At full strength, a dash that crossed a hold could be taken for its green dot.

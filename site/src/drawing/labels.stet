@@ -29,7 +29,7 @@ pub data Labels {
 }
 
 // The caption has its room whether or not it shows, so that picking a burst moves no name.
-pub fn in_play<R: Ruler>(ruler: R, walk: Walk, flight: Flight?) -> Labels {
+pub fn in_play<R: Ruler>(ruler: R, walk: Walk, flight: read Flight?) -> Labels {
   tags = tags_of(ruler, walk)
   arcs = taken_by_arcs(walk, tags)
   caption = caption_room(ruler, arcs)

@@ -2,6 +2,7 @@
 import browser
 import math { tau }
 import ../rules/vector { Vector }
+import ../rules/world { World }
 import ./camera { Camera }
 import ./layout { Ruler }
 
@@ -47,6 +48,11 @@ pub fn Pen.placed(self, origin: Vector, angle: F64, draw: fn()) {
   @context.rotate(angle)
   draw()
   @context.restore()
+}
+
+// Draws in the frame that a world's positions are in.
+pub fn Pen.in_suns_frame(self, world: World, draw: fn()) {
+  @placed(Vector {}, -world.angle(), draw)
 }
 
 pub fn Pen.dashed(self, draw: fn()) {
