@@ -10,11 +10,13 @@ import ../rules/world { World }
 import ./bands
 import ./hardware
 import ./layout { Patch }
-import ./pen { Pen, chalk, danger, night, picked, safe, suit }
+import ./pen { Pen, chalk, danger, faded, night, picked, safe, suit }
 
 // The side of the square that a hold has for its marks. The diamond fills it, but for its line.
 const room_for_marks = 2.7
 const diamond_radius = room_for_marks / 2.0 - 0.15
+
+const halo = faded(safe, 0.25)
 
 const pole_height = 4.0
 const pennant = Vector(2.8, 2.0)
@@ -69,7 +71,7 @@ pub fn draw_change(pen: Pen, change: Change, now: World) {
 
 pub fn draw_safe_holds(pen: Pen, shelter: Shelter, now: World) {
   for hold in shelter.safe_holds(now.tick) {
-    pen.disc(hold.place(now), 0.8, "rgb(95 240 200 / 0.25)")
+    pen.disc(hold.place(now), 0.8, halo)
     pen.disc(hold.place(now), 0.45, safe)
   }
 }
@@ -77,7 +79,7 @@ pub fn draw_safe_holds(pen: Pen, shelter: Shelter, now: World) {
 pub fn draw_route(pen: Pen, walk: Walk) {
   places = walk.her.route.map(hold => hold.place(walk.world))
   goal = places.last() else return
-  pen.line(places, "rgb(238 243 255 / 0.4)", 0.5)
+  pen.line(places, faded(chalk, 0.4), 0.5)
   pen.ring(goal, 1.0, chalk, 0.2)
 }
 

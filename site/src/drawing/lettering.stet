@@ -4,7 +4,7 @@ import ../rules/vector { Vector }
 import ../rules/walk { Walk }
 import ./dial
 import ./labels { Labels }
-import ./pen { Pen, chalk, picked }
+import ./pen { Pen, chalk, faded, night, picked }
 import ./sites
 
 pub fn draw_letters(pen: Pen, rooms: Labels, walk: Walk) {
@@ -51,7 +51,7 @@ pub fn draw_lines(pen: Pen, rooms: Labels) {
     if not label.is_joined { continue }
     end = label.room.edge_toward(site.place)
     ends = [site.place + (end - site.place).unit() * sites.ring_radius, end]
-    pen.line(ends, "rgb(4 6 14 / 0.4)", 2.5 * pen.pixel)
+    pen.line(ends, faded(night, 0.4), 2.5 * pen.pixel)
     pen.line(ends, sites.color_of(site.status), 1.2 * pen.pixel)
   }
 }

@@ -15,6 +15,15 @@ pub const suit = "#ff8a3d"
 pub const chalk = "#eef3ff"
 pub const night = "#04060e"
 
+// One of those colors, made see-through.
+pub fn faded(color: Str, opacity: F64) -> Text {
+  rgb = color[1..].parse_digits(16) else panic("the color isn't in hex")
+  "rgb({rgb >> 16} {(rgb >> 8) & 255} {rgb & 255} / {opacity})"
+}
+
+expect faded(night, 0.55) == "rgb(4 6 14 / 0.55)" and faded(safe, 0.25) == "rgb(95 240 200 / 0.25)"
+
+const label_outline = faded(night, 0.7)
 const label_font = "600 11px system-ui, sans-serif"
 
 // `pixel` is the size of a CSS pixel, and `sight` is the size of the canvas. Nothing further than
@@ -128,7 +137,7 @@ pub fn Pen.label(self, words: Str, center: Vector, color: Str) {
     @context.font = label_font
     @context.text_align = :center
     @context.text_baseline = :middle
-    @context.stroke_style = "rgb(4 6 14 / 0.7)"
+    @context.stroke_style = label_outline
     @context.line_width = 3
     @context.stroke_text(words, 0, 0)
     @context.fill_style = color

@@ -12,7 +12,7 @@ import ./guides
 import ./hardware
 import ./labels
 import ./lettering
-import ./pen { Pen, night, picked, safe }
+import ./pen { Pen, faded, night, picked, safe }
 import ./sites
 import ./sky
 import ./trail
@@ -105,7 +105,7 @@ pub fn draw_world(pen: Pen, world: World, is_flaring: Bool) {
     for index in 0..world.tanks.size { hardware.draw_tether(pen, world, index) }
 
     // A second, fainter coat dims the trusses and tethers that are in shade.
-    sky.draw_shadows(pen, water, "rgb(4 6 14 / 0.4)")
+    sky.draw_shadows(pen, water, faded(night, 0.4))
     for tank in world.tanks { hardware.draw_tank(pen, tank) }
   })
 }

@@ -2,7 +2,7 @@
 import ../rules/logbook { Entry, Logbook, Mark }
 import ../rules/vector { Vector }
 import ./layout { Patch }
-import ./pen { Pen, chalk, night }
+import ./pen { Pen, chalk, faded, night, suit }
 
 const safe_path = "#5d84d8"
 const exposed_path = "#fff3b0"
@@ -16,7 +16,7 @@ pub fn draw_wake(pen: Pen, marks: [Mark]) {
 
 // The mission log's chart, which is laid over a dimmed picture of the station.
 pub fn draw_chart(pen: Pen, marks: [Mark], entries: [Entry]) {
-  pen.disc(Vector {}, pen.horizon + 1.0, "rgb(4 6 14 / 0.55)")
+  pen.disc(Vector {}, pen.horizon + 1.0, faded(night, 0.55))
   pen.line(places(marks, _ => true), safe_path, 0.45)
   draw_kick_numbers(pen, marks, entries)
 }
@@ -24,7 +24,7 @@ pub fn draw_chart(pen: Pen, marks: [Mark], entries: [Entry]) {
 // The bright parts of the chart. These go on after her, or she'd hide any that she's still at.
 pub fn draw_burns(pen: Pen, marks: [Mark]) {
   burns = places(marks, mark => mark.dose > 0)
-  for place in burns { pen.disc(place, 0.95, "#ff8a3d") }
+  for place in burns { pen.disc(place, 0.95, suit) }
   for place in burns { pen.glow(place, 4.0, "255 170 70", 0.16) }
   for place in burns { pen.disc(place, 0.6, exposed_path) }
 }

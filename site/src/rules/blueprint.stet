@@ -3,7 +3,7 @@
 import math { pi }
 import ./forecast { Burst, Class, Forecast }
 import ./station { Station }
-import ./tank { BladderCount, Tank, cage_radius }
+import ./tank { BladderCount, Tank }
 import ./ticks
 import ./vector { Vector }
 import ./walk { Mission, Repair }
