@@ -58,14 +58,19 @@ aside h3 { font-size: 0.72rem; font-weight: 600; letter-spacing: 0.14em; text-tr
 .forecast h3 { color: var(--harm) }
 .forecast.raging { border-color: var(--harm); background: #3d1418; box-shadow: 0 0 1.25rem #ff6b5a44 }
 .forecast > * { margin: 0 }
-.verdict { color: var(--safe); font-weight: 600 }
+.verdict { grid-column: 1 / -1; color: var(--safe); font-weight: 600 }
 .verdict.harmful { color: #ff9c8f }
-.countdown { font-size: 2.6rem; font-weight: 700; line-height: 1.1 }
 
-@container (min-width: 20.5rem) {
-  .forecast:has(.countdown) { grid-template-columns: 1fr auto }
-  .countdown { grid-area: 1 / 2 / 3; align-self: center; font-size: 2.1rem }
-  .verdict { grid-column: 1 / -1 }
+/* The countdown has a column of its own, beside its heading and above the verdict. */
+.forecast:has(.countdown) { grid-template-columns: 1fr auto }
+.countdown { grid-area: 1 / 2 / 3; align-self: center; font-size: 2.1rem; font-weight: 700; line-height: 1.1 }
+
+/* In a narrow panel it goes under its heading, unless the window is too short or an upright phone's. */
+@media (height > 20rem) and (width > 50rem), (height > 20rem) and (orientation: landscape) {
+  @container (width < 20.5rem) {
+    .forecast:has(.countdown) { grid-template-columns: none }
+    .countdown { grid-area: auto; font-size: 2.6rem }
+  }
 }
 
 .radio { grid-area: advice; display: flex; align-items: center; justify-content: center; gap: 0.75rem; min-height: 4.5rem; padding: 0 1rem; border-top: 1px solid var(--rule); font-size: 1.05rem; line-height: 1.25; container: radio / inline-size }
@@ -215,9 +220,6 @@ dialog { width: 38rem; max-width: calc(100vw - 1.5rem); border: 1px solid var(--
       "tools" auto / minmax(0, 1fr);
   }
 
-  .forecast:has(.countdown) { grid-template-columns: 1fr auto }
-  .countdown { grid-area: 1 / 2 / 3; align-self: center }
-  .verdict { grid-column: 1 / -1 }
   .storm td { height: 2.5rem }
   .storm th { height: 1.2rem }
   aside { row-gap: 0.4rem }
@@ -227,8 +229,7 @@ dialog { width: 38rem; max-width: calc(100vw - 1.5rem); border: 1px solid var(--
 /* In a short panel the countdown's card is slimmer, since the rest has to scroll under it. */
 @media (max-height: 20rem), (max-width: 50rem) and (max-height: 40rem) and (orientation: portrait) {
   aside { padding-top: 0; scroll-padding-top: 3.5rem }
-  aside > .forecast { top: 0; grid-template-columns: 1fr auto; row-gap: 0; padding: 0.25rem 0.5rem; font-size: 0.75rem; line-height: 1.25 }
+  aside > .forecast { top: 0; row-gap: 0; padding: 0.25rem 0.5rem; font-size: 0.75rem; line-height: 1.25 }
   aside > .forecast h3 { letter-spacing: 0.08em; line-height: inherit }
-  .countdown { grid-area: 1 / 2 / 3; align-self: center; font-size: 1.25rem }
-  .verdict { grid-column: 1 / -1 }
+  .countdown { font-size: 1.25rem }
 }
