@@ -1,5 +1,5 @@
 import test_tabs { css, wait }
-import ./player { click_on, color_of, open_game, text_of }
+import ./player { choose_mission, click_on, color_of, open_game, text_of }
 import ./rules/vector { Vector }
 
 with test_tabs
@@ -93,4 +93,40 @@ test "the legend and the help both explain every mark" {
 
   tab.click("How to play")
   expect text_of(tab, ".help .legend li") == legend
+}
+
+test "README.md's example gives its readings, however slowly it's followed" {
+  set_time_limit(4m)
+  pause = each(0s, 3m)
+  tab = open_game()
+
+  // Frames do nothing while the clock is stopped, so there needn't be many.
+  tab.set_frame_rate(1)
+  choose_mission(tab, "1. First Push")
+  wait(pause + 250ms)
+  expect text_of(tab, ".countdown, .verdict, .finish")
+    == "20.0 s | As things stand, she takes 24.0 mSv. | Too much sun at 1:41"
+  for (key, shown) in [
+    ("2", "20.0 s | Dose 0.0"), ("w", "23.0 s | Dose 48.0"), ("r", "20.0 s | Dose 0.0"),
+    ("f", "20.0 s | Dose 0.0"),
+  ] {
+    tab.press(key)
+    wait(pause)
+    expect text_of(tab, ".countdown, .dose") == "{shown} mSv of 100"
+  }
+
+  tab.set_frame_rate(4)
+  wait(1s)
+  click_on(tab, Vector(17.0, 0.0))
+  wait(1s)
+  if pause > 0s {
+    tab.hide()
+    wait(pause)
+    tab.show()
+    tab.press("p")
+  }
+
+  wait(39_500ms)
+  expect text_of(tab, ".outcome, .totals, .entries li:first-child")
+    == "Out of air | 2:00 outside · 69.0 mSv · 0 kicks | 0:20 Class C burst: 0.0 mSv"
 }
