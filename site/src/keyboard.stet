@@ -51,12 +51,12 @@ pub fn press(event: KeyEvent) {
   } else {
     // A key that has been down since an aim, the log or a dialog mustn't start a stopped clock.
     if event.repeat and clock.is_paused { return }
-    steering.hold(arrow)
+    steering.press(arrow)
   }
 }
 
 pub fn release(event: KeyEvent) {
-  if direction_of(event.key) is some(arrow) { steering.let_go(arrow) }
+  if direction_of(event.key) is some(arrow) { steering.release(arrow) }
 }
 
 // This alone acts on Escape. A tooltip that's showing would keep that key from `press`, so it's
@@ -76,7 +76,7 @@ task stop_aiming_on_escape {
 task let_go_on_blur {
   loop {
     await Window.wait_for(["blur"])
-    steering.let_go_of_all()
+    steering.release_all()
     pointer.cancel()
     clock.interrupt()
   }

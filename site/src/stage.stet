@@ -24,7 +24,6 @@ live caption: List<Text> = if game.picked is some(burst) and not mission_log.is_
 fn paint(canvas: HTMLCanvasElement) {
   loop {
     if Pen.fitted_to(canvas) is some(fitted) { draw(fitted) }
-
     _ = await Window.next_frame()
   }
 }

@@ -6,14 +6,14 @@ var held_arrows: List<Vector> = []
 live heading = Vector(@held_arrows.sum(arrow => arrow.x), @held_arrows.sum(arrow => arrow.y))
 
 // She sets off at once, in place of any route, unless she's busy with a kick or a last reach.
-pub fn hold(arrow: Vector) {
+pub fn press(arrow: Vector) {
   if @held_arrows.has(arrow) { return }
   @held_arrows.push(arrow)
   if game.walk.her.is_still() or not game.walk.her.route.is_empty() { take_a_step() }
 }
 
-pub fn let_go(arrow: Vector) { @held_arrows.retain(other => other != arrow) }
-pub fn let_go_of_all() { @held_arrows = [] }
+pub fn release(arrow: Vector) { @held_arrows.retain(other => other != arrow) }
+pub fn release_all() { @held_arrows = [] }
 
 // While the clock runs, she goes on from each hold that she reaches.
 pub fn carry_on() {
